@@ -1,0 +1,15 @@
+# Notes
+
+## Open questions about the spec
+- **What if the whole matrix is shorter than the minimum length?** No table could both cover it and respect the minimum, so the call is refused. A test that merely has too few usable runs, such as a new one, gets a single segment.
+- **Do failure rate and timing share one table?** They don't. Each test gets a table for each, so that a shift says which of the two changed.
+- **Does the duration of a failed run count?** It doesn't. A failure often stops early or times out, which would make each shift in failure rate look like a shift in timing too.
+
+## Rules that must always hold
+1. Every run of a test's history is in exactly one segment of each table.
+2. No segment is shorter than the minimum length.
+3. A split is kept only when its improvement exceeds the penalty.
+4. A skipped run is neither a pass nor a failure, and a table's failures add up to the history's.
+5. Pruning only saves time: no other way to divide the history has a lower penalized cost.
+6. A shift lies inside its own plausible range.
+7. Tests are grouped only if all their shifts could have come at the same run, and no shift is in two groups.
