@@ -3,8 +3,18 @@
 // A cost is a deviance: -2 times the log-likelihood at the best level for that stretch, less any
 // terms that no split changes. A *cut* is a position between observations, from 0 to the size.
 
-// A distribution with one parameter, for which a stretch's count and sum say all that matters.
-pub trait Model { cost(self, count: Int, sum: Int) -> F64 }
+// An exponential family with one parameter. At the natural parameter `theta`, a stretch loses
+// `count * log_partition(theta) - sum * theta`.
+pub trait Model {
+  // The least loss at any theta.
+  cost(self, count: Int, sum: Int) -> F64
+
+  // A convex function, scaled so that a loss is a deviance.
+  log_partition(self, theta: F64) -> F64
+
+  // The slope of `log_partition`, which is the mean that theta stands for.
+  mean_at(self, theta: F64) -> F64
+}
 
 // Observations that are 1 for a failure and 0 for a pass.
 pub type Bernoulli { x_ln_x: List<F64> }
@@ -21,6 +31,13 @@ pub Bernoulli is Model {
   fn cost(self, count: Int, sum: Int) -> F64 {
     2.0 * (@x_ln_x[count] - @x_ln_x[sum] - @x_ln_x[count - sum])
   }
+
+  // This is 2 ln(1 + e^(theta / 2)), written so that it can't overflow.
+  fn log_partition(self, theta: F64) -> F64 {
+    max(theta, 0.0) + 2.0 * (-0.5 * theta.abs()).exp().log1p()
+  }
+
+  fn mean_at(self, theta: F64) -> F64 { 1.0 / (1.0 + (-0.5 * theta).exp()) }
 }
 
 // `totals[cut]` is the sum of the observations before that cut.

@@ -1,0 +1,100 @@
+// Finds the cheapest way to divide a series, by dynamic programming over where its last period
+// starts.
+//
+// PELT's rule alone drops a start only after a real change, so it takes quadratic time on a steady
+// test, which is the usual kind. This search also drops a start if, at every level that the last
+// period might have, one of two rivals is as cheap. That's the DUST rule of Runge, Truong and
+// Querné. It leaves a few dozen starts, and never changes the least cost.
+
+import ./series { Model, Series }
+
+// A place where the last period might start. `paid` is the least cost of all that's before it,
+// with the penalty for splitting there.
+type Start { cut: Int, paid: F64 }
+
+// Trying to drop a start takes much longer than pricing it, so that's done only this often.
+const steps_per_pruning = 16
+
+// Returns the cuts, in order, that minimize the periods' costs plus `penalty` for each cut, among
+// those that leave at least `min_length` observations in each period.
+pub fn cheapest_cuts<M: Model>(series: Series<M>, min_length: Size, penalty: F64) -> List<Int> {
+  require min_length >= 1
+
+  size = series.size()
+  if size < 2 * min_length { return [] }
+
+  // For each end, the least cost of all that's before it, and where the last period then starts.
+  var least = List.filled(size + 1, 0.0), last_start = List.filled(size + 1, 0)
+  var starts: List<Start> = [Start { cut: 0, paid: 0.0 }]
+  for end in min_length..=size {
+    // A start can't stand in for another until its own period is long enough, so it joins late.
+    cut = end - min_length
+    if cut >= min_length {
+      newest = Start { cut, paid: least[cut] + penalty }
+      if cut % steps_per_pruning == 0 { prune(edit starts, newest, series) }
+      starts.push(newest)
+    }
+
+    (least[end], last_start[end]) = cheapest_start(starts, end, series)
+  }
+
+  trace_back(last_start)
+}
+
+// Returns the least cost up to `end`, and the earliest start that has it.
+fn cheapest_start<M: Model>(starts: [Start], end: Int, series: Series<M>) -> (F64, Int) {
+  var least = F64.infinity(), best = 0
+  for start in starts {
+    cost = start.paid + series.cost(start.cut, end)
+    if cost < least { (least, best) = (cost, start.cut) }
+  }
+
+  (least, best)
+}
+
+fn trace_back(last_start: [Int]) -> List<Int> {
+  var cuts = List<Int>(), cut = last_start[last_start.size - 1]
+  while cut > 0 {
+    cuts.push(cut)
+    cut = last_start[cut]
+  }
+
+  cuts.reverse()
+  cuts
+}
+
+// Drops starts that can never again be the only cheapest, whatever is observed later.
+fn prune<M: Model>(edit starts: List<Start>, newest: Start, series: Series<M>) {
+  var kept = 0
+  for i in 0..starts.size {
+    start = starts[i]
+    if start.paid + series.cost(start.cut, newest.cut) >= newest.paid { continue }  // PELT's rule
+    if kept > 0 and not beats_both(starts[kept - 1], start, newest, series) { continue }
+    starts[kept] = start
+    kept += 1
+  }
+
+  starts.truncate(kept)
+}
+
+// Returns whether there's a theta at which `start` is cheaper than both rivals, given that there's
+// one at which it's cheaper than `newer`. Later observations add the same loss to all three.
+//
+// With A as the log partition, `start` is cheaper
+//   than `newer` where A(theta) < mean_after * theta + rate_after, and
+//   than `older` where A(theta) > mean_before * theta + rate_before.
+// So A has to pass between two lines. There's only room for that on one side of their crossing, and
+// it does so if it dips below the first line on that side.
+fn beats_both<M: Model>(older: Start, start: Start, newer: Start, series: Series<M>) -> Bool {
+  mean_before = series.mean(older.cut, start.cut)
+  mean_after = series.mean(start.cut, newer.cut)
+  rate_before = (start.paid - older.paid) / F64(start.cut - older.cut)
+  rate_after = (newer.paid - start.paid) / F64(newer.cut - start.cut)
+  rise = mean_after - mean_before
+  if rise == 0.0 { return rate_before < rate_after }
+
+  // A is convex, so the best theta on that side is the best of all, or else the crossing itself.
+  crossing = (rate_before - rate_after) / rise
+  if (mean_after - series.model.mean_at(crossing)) * rise > 0.0 { return true }
+  series.model.log_partition(crossing) - mean_after * crossing < rate_after
+}

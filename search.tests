@@ -1,0 +1,93 @@
+import random
+import ./series { Bernoulli }
+
+// The deviance of a stretch of passes and failures, straight from its likelihood.
+fn failure_cost(values: [Int]) -> F64 {
+  failures = F64(values.sum())
+  passes = F64(values.size) - failures
+  var log_likelihood = 0.0
+  if failures > 0.0 {
+    log_likelihood += failures * (failures / F64(values.size)).ln()
+  }
+
+  if passes > 0.0 { log_likelihood += passes * (passes / F64(values.size)).ln() }
+  -2.0 * log_likelihood
+}
+
+// Tries every start for every end, with no pruning.
+fn least_cost(size: Size, min_length: Size, penalty: F64, cost: fn(Int, Int) -> F64) -> F64 {
+  var least = List.filled(size + 1, F64.infinity())
+  for end in min_length..=size {
+    least[end] = cost(0, end)
+    for start in min_length..=end - min_length {
+      least[end] = min(least[end], least[start] + penalty + cost(start, end))
+    }
+  }
+
+  least[size]
+}
+
+fn expect_cheapest(
+  cuts: [Int],
+  size: Size,
+  min_length: Size,
+  penalty: F64,
+  cost: fn(Int, Int) -> F64,
+) {
+  if size < min_length {
+    expect cuts.is_empty()
+    return
+  }
+
+  var total = penalty * F64(cuts.size), start = 0
+  for end in cuts + [size] {
+    expect end - start >= min_length
+    total += cost(start, end)
+    start = end
+  }
+
+  expect total.is_near(least_cost(size, min_length, penalty, cost), 1e-7)
+}
+
+type MinLength = Int where 1 <= it <= 12
+type Penalty = Int where 0 <= it <= 15
+type Period { length: Int, eighths: Int } where 1 <= length <= 60 and 0 <= eighths <= 8
+
+test "one clear change is found where it is" {
+  model = Bernoulli(100)
+  series = Series(model, List.filled_by(100, i => Int(i >= 37)))
+  expect cheapest_cuts(series, 5, 10.0) == [37]
+  expect cheapest_cuts(series, 40, 10.0) == [40]
+  expect cheapest_cuts(series, 51, 10.0) == []
+}
+
+test "pruning keeps the least cost of failures" (
+  periods: [Period; 4],
+  min_length: MinLength,
+  penalty: Penalty,
+  seed: u8,
+) {
+  var rng = random.new(seed), values = List<Int>()
+  for period in periods {
+    for _ in 0..period.length { values.push(Int(rng.below(8) < period.eighths)) }
+  }
+
+  model = Bernoulli(values.size)
+  cuts = cheapest_cuts(Series(model, values), min_length, F64(penalty))
+  expect_cheapest(cuts, values.size, min_length, F64(penalty), (start, end) => {
+    failure_cost(values[start..end])
+  })
+}
+
+// These are long and faint enough that the best start is often an old one that barely survived.
+test "pruning keeps the least cost of long series of failures" {
+  var rng = random.new(each(0..12))
+  rates = List.filled_by(6, _ => 0.25 * rng.float())
+  values = List.filled_by(900, i => Int(rng.chance(rates[i / 150])))
+  model = Bernoulli(values.size)
+  series = Series(model, values)
+  (min_length, penalty) = (rng.between(1, 30), F64(rng.between(3, 12)))
+  expect_cheapest(cheapest_cuts(series, min_length, penalty), 900, min_length, penalty, (a, b) => {
+    series.cost(a, b)
+  })
+}
