@@ -1,0 +1,23 @@
+import ./series { Bernoulli }
+
+test "a split that only equals the penalty is dropped" {
+  model = Bernoulli(8)
+  series = Series(model, [0, 0, 0, 0, 1, 1, 1, 1])
+  improvement = series.improvement(0, 4, 8)
+  expect steady_bounds(series, 4, improvement) == [0, 8]
+  expect keep_worthwhile(series, [4], improvement) == [0, 8]
+  expect steady_bounds(series, 4, improvement - 1e-9) == [0, 4, 8]
+}
+
+test "a cut is judged again when the one after it is dropped" {
+  // The cut at 2 improves 0..4 by 5.5, but the whole series by only 2.1.
+  model = Bernoulli(8)
+  series = Series(model, [0, 0, 1, 1, 0, 1, 0, 0])
+  expect keep_worthwhile(series, [2, 4], 5.0) == [0, 8]
+}
+
+test "with no penalty, a steady series still isn't split" {
+  model = Bernoulli(200)
+  expect steady_bounds(Series(model, List.filled(200, each(0, 1))), 1, 0.0) == [0, 200]
+  expect steady_bounds(Series(model, List.filled_by(8, i => i % 2)), 4, 0.0) == [0, 8]
+}
