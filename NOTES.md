@@ -13,3 +13,7 @@
 5. Pruning only saves time: no other way to divide the history has a lower penalized cost.
 6. A shift lies inside its own plausible range.
 7. Tests are grouped only if all their shifts could have come at the same run, and no shift is in two groups.
+
+## Other rules
+- The minimum length counts usable runs, so skipped runs don't help a period to reach it.
+- Skipped runs between two periods belong to the earlier segment.

@@ -1,0 +1,65 @@
+import ./history { Segment }
+
+// Reads a row such as "..F-", which has two passes, a failure and a skipped run.
+fn row(text: Str) -> List<Outcome> {
+  text.bytes.map(c => match c {
+    '.' => Outcome.passed
+    'F' => Outcome.failed
+    else => Outcome.skipped
+  })
+}
+
+fn failure_timeline(text: Str, settings: Settings) -> Timeline {
+  analyze(row(text), text.size, settings).tests[0].failure_rate
+}
+
+fn spans(found: Timeline) -> List<(Int, Int)> {
+  found.segments.map(segment => (segment.start, segment.end))
+}
+
+const eager = Settings { min_length: 3, penalty: 4.0 }
+
+test "a test that turns flaky gets two segments" {
+  found = failure_timeline("..-.......FF.FF-FF", eager)
+  expect found.segments == [
+    Segment { start: 0, end: 10, passes: 9, failures: 0, skips: 1, failure_rate: 0.0 },
+    Segment { start: 10, end: 18, passes: 1, failures: 6, skips: 1, failure_rate: 6.0 / 7.0 },
+  ]
+
+  expect found.shifts.map(shift => shift.run) == [10]
+  expect found.shifts[0].improvement.is_near(15.428, 0.001)
+}
+
+test "each row is a test of its own" {
+  found = analyze(row("........" + "....FFFF" + "FFF....."), 8, eager)
+  shifts = found.tests.flat_map(tables => tables.failure_rate.shifts)
+  expect shifts.map(shift => (shift.test_index, shift.run)) == [(1, 4), (2, 3)]
+}
+
+test "a stretch of skipped runs isn't a change" {
+  expect spans(failure_timeline("FFFFFF----------FFFFFF", eager)) == [(0, 22)]
+  expect spans(failure_timeline("......----------......", eager)) == [(0, 22)]
+}
+
+test "skipped runs don't count toward the minimum length" {
+  expect spans(failure_timeline("...F------F", eager)) == [(0, 11)]
+  expect spans(failure_timeline("...F--F---F", eager)) == [(0, 3), (3, 11)]
+}
+
+test "a test that never ran has one segment, with no rate" {
+  found = failure_timeline("----", Settings { min_length: 3 })
+  expect found.segments
+    == [Segment { start: 0, end: 4, passes: 0, failures: 0, skips: 4, failure_rate: none }]
+}
+
+test "the default penalty counts only usable runs" {
+  expect failure_timeline("....----....", Settings {}).penalty == 3.0 * 8.0.ln()
+}
+
+test "a matrix of the wrong shape is refused" {
+  expect analyze(row(".."), 2, eager) fails :too_few_runs
+  expect analyze([], 0, eager) fails :too_few_runs
+  expect analyze(row("......."), 3, eager) fails :partial_row
+}
+
+expect analyze([], 1 << 50, eager).tests.is_empty()

@@ -1,0 +1,97 @@
+// Turns the splits of a series back into runs, and fills one test's tables.
+
+import ./history { History, Segment }
+import ./series { Bernoulli, Model, Series }
+import ./splits
+
+pub type MinLength = Size where it >= 1
+pub type Penalty = F64 where it.is_finite() and it >= 0.0
+
+pub data Settings {
+  // The fewest usable runs on each side of a split.
+  min_length: MinLength = 10,
+  // What a split's improvement has to exceed. If it's none, a history with n usable runs gets
+  // 3 ln n.
+  penalty: Penalty? = none,
+}
+
+// What shifted.
+pub type Signal = failure_rate
+
+// The change from one segment to the next.
+pub data Shift {
+  // The test's row in the matrix.
+  test_index: Size,
+  signal: Signal,
+  // The first run of the new segment.
+  run: Size,
+  // Twice the log-likelihood that's gained by splitting the two segments here, over joining them.
+  improvement: F64,
+}
+
+// One test's history, divided by one signal.
+pub data Timeline {
+  // The steady periods, in order.
+  segments: List<Segment>,
+  // `shifts[i]` is between `segments[i]` and `segments[i + 1]`.
+  shifts: List<Shift>,
+  // The penalty that the shifts had to exceed.
+  penalty: F64,
+}
+
+// The runs that say something about a signal, and what they say: `series` has an observation for
+// each of `runs`.
+type Evidence<M: Model> { signal: Signal, runs: List<Int>, series: Series<M> }
+
+pub fn by_failure_rate(
+  test_index: Size,
+  history: History,
+  model: Bernoulli,
+  settings: Settings,
+) -> Timeline {
+  runs = history.decided_runs()
+  series = Series(model, runs.map(run => Int(history.outcomes[run] == :failed)))
+  divide(test_index, history, Evidence { signal: :failure_rate, runs, series }, settings)
+}
+
+fn divide<M: Model>(
+  test_index: Size,
+  history: History,
+  evidence: Evidence<M>,
+  settings: Settings,
+) -> Timeline {
+  penalty = settings.penalty else default_penalty(evidence.runs.size)
+  bounds = splits.steady_bounds(evidence.series, settings.min_length, penalty)
+  shifts = List.filled_by(bounds.size - 2, i => {
+    evidence.shift(test_index, bounds[i], bounds[i + 1], bounds[i + 2])
+  })
+
+  Timeline { segments: segments_between(shifts, history), shifts, penalty }
+}
+
+// BIC would charge 2 ln n, for a split's place and its new level. Across thousands of tests, that
+// lets through too many false shifts.
+fn default_penalty(usable_runs: Size) -> F64 {
+  if usable_runs == 0 { 0.0 } else { 3.0 * F64(usable_runs).ln() }
+}
+
+// Describes the split of the observations `start..end` at `cut`.
+fn Evidence.shift(self, test_index: Size, start: Int, cut: Int, end: Int) -> Shift {
+  Shift {
+    test_index,
+    signal: @signal,
+    run: @runs[cut],
+    improvement: @series.improvement(start, cut, end),
+  }
+}
+
+fn segments_between(shifts: [Shift], history: History) -> List<Segment> {
+  var segments = List<Segment>(), start = 0
+  for shift in shifts {
+    segments.push(history.segment(start, shift.run))
+    start = shift.run
+  }
+
+  segments.push(history.segment(start, history.outcomes.size))
+  segments
+}
