@@ -1,0 +1,51 @@
+use job::Matrix;
+use stet_flaky::{stet, BadMatrix, Outcome, Settings};
+
+#[test]
+fn only_the_tests_that_turned_flaky_are_split() {
+    let analysis = Matrix::simulated(40, 2000).analyze(&Settings::with_defaults()).unwrap();
+    for (test, tables) in analysis.tests.iter().enumerate() {
+        let shifts = &tables.failure_rate.shifts;
+        assert_eq!(shifts.len(), usize::from(test % 10 == 1), "test {test}");
+        assert!(shifts.iter().all(|shift| shift.run.abs_diff(800) < 30));
+    }
+}
+
+#[test]
+fn segments_cover_each_history_and_keep_its_failures() {
+    let matrix = Matrix::simulated(20, 500);
+    let settings = Settings { min_length: 7, penalty: Some(1.0) };
+    let analysis = matrix.analyze(&settings).unwrap();
+    for (tables, row) in analysis.tests.iter().zip(matrix.outcomes.chunks(500)) {
+        let (mut next, mut failures) = (0, 0);
+        for segment in &tables.failure_rate.segments {
+            assert_eq!(segment.start, next);
+            assert!(segment.passes + segment.failures >= 7);
+            next = segment.end;
+            failures += segment.failures;
+        }
+        assert_eq!(next, 500);
+        assert_eq!(failures, row.iter().filter(|outcome| **outcome == Outcome::Failed).count());
+    }
+}
+
+#[test]
+fn a_bad_matrix_is_refused_with_its_reason() {
+    let result = Matrix::simulated(1, 9).analyze(&Settings::with_defaults());
+    assert!(matches!(result, Err(stet::Error::Failed(BadMatrix::TooFewRuns))));
+}
+
+#[test]
+fn bad_settings_are_refused() {
+    let default = Settings::with_defaults;
+    for settings in [
+        Settings { min_length: 0, ..default() },
+        Settings { penalty: Some(-1.0), ..default() },
+        Settings { penalty: Some(f64::NAN), ..default() },
+    ] {
+        let Err(stet::Error::Call(error)) = Matrix::simulated(1, 50).analyze(&settings) else {
+            panic!("{settings:?} was accepted");
+        };
+        assert_eq!(error.kind, stet::ErrorKind::InvalidArgument);
+    }
+}
