@@ -17,3 +17,4 @@
 ## Other rules
 - The minimum length counts usable runs, so skipped runs don't help a period to reach it.
 - Skipped runs between two periods belong to the earlier segment.
+- A plausible range is worked out with the neighboring shifts held fixed. It includes the unusable runs just before a plausible cut, and isn't limited by the minimum length.

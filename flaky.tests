@@ -1,3 +1,4 @@
+import random
 import ./history { Segment }
 
 // Reads a row such as "..F-", which has two passes, a failure and a skipped run.
@@ -63,3 +64,28 @@ test "a matrix of the wrong shape is refused" {
 }
 
 expect analyze([], 1 << 50, eager).tests.is_empty()
+
+test "a shift's range takes in the skipped runs that hide it" {
+  text = ".".repeat(40) + "-----" + "F".repeat(40)
+  [shift] = failure_timeline(text, Settings {}).shifts else panic("expected one shift")
+  expect (shift.earliest, shift.run, shift.latest) == (40, 45, 45)
+}
+
+test "more confidence takes a wider range" {
+  text = ".".repeat(60) + "F..".repeat(30)
+  narrow = failure_timeline(text, Settings { confidence: 0.5 }).shifts[0]
+  wide = failure_timeline(text, Settings { confidence: 0.99 }).shifts[0]
+  expect wide.earliest < narrow.earliest <= 60 <= narrow.latest < wide.latest
+}
+
+test "95% ranges hold a true shift in failure rate at least that often, and are narrow" {
+  var rng = random.new(7)
+  outcomes = List.filled_by(200 * 600, i => {
+    if rng.chance(if i % 600 < 250 { 0.02 } else { 0.25 }) { Outcome.failed } else { :passed }
+  })
+
+  shifts = analyze(outcomes, 600, Settings {}).tests.flat_map(tables => tables.failure_rate.shifts)
+  expect shifts.count(shift => shift.earliest <= 250 <= shift.latest) >= 190
+  expect shifts.size <= 205
+  expect shifts.sum(shift => shift.latest - shift.earliest) < 60 * shifts.size
+}

@@ -28,3 +28,25 @@ fn end_period<M: Model>(edit bounds: List<Int>, end: Int, series: Series<M>, pen
 
   bounds.push(end)
 }
+
+// Returns the first and last cuts of `start..end` that fit nearly as well as `cut` does. They may
+// be closer to an end than the minimum length, since that limits the tables and not the truth.
+pub fn plausible_cuts<M: Model>(
+  series: Series<M>,
+  start: Int,
+  cut: Int,
+  end: Int,
+  confidence: F64,
+) -> (Int, Int) {
+  require start < cut < end
+
+  enough = series.improvement(start, cut, end) - allowed_shortfall(confidence)
+  var first = start + 1, last = end - 1
+  while first < cut and series.improvement(start, first, end) < enough { first += 1 }
+  while last > cut and series.improvement(start, last, end) < enough { last -= 1 }
+  (first, last)
+}
+
+// The true cut's improvement is within d of the best with a probability of about (1 - e^(-d/2))^2
+// (Siegmund, 1988). The usual chi-squared limit of 3.84 would make a 95% range too narrow.
+fn allowed_shortfall(confidence: F64) -> F64 { -2.0 * (-confidence.sqrt()).log1p() }

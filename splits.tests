@@ -21,3 +21,13 @@ test "with no penalty, a steady series still isn't split" {
   expect steady_bounds(Series(model, List.filled(200, each(0, 1))), 1, 0.0) == [0, 200]
   expect steady_bounds(Series(model, List.filled_by(8, i => i % 2)), 4, 0.0) == [0, 8]
 }
+
+expect allowed_shortfall(0.95).is_near(7.35, 0.01)
+
+test "a range reaches a cut that's too near the end to be chosen" {
+  model = Bernoulli(50)
+  series = Series(model, List.filled_by(50, i => Int(i >= 44)))
+  expect steady_bounds(series, 10, 10.0) == [0, 40, 50]
+  (first, last) = plausible_cuts(series, 0, 40, 50, 0.95)
+  expect first <= 40 and last >= 44
+}

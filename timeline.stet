@@ -6,6 +6,7 @@ import ./splits
 
 pub type MinLength = Size where it >= 1
 pub type Penalty = F64 where it.is_finite() and it >= 0.0
+pub type Confidence = F64 where 0.0 < it < 1.0
 
 pub data Settings {
   // The fewest usable runs on each side of a split.
@@ -13,6 +14,8 @@ pub data Settings {
   // What a split's improvement has to exceed. If it's none, a history with n usable runs gets
   // 3 ln n.
   penalty: Penalty? = none,
+  // About how often a plausible range should hold the true shift.
+  confidence: Confidence = 0.95,
 }
 
 // What shifted.
@@ -25,6 +28,10 @@ pub data Shift {
   signal: Signal,
   // The first run of the new segment.
   run: Size,
+  // The first run at which the new period might plausibly have begun.
+  earliest: Size,
+  // The last such run.
+  latest: Size,
   // Twice the log-likelihood that's gained by splitting the two segments here, over joining them.
   improvement: F64,
 }
@@ -63,7 +70,7 @@ fn divide<M: Model>(
   penalty = settings.penalty else default_penalty(evidence.runs.size)
   bounds = splits.steady_bounds(evidence.series, settings.min_length, penalty)
   shifts = List.filled_by(bounds.size - 2, i => {
-    evidence.shift(test_index, bounds[i], bounds[i + 1], bounds[i + 2])
+    evidence.shift(test_index, bounds[i], bounds[i + 1], bounds[i + 2], settings.confidence)
   })
 
   Timeline { segments: segments_between(shifts, history), shifts, penalty }
@@ -76,11 +83,22 @@ fn default_penalty(usable_runs: Size) -> F64 {
 }
 
 // Describes the split of the observations `start..end` at `cut`.
-fn Evidence.shift(self, test_index: Size, start: Int, cut: Int, end: Int) -> Shift {
+fn Evidence.shift(
+  self,
+  test_index: Size,
+  start: Int,
+  cut: Int,
+  end: Int,
+  confidence: F64,
+) -> Shift {
+  // The change may have come during the unusable runs just before an observation.
+  (first, last) = splits.plausible_cuts(@series, start, cut, end, confidence)
   Shift {
     test_index,
     signal: @signal,
     run: @runs[cut],
+    earliest: @runs[first - 1] + 1,
+    latest: @runs[last],
     improvement: @series.improvement(start, cut, end),
   }
 }

@@ -25,6 +25,9 @@ fn print_shifts(timeline: &Timeline) {
     for (shift, sides) in timeline.shifts.iter().zip(timeline.segments.windows(2)) {
         let [before, after] = [&sides[0], &sides[1]]
             .map(|side| format!("{} of {} failed", side.failures, side.passes + side.failures));
-        println!("test {} at run {}: {before} -> {after}", shift.test_index, shift.run);
+        println!(
+            "test {} at run {} ({} to {}): {before} -> {after}",
+            shift.test_index, shift.run, shift.earliest, shift.latest
+        );
     }
 }

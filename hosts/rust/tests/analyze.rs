@@ -8,13 +8,14 @@ fn only_the_tests_that_turned_flaky_are_split() {
         let shifts = &tables.failure_rate.shifts;
         assert_eq!(shifts.len(), usize::from(test % 10 == 1), "test {test}");
         assert!(shifts.iter().all(|shift| shift.run.abs_diff(800) < 30));
+        assert!(shifts.iter().all(|shift| (shift.earliest..=shift.latest).contains(&800)));
     }
 }
 
 #[test]
 fn segments_cover_each_history_and_keep_its_failures() {
     let matrix = Matrix::simulated(20, 500);
-    let settings = Settings { min_length: 7, penalty: Some(1.0) };
+    let settings = Settings { min_length: 7, penalty: Some(1.0), ..Settings::with_defaults() };
     let analysis = matrix.analyze(&settings).unwrap();
     for (tables, row) in analysis.tests.iter().zip(matrix.outcomes.chunks(500)) {
         let (mut next, mut failures) = (0, 0);
@@ -40,6 +41,7 @@ fn bad_settings_are_refused() {
     let default = Settings::with_defaults;
     for settings in [
         Settings { min_length: 0, ..default() },
+        Settings { confidence: 1.0, ..default() },
         Settings { penalty: Some(-1.0), ..default() },
         Settings { penalty: Some(f64::NAN), ..default() },
     ] {
