@@ -1,8 +1,8 @@
 // Finds when each test's failure rate shifted.
 
 import parallel
+import ./failures { LogTable }
 import ./history { History, Outcome }
-import ./series { Bernoulli }
 import ./timeline { Settings, Timeline }
 
 // One test's tables.
@@ -32,11 +32,11 @@ export fn analyze(outcomes: [Outcome], run_count: Size, settings: Settings) -> A
   if run_count < settings.min_length { fail :too_few_runs }
   if outcomes.size % run_count != 0 { fail :partial_row }
 
-  // With no rows, nothing bounds `run_count`, so it mustn't size the model's table.
-  model = Bernoulli(min(run_count, outcomes.size))
+  // With no rows, nothing bounds `run_count`, so it mustn't size the table.
+  logs = LogTable(min(run_count, outcomes.size))
   tests = parallel.filled_by(outcomes.size / run_count, index => {
     history = History { outcomes: outcomes.chunk(index, run_count) }
-    TestTables { failure_rate: timeline.by_failure_rate(index, history, model, settings) }
+    TestTables { failure_rate: timeline.by_failure_rate(index, history, logs, settings) }
   })
 
   Analysis { tests }

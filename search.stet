@@ -6,7 +6,7 @@
 // period might have, one of two rivals is as cheap. That's the DUST rule of Runge, Truong and
 // Querné. It leaves a few dozen starts, and never changes the least cost.
 
-import ./series { Model, Series }
+import ./series { Series }
 
 // A place where the last period might start. `paid` is the least cost of all that's before it,
 // with the penalty for splitting there.
@@ -17,7 +17,7 @@ const steps_per_pruning = 16
 
 // Returns the cuts, in order, that minimize the periods' costs plus `penalty` for each cut, among
 // those that leave at least `min_length` observations in each period.
-pub fn cheapest_cuts<M: Model>(series: Series<M>, min_length: Size, penalty: F64) -> List<Int> {
+pub fn cheapest_cuts<S: Series>(series: S, min_length: Size, penalty: F64) -> List<Int> {
   require min_length >= 1
 
   size = series.size()
@@ -42,7 +42,7 @@ pub fn cheapest_cuts<M: Model>(series: Series<M>, min_length: Size, penalty: F64
 }
 
 // Returns the least cost up to `end`, and the earliest start that has it.
-fn cheapest_start<M: Model>(starts: [Start], end: Int, series: Series<M>) -> (F64, Int) {
+fn cheapest_start<S: Series>(starts: [Start], end: Int, series: S) -> (F64, Int) {
   var least = F64.infinity(), best = 0
   for start in starts {
     cost = start.paid + series.cost(start.cut, end)
@@ -64,7 +64,7 @@ fn trace_back(last_start: [Int]) -> List<Int> {
 }
 
 // Drops starts that can never again be the only cheapest, whatever is observed later.
-fn prune<M: Model>(edit starts: List<Start>, newest: Start, series: Series<M>) {
+fn prune<S: Series>(edit starts: List<Start>, newest: Start, series: S) {
   var kept = 0
   for i in 0..starts.size {
     start = starts[i]
@@ -85,16 +85,16 @@ fn prune<M: Model>(edit starts: List<Start>, newest: Start, series: Series<M>) {
 //   than `older` where A(theta) > mean_before * theta + rate_before.
 // So A has to pass between two lines. There's only room for that on one side of their crossing, and
 // it does so if it dips below the first line on that side.
-fn beats_both<M: Model>(older: Start, start: Start, newer: Start, series: Series<M>) -> Bool {
+fn beats_both<S: Series>(older: Start, start: Start, newer: Start, series: S) -> Bool {
   mean_before = series.mean(older.cut, start.cut)
   mean_after = series.mean(start.cut, newer.cut)
-  rate_before = (start.paid - older.paid) / F64(start.cut - older.cut)
-  rate_after = (newer.paid - start.paid) / F64(newer.cut - start.cut)
+  rate_before = (start.paid - older.paid) / series.weight(older.cut, start.cut)
+  rate_after = (newer.paid - start.paid) / series.weight(start.cut, newer.cut)
   rise = mean_after - mean_before
   if rise == 0.0 { return rate_before < rate_after }
 
   // A is convex, so the best theta on that side is the best of all, or else the crossing itself.
   crossing = (rate_before - rate_after) / rise
-  if (mean_after - series.model.mean_at(crossing)) * rise > 0.0 { return true }
-  series.model.log_partition(crossing) - mean_after * crossing < rate_after
+  if (mean_after - series.mean_at(crossing)) * rise > 0.0 { return true }
+  series.log_partition(crossing) - mean_after * crossing < rate_after
 }

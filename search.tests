@@ -1,9 +1,9 @@
 import random
-import ./series { Bernoulli }
+import ./failures { Failures, LogTable }
 
 // The deviance of a stretch of passes and failures, straight from its likelihood.
-fn failure_cost(values: [Int]) -> F64 {
-  failures = F64(values.sum())
+fn failure_cost(values: [Bool]) -> F64 {
+  failures = F64(values.count(failed => failed))
   passes = F64(values.size) - failures
   var log_likelihood = 0.0
   if failures > 0.0 {
@@ -54,8 +54,8 @@ type Penalty = Int where 0 <= it <= 15
 type Period { length: Int, eighths: Int } where 1 <= length <= 60 and 0 <= eighths <= 8
 
 test "one clear change is found where it is" {
-  model = Bernoulli(100)
-  series = Series(model, List.filled_by(100, i => Int(i >= 37)))
+  logs = LogTable(100)
+  series = Failures(List.filled_by(100, i => i >= 37), logs)
   expect cheapest_cuts(series, 5, 10.0) == [37]
   expect cheapest_cuts(series, 40, 10.0) == [40]
   expect cheapest_cuts(series, 51, 10.0) == []
@@ -67,13 +67,13 @@ test "pruning keeps the least cost of failures" (
   penalty: Penalty,
   seed: u8,
 ) {
-  var rng = random.new(seed), values = List<Int>()
+  var rng = random.new(seed), values = List<Bool>()
   for period in periods {
-    for _ in 0..period.length { values.push(Int(rng.below(8) < period.eighths)) }
+    for _ in 0..period.length { values.push(rng.below(8) < period.eighths) }
   }
 
-  model = Bernoulli(values.size)
-  cuts = cheapest_cuts(Series(model, values), min_length, F64(penalty))
+  logs = LogTable(values.size)
+  cuts = cheapest_cuts(Failures(values, logs), min_length, F64(penalty))
   expect_cheapest(cuts, values.size, min_length, F64(penalty), (start, end) => {
     failure_cost(values[start..end])
   })
@@ -83,9 +83,9 @@ test "pruning keeps the least cost of failures" (
 test "pruning keeps the least cost of long series of failures" {
   var rng = random.new(each(0..12))
   rates = List.filled_by(6, _ => 0.25 * rng.float())
-  values = List.filled_by(900, i => Int(rng.chance(rates[i / 150])))
-  model = Bernoulli(values.size)
-  series = Series(model, values)
+  values = List.filled_by(900, i => rng.chance(rates[i / 150]))
+  logs = LogTable(values.size)
+  series = Failures(values, logs)
   (min_length, penalty) = (rng.between(1, 30), F64(rng.between(3, 12)))
   expect_cheapest(cheapest_cuts(series, min_length, penalty), 900, min_length, penalty, (a, b) => {
     series.cost(a, b)

@@ -1,10 +1,10 @@
 // Judges each split of a series against the two periods that it separates.
 
 import ./search
-import ./series { Model, Series }
+import ./series { Series }
 
 // Returns the bounds of a series' steady periods: 0, each cut that's kept, and the series' size.
-pub fn steady_bounds<M: Model>(series: Series<M>, min_length: Size, penalty: F64) -> List<Int> {
+pub fn steady_bounds<S: Series>(series: S, min_length: Size, penalty: F64) -> List<Int> {
   require min_length >= 1
 
   keep_worthwhile(series, search.cheapest_cuts(series, min_length, penalty), penalty)
@@ -12,7 +12,7 @@ pub fn steady_bounds<M: Model>(series: Series<M>, min_length: Size, penalty: F64
 
 // Drops each cut whose improvement doesn't exceed the penalty, and adds the series' two ends. The
 // search only proposes such a cut on a tie, or by rounding.
-fn keep_worthwhile<M: Model>(series: Series<M>, cuts: [Int], penalty: F64) -> List<Int> {
+fn keep_worthwhile<S: Series>(series: S, cuts: [Int], penalty: F64) -> List<Int> {
   var bounds: List<Int> = [0]
   for cut in cuts { end_period(edit bounds, cut, series, penalty) }
   end_period(edit bounds, series.size(), series, penalty)
@@ -20,7 +20,7 @@ fn keep_worthwhile<M: Model>(series: Series<M>, cuts: [Int], penalty: F64) -> Li
 }
 
 // Dropping a cut lengthens the period after the cut before it, so that one is judged again.
-fn end_period<M: Model>(edit bounds: List<Int>, end: Int, series: Series<M>, penalty: F64) {
+fn end_period<S: Series>(edit bounds: List<Int>, end: Int, series: S, penalty: F64) {
   while bounds.size >= 2 {
     if series.improvement(bounds[bounds.size - 2], bounds[bounds.size - 1], end) > penalty { break }
     bounds.truncate(bounds.size - 1)
@@ -31,8 +31,8 @@ fn end_period<M: Model>(edit bounds: List<Int>, end: Int, series: Series<M>, pen
 
 // Returns the first and last cuts of `start..end` that fit nearly as well as `cut` does. They may
 // be closer to an end than the minimum length, since that limits the tables and not the truth.
-pub fn plausible_cuts<M: Model>(
-  series: Series<M>,
+pub fn plausible_cuts<S: Series>(
+  series: S,
   start: Int,
   cut: Int,
   end: Int,

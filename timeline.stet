@@ -1,7 +1,8 @@
 // Turns the splits of a series back into runs, and fills one test's tables.
 
+import ./failures { Failures, LogTable }
 import ./history { History, Segment }
-import ./series { Bernoulli, Model, Series }
+import ./series { Series }
 import ./splits
 
 pub type MinLength = Size where it >= 1
@@ -48,23 +49,23 @@ pub data Timeline {
 
 // The runs that say something about a signal, and what they say: `series` has an observation for
 // each of `runs`.
-type Evidence<M: Model> { signal: Signal, runs: List<Int>, series: Series<M> }
+type Evidence<S: Series> { signal: Signal, runs: List<Int>, series: S }
 
 pub fn by_failure_rate(
   test_index: Size,
   history: History,
-  model: Bernoulli,
+  logs: LogTable,
   settings: Settings,
 ) -> Timeline {
   runs = history.decided_runs()
-  series = Series(model, runs.map(run => Int(history.outcomes[run] == :failed)))
+  series = Failures(runs.map(run => history.outcomes[run] == :failed), logs)
   divide(test_index, history, Evidence { signal: :failure_rate, runs, series }, settings)
 }
 
-fn divide<M: Model>(
+fn divide<S: Series>(
   test_index: Size,
   history: History,
-  evidence: Evidence<M>,
+  evidence: Evidence<S>,
   settings: Settings,
 ) -> Timeline {
   penalty = settings.penalty else default_penalty(evidence.runs.size)

@@ -1,0 +1,44 @@
+// Passes and failures, as independent trials with a steady failure rate in each period.
+
+import ./series { Series }
+
+// Holds x ln x for each count, which spares the search three logarithms for each cost.
+pub type LogTable { x_ln_x: List<F64> }
+
+// Makes a table for series of up to `max_size` observations.
+pub fn LogTable.new(max_size: Size) -> LogTable {
+  LogTable {
+    x_ln_x: List.filled_by(max_size + 1, x => if x == 0 { 0.0 } else { F64(x) * F64(x).ln() }),
+  }
+}
+
+// `totals[cut]` is the number of failures before that cut.
+pub type Failures { x_ln_x: [F64], totals: List<Int> } where totals.size >= 1
+
+pub fn Failures.new(failed: [Bool], logs: LogTable) -> Failures {
+  var totals = List.filled(failed.size + 1, 0)
+  for i, has_failed in failed { totals[i + 1] = totals[i] + Int(has_failed) }
+  Failures { x_ln_x: logs.x_ln_x, totals }
+}
+
+pub Failures is Series {
+  fn size(self) -> Size { @totals.size - 1 }
+  fn weight(self, start: Int, end: Int) -> F64 { F64(end - start) }
+
+  fn mean(self, start: Int, end: Int) -> F64 {
+    F64(@totals[end] - @totals[start]) / F64(end - start)
+  }
+
+  fn cost(self, start: Int, end: Int) -> F64 {
+    count = end - start
+    failures = @totals[end] - @totals[start]
+    2.0 * (@x_ln_x[count] - @x_ln_x[failures] - @x_ln_x[count - failures])
+  }
+
+  // This is 2 ln(1 + e^(theta / 2)), written so that it can't overflow.
+  fn log_partition(self, theta: F64) -> F64 {
+    max(theta, 0.0) + 2.0 * (-0.5 * theta.abs()).exp().log1p()
+  }
+
+  fn mean_at(self, theta: F64) -> F64 { 1.0 / (1.0 + (-0.5 * theta).exp()) }
+}
