@@ -1,5 +1,6 @@
 import random
 import ./failures { Failures, LogTable }
+import ./timings { Timings }
 
 // The deviance of a stretch of passes and failures, straight from its likelihood.
 fn failure_cost(values: [Bool]) -> F64 {
@@ -87,6 +88,37 @@ test "pruning keeps the least cost of long series of failures" {
   logs = LogTable(values.size)
   series = Failures(values, logs)
   (min_length, penalty) = (rng.between(1, 30), F64(rng.between(3, 12)))
+  expect_cheapest(cheapest_cuts(series, min_length, penalty), 900, min_length, penalty, (a, b) => {
+    series.cost(a, b)
+  })
+}
+
+test "pruning keeps the least cost of durations" (
+  periods: [Period; 4],
+  min_length: MinLength,
+  penalty: Penalty,
+  seed: u8,
+) {
+  // Whole seconds make for many ties.
+  var rng = random.new(seed), durations = List<F64>()
+  for period in periods {
+    for _ in 0..period.length {
+      durations.push(F64(10 + period.eighths + rng.below(seed % 5 + 1)))
+    }
+  }
+
+  series = Timings(durations, 0.001, min_length)
+  cuts = cheapest_cuts(series, min_length, F64(penalty))
+  expect_cheapest(cuts, durations.size, min_length, F64(penalty), (a, b) => series.cost(a, b))
+}
+
+test "pruning keeps the least cost of long series that drift and grow noisier" {
+  var rng = random.new(each(0..12))
+  drift = 0.001 * rng.float()
+  durations =
+    List.filled_by(900, i => (drift * F64(i) + F64(100 + i) / 2000.0 * rng.normal()).exp())
+  (min_length, penalty) = (rng.between(1, 30), F64(rng.between(3, 20)))
+  series = Timings(durations, 0.001, min_length)
   expect_cheapest(cheapest_cuts(series, min_length, penalty), 900, min_length, penalty, (a, b) => {
     series.cost(a, b)
   })

@@ -1,0 +1,136 @@
+// Durations, as normal noise around a steady logarithm in each period.
+//
+// Real durations have spikes, are rounded by a clock, and are noisier in some years than in others.
+// None of those is a shift, so each duration is judged against the ones around it.
+
+import sorted
+import ./series { Series }
+
+// Durations are taken to vary by at least 1%, so that constant ones aren't infinitely precise.
+const min_noise = 0.01
+
+// A duration that's more standard deviations than this from the median around it is a spike, and
+// counts as that median. If it were only clipped, a burst of spikes would still add up to a shift.
+const max_deviations = 3.0
+
+// The most durations on each side of a run that go into that median.
+const max_reach = 15
+
+// Noise is measured in blocks of at least this many runs.
+const block_size = 48
+
+// Logarithms and weights are rounded to whole numbers of these units, which keeps their running
+// totals exact, so that stretches with equal durations have equal means.
+const level_unit = 1.0 / 1024.0
+const weight_unit = 1.0 / 1024.0
+
+// The sums of the weights, and of the weighted logarithms, of the durations before a cut.
+type Totals { weight: F64, level: F64 }
+
+pub type Timings { totals: List<Totals> } where totals.size >= 1
+
+// `durations` are finite and not negative. One that's shorter than the clock's `tick` counts as a
+// tick. A burst of fewer than `min_length` durations can't be a period, so it's treated as a spike.
+pub fn Timings.new(durations: [F64], tick: F64, min_length: Size) -> Timings {
+  require min_length >= 1
+
+  levels = durations.map(duration => max(duration, tick).ln())
+  medians = running_medians(levels, min(min_length - 1, max_reach))
+  overall_noise = max(noise_of(levels), min_noise)
+  noises = local_noises(levels)
+  tick_level = tick.ln()
+
+  var totals = List.filled(levels.size + 1, Totals { weight: 0.0, level: 0.0 })
+  for i, level in levels {
+    // A duration that's rounded up one time and down the next varies by up to half a tick.
+    usual_noise = max(overall_noise, 0.5 * (tick_level - medians[i]).exp())
+    noise = max(usual_noise, noises[i])
+
+    // Local noise has no say here. Spikes would then be kept where they happen to be many, and
+    // dropped elsewhere, and the difference would look like a shift.
+    is_spike = (level - medians[i]).abs() > max_deviations * usual_noise
+
+    // Measuring from the first median keeps the totals small, and changes no improvement.
+    relative = (if is_spike { medians[i] } else { level }) - medians[0]
+    weight = (1.0 / (noise * noise * weight_unit)).ceil() * weight_unit
+    totals[i + 1] = Totals {
+      weight: totals[i].weight + weight,
+      level: totals[i].level + weight * (relative / level_unit).round() * level_unit,
+    }
+  }
+
+  Timings { totals }
+}
+
+pub Timings is Series {
+  fn size(self) -> Size { @totals.size - 1 }
+  fn weight(self, start: Int, end: Int) -> F64 { @totals[end].weight - @totals[start].weight }
+
+  fn mean(self, start: Int, end: Int) -> F64 {
+    (@totals[end].level - @totals[start].level) / @weight(start, end)
+  }
+
+  fn cost(self, start: Int, end: Int) -> F64 {
+    sum = @totals[end].level - @totals[start].level
+    -sum * sum / @weight(start, end)
+  }
+
+  fn log_partition(self, theta: F64) -> F64 { 0.25 * theta * theta }
+  fn mean_at(self, theta: F64) -> F64 { 0.5 * theta }
+}
+
+// Returns the median of each value and the `reach` values on each side of it. Near an end the
+// window stays whole, and stops moving.
+fn running_medians(values: [F64], reach: Size) -> List<F64> {
+  width = min(2 * reach + 1, values.size)
+  var window = values[..width].sorted(), next = width
+  List.filled_by(values.size, i => {
+    if i > reach and next < values.size {
+      replace_in_order(edit window, values[next - width], values[next])
+      next += 1
+    }
+
+    window[width / 2]
+  })
+}
+
+fn replace_in_order(edit window: [F64], leaving: F64, arriving: F64) {
+  var at = window.count(value => value < leaving)
+  while at > 0 and window[at - 1] > arriving {
+    window[at] = window[at - 1]
+    at -= 1
+  }
+
+  while at + 1 < window.size and window[at + 1] < arriving {
+    window[at] = window[at + 1]
+    at += 1
+  }
+
+  window[at] = arriving
+}
+
+// Estimates each level's standard deviation. Noise may set in anywhere in a block, so a block takes
+// the greatest of its own and its neighbors'.
+fn local_noises(levels: [F64]) -> List<F64> {
+  last = max(levels.size / block_size - 1, 0)  // This block also takes the runs that are left over.
+  measured = List.filled_by(last + 1, block => {
+    rest = levels[block * block_size..]
+    noise_of(if block == last { rest } else { rest[..block_size] })
+  })
+
+  List.filled_by(levels.size, i => {
+    block = min(i / block_size, last)
+    max(measured[block], max(measured[max(block - 1, 0)], measured[min(block + 1, last)]))
+  })
+}
+
+// Measures noise by the steps from one level to the next, which a shift barely affects. In normal
+// noise, four steps in five are under 1.812 standard deviations. The median step would overlook a
+// second, slower mode that a third of the runs fall into.
+fn noise_of(levels: [F64]) -> F64 {
+  if levels.size < 2 { return 0.0 }
+  var steps = List.filled_by(levels.size - 1, i => (levels[i + 1] - levels[i]).abs())
+  rank = (steps.size - 1) * 4 / 5
+  sorted.select_nth(edit steps, rank, (a, b) => a < b)
+  steps[rank] / 1.812
+}

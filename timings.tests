@@ -1,0 +1,77 @@
+import random
+import ./splits
+
+// Returns the cuts that the default settings find.
+fn cuts_of(durations: [F64]) -> List<Int> {
+  bounds = splits.steady_bounds(Timings(durations, 0.001, 10), 10, 3.0 * F64(durations.size).ln())
+  bounds[1..bounds.size - 1]
+}
+
+test "running medians match sorting each window" (numbers: List<u8>, size: u8) {
+  values = numbers.map(n => F64(n % 16))
+  reach = Int(size % 5)
+  width = min(2 * reach + 1, values.size)
+  expect running_medians(values, reach) == List.filled_by(values.size, i => {
+    start = (i - reach).clamp(0, values.size - width)
+    values[start..start + width].sorted()[width / 2]
+  })
+}
+
+test "noise is measured well, even across a shift" {
+  var rng = random.new(1)
+  levels = List.filled_by(4000, i => F64(i / 1000) + 0.1 * rng.normal())
+  expect noise_of(levels).is_near(0.1, 0.005)
+}
+
+test "a split's improvement in timing is its squared z score" {
+  // These have the least noise, 1%, and the logarithms differ by 1/8.
+  series = Timings(List.filled(20, 2.0) + List.filled(30, 2.0 * 0.125.exp()), 0.001, 10)
+  z = 0.125 / (0.01 * (1.0 / 20.0 + 1.0 / 30.0).sqrt())
+  expect series.improvement(0, 20, 50).is_near(z * z, 0.001)
+}
+
+test "a slowdown of the minimum length is found, and a shorter one is a spike" {
+  start = each(0, 40, 90)
+  slow_for = each(9, 10)
+  cuts = cuts_of(List.filled_by(100, i => if start <= i < start + slow_for { 5.0 } else { 1.0 }))
+  if slow_for == 10 {
+    expect cuts == [start, start + 10].filter(cut => 0 < cut < 100)
+  } else {
+    expect cuts == []
+  }
+}
+
+type Nuisance = timeouts | many_timeouts | two_modes | noise_sets_in | rounded_to_ticks | all_zero
+
+test "untidy durations with no shift aren't split" {
+  nuisance = each(Nuisance.all)
+  var rng = random.new(each(0..5))
+  durations = List.filled_by(3000, i => {
+    usual = (0.05 * rng.normal()).exp()
+    match nuisance {
+      :timeouts => if rng.chance(0.03) { 600.0 } else { usual }
+      :many_timeouts => if rng.chance(0.11) { 600.0 } else { usual }
+      :two_modes => if rng.chance(0.3) { 20.0 * usual } else { usual }
+      :noise_sets_in => if i < 2200 { usual } else { (0.5 * rng.normal()).exp() }
+      :rounded_to_ticks => (2.3 * usual).round() * 0.001
+      :all_zero => 0.0
+    }
+  })
+
+  expect cuts_of(durations) == []
+}
+
+test "a 10% slowdown is found among timeouts" {
+  var rng = random.new(each(0..5))
+  durations = List.filled_by(2000, i => {
+    if rng.chance(0.03) { return 600.0 }
+    (0.05 * rng.normal()).exp() * if i < 700 { 1.0 } else { 1.1 }
+  })
+
+  [cut] = cuts_of(durations) else panic("expected one cut")
+  expect (cut - 700).abs() <= 10
+}
+
+test "the least and greatest durations can be told apart" {
+  expect cuts_of(List.filled(20, 0.0) + List.filled(20, F64.max_value())) == [20]
+}
