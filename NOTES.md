@@ -18,3 +18,7 @@
 - The minimum length counts usable runs, so skipped runs don't help a period to reach it.
 - Skipped runs between two periods belong to the earlier segment.
 - A plausible range is worked out with the neighboring shifts held fixed. It includes the unusable runs just before a plausible cut, and isn't limited by the minimum length.
+- A run is usable for failure rate if it passed or failed, and for timing if it passed and has a duration. Unusable runs are treated like skipped ones.
+- Timing is compared by ratio, and is taken to vary by at least 1% and by at least half a clock tick. A duration under one tick counts as a tick.
+- A duration far from those around it is a spike, and moves no shift. So is a burst that's shorter than the minimum length, or than 16 runs if that's less. Segment medians still include spikes.
+- A change in how much durations vary isn't a shift.

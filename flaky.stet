@@ -1,12 +1,12 @@
-// Finds when each test's failure rate shifted.
+// Finds when each test's failure rate or timing shifted.
 
 import parallel
 import ./failures { LogTable }
 import ./history { History, Outcome }
 import ./timeline { Settings, Timeline }
 
-// One test's tables.
-pub data TestTables { failure_rate: Timeline }
+// One test's history, divided once by each signal.
+pub data TestTables { failure_rate: Timeline, timing: Timeline }
 
 pub data Analysis {
   // The tables for each row of the matrix.
@@ -14,29 +14,55 @@ pub data Analysis {
 }
 
 // Why a matrix was refused.
-pub type BadMatrix = too_few_runs | partial_row
+pub type BadMatrix =
+  | too_few_runs
+  | partial_row
+  | sizes_differ
+  | bad_duration(test_index: Size, run: Size)
 
 BadMatrix is Shown {
   fn text(self) -> Text {
     match self {
       :too_few_runs => "there are fewer runs than a segment's minimum length"
       :partial_row => "the number of outcomes isn't a multiple of the number of runs"
+      :sizes_differ => "there aren't as many durations as outcomes"
+      :bad_duration(test_index, run) => {
+        "test {test_index} passed run {run} with a negative or infinite duration"
+      }
     }
   }
 }
 
-// Divides each test's history into steady periods. The matrix has a row of `run_count` runs for
-// each test, oldest first, so a test's run is at `test_index * run_count + run`.
-export fn analyze(outcomes: [Outcome], run_count: Size, settings: Settings) -> Analysis
-    fails BadMatrix {
+// Divides each test's history into steady periods. Both slices have a row of `run_count` runs for
+// each test, oldest first, so a test's run is at `test_index * run_count + run`. Only a pass's
+// duration is read, and it's NaN if it wasn't measured.
+export fn analyze(
+  outcomes: [Outcome],
+  durations: [F64],
+  run_count: Size,
+  settings: Settings,
+) -> Analysis fails BadMatrix {
   if run_count < settings.min_length { fail :too_few_runs }
   if outcomes.size % run_count != 0 { fail :partial_row }
+  if durations.size != outcomes.size { fail :sizes_differ }
+  for at, duration in durations {
+    if outcomes[at] == :passed and (duration < 0.0 or duration == F64.infinity()) {
+      fail :bad_duration(test_index: at / run_count, run: at % run_count)
+    }
+  }
 
   // With no rows, nothing bounds `run_count`, so it mustn't size the table.
   logs = LogTable(min(run_count, outcomes.size))
   tests = parallel.filled_by(outcomes.size / run_count, index => {
-    history = History { outcomes: outcomes.chunk(index, run_count) }
-    TestTables { failure_rate: timeline.by_failure_rate(index, history, logs, settings) }
+    history = History {
+      outcomes: outcomes.chunk(index, run_count),
+      durations: durations.chunk(index, run_count),
+    }
+
+    TestTables {
+      failure_rate: timeline.by_failure_rate(index, history, logs, settings),
+      timing: timeline.by_timing(index, history, settings),
+    }
   })
 
   Analysis { tests }

@@ -1,5 +1,6 @@
 import random
 import ./history { Segment }
+import ./timeline { Signal }
 
 // Reads a row such as "..F-", which has two passes, a failure and a skipped run.
 fn row(text: Str) -> List<Outcome> {
@@ -10,29 +11,33 @@ fn row(text: Str) -> List<Outcome> {
   })
 }
 
+fn analyze_untimed(outcomes: [Outcome], run_count: Size, settings: Settings) -> Analysis {
+  analyze(outcomes, List.filled(outcomes.size, F64.nan()), run_count, settings)
+}
+
 fn failure_timeline(text: Str, settings: Settings) -> Timeline {
-  analyze(row(text), text.size, settings).tests[0].failure_rate
+  analyze_untimed(row(text), text.size, settings).tests[0].failure_rate
 }
 
 fn spans(found: Timeline) -> List<(Int, Int)> {
   found.segments.map(segment => (segment.start, segment.end))
 }
 
+fn counts(segment: Segment) -> (Int, Int, Int) { (segment.passes, segment.failures, segment.skips) }
+
 const eager = Settings { min_length: 3, penalty: 4.0 }
 
 test "a test that turns flaky gets two segments" {
   found = failure_timeline("..-.......FF.FF-FF", eager)
-  expect found.segments == [
-    Segment { start: 0, end: 10, passes: 9, failures: 0, skips: 1, failure_rate: 0.0 },
-    Segment { start: 10, end: 18, passes: 1, failures: 6, skips: 1, failure_rate: 6.0 / 7.0 },
-  ]
-
+  expect spans(found) == [(0, 10), (10, 18)]
+  expect found.segments.map(counts) == [(9, 0, 1), (1, 6, 1)]
+  expect found.segments.map(segment => segment.failure_rate) == [0.0, 6.0 / 7.0]
   expect found.shifts.map(shift => shift.run) == [10]
   expect found.shifts[0].improvement.is_near(15.428, 0.001)
 }
 
 test "each row is a test of its own" {
-  found = analyze(row("........" + "....FFFF" + "FFF....."), 8, eager)
+  found = analyze_untimed(row("........" + "....FFFF" + "FFF....."), 8, eager)
   shifts = found.tests.flat_map(tables => tables.failure_rate.shifts)
   expect shifts.map(shift => (shift.test_index, shift.run)) == [(1, 4), (2, 3)]
 }
@@ -49,8 +54,18 @@ test "skipped runs don't count toward the minimum length" {
 
 test "a test that never ran has one segment, with no rate" {
   found = failure_timeline("----", Settings { min_length: 3 })
-  expect found.segments
-    == [Segment { start: 0, end: 4, passes: 0, failures: 0, skips: 4, failure_rate: none }]
+  expect found.segments == [
+    Segment {
+      start: 0,
+      end: 4,
+      passes: 0,
+      failures: 0,
+      skips: 4,
+      failure_rate: none,
+      timed_passes: 0,
+      median_duration: none,
+    },
+  ]
 }
 
 test "the default penalty counts only usable runs" {
@@ -58,12 +73,13 @@ test "the default penalty counts only usable runs" {
 }
 
 test "a matrix of the wrong shape is refused" {
-  expect analyze(row(".."), 2, eager) fails :too_few_runs
-  expect analyze([], 0, eager) fails :too_few_runs
-  expect analyze(row("......."), 3, eager) fails :partial_row
+  expect analyze_untimed(row(".."), 2, eager) fails :too_few_runs
+  expect analyze_untimed([], 0, eager) fails :too_few_runs
+  expect analyze_untimed(row("......."), 3, eager) fails :partial_row
+  expect analyze(row("..."), [1.0, 1.0], 3, eager) fails :sizes_differ
 }
 
-expect analyze([], 1 << 50, eager).tests.is_empty()
+expect analyze_untimed([], 1 << 50, eager).tests.is_empty()
 
 test "a shift's range takes in the skipped runs that hide it" {
   text = ".".repeat(40) + "-----" + "F".repeat(40)
@@ -84,8 +100,43 @@ test "95% ranges hold a true shift in failure rate at least that often, and are 
     if rng.chance(if i % 600 < 250 { 0.02 } else { 0.25 }) { Outcome.failed } else { :passed }
   })
 
-  shifts = analyze(outcomes, 600, Settings {}).tests.flat_map(tables => tables.failure_rate.shifts)
+  shifts =
+    analyze_untimed(outcomes, 600, Settings {}).tests.flat_map(tables => tables.failure_rate.shifts)
   expect shifts.count(shift => shift.earliest <= 250 <= shift.latest) >= 190
   expect shifts.size <= 205
   expect shifts.sum(shift => shift.latest - shift.earliest) < 60 * shifts.size
+}
+
+test "a slowdown divides only the timing table" {
+  outcomes = row(".....F.." + "-.......")
+  durations = List.filled_by(16, i => if i < 8 { 2.0 } else { 3.0 })
+  tables = analyze(outcomes, durations, 16, eager).tests[0]
+  expect spans(tables.failure_rate) == [(0, 16)]
+  expect spans(tables.timing) == [(0, 9), (9, 16)]
+  expect tables.timing.segments.map(counts) == [(7, 1, 1), (7, 0, 0)]
+  expect tables.timing.segments.map(segment => segment.median_duration) == [2.0, 3.0]
+  expect tables.timing.shifts.map(shift => (shift.signal, shift.earliest, shift.latest))
+    == [(Signal.timing, 8, 9)]
+}
+
+test "failures that time out aren't a shift in timing" {
+  durations = List.filled_by(16, i => if i < 8 { 2.0 } else { 600.0 })
+  tables = analyze(row("........FFFF----"), durations, 16, eager).tests[0]
+  expect spans(tables.failure_rate) == [(0, 8), (8, 16)]
+  expect spans(tables.timing) == [(0, 16)]
+  expect tables.timing.segments[0].median_duration == 2.0
+}
+
+test "a pass with no duration still counts as a pass" {
+  [segment] = analyze(row("..."), [1.0, F64.nan(), 2.0], 3, eager).tests[0].timing.segments
+    else panic("expected one segment")
+  expect (segment.passes, segment.timed_passes) == (3, 2)
+  expect segment.median_duration == 1.5
+}
+
+test "an impossible duration is refused, unless it's never read" {
+  bad = each(-1.0, F64.infinity(), -F64.infinity())
+  durations = [1.0, 1.0, 1.0, 1.0, 1.0, bad]
+  expect analyze(row("......"), durations, 3, eager) fails :bad_duration(test_index: 1, run: 2)
+  expect analyze(row(each(".....-", ".....F")), durations, 3, eager).tests.size == 2
 }

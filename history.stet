@@ -1,5 +1,7 @@
 // One test's results, and the rows of its segment tables.
 
+import sorted
+
 // What happened to one test in one run. Use `skipped` too where the test didn't exist.
 pub type Outcome = passed | failed | skipped
 
@@ -14,9 +16,29 @@ pub data Segment {
   skips: Size,
   // The share of its passes and failures that are failures, unless it has neither.
   failure_rate: F64?,
+  // How many of its passes have a duration.
+  timed_passes: Size,
+  // The median of those durations, if there are any.
+  median_duration: F64?,
 }
 
-pub data History { outcomes: [Outcome] }
+// A duration is NaN if it wasn't measured.
+pub data History { outcomes: [Outcome], durations: [F64] } where outcomes.size == durations.size
+
+// A failure may stop early or time out, so only a pass's duration says how long the test takes.
+pub fn History.is_timed(self, run: Int) -> Bool {
+  @outcomes[run] == :passed and not @durations[run].is_nan()
+}
+
+// Returns the passes in `start..end` that have a duration, in order.
+pub fn History.timed_runs(self, start: Size, end: Size) -> List<Int> {
+  var runs = List<Int>()
+  for run in start..end {
+    if @is_timed(run) { runs.push(run) }
+  }
+
+  runs
+}
 
 // Returns the runs that passed or failed, in order.
 pub fn History.decided_runs(self) -> List<Int> {
@@ -36,5 +58,15 @@ pub fn History.segment(self, start: Size, end: Size) -> Segment {
   failures = outcomes.count(outcome => outcome == :failed)
   skips = outcomes.count(outcome => outcome == :skipped)
   failure_rate = if passes + failures > 0 { F64(failures) / F64(passes + failures) } else { none }
-  Segment { start, end, passes, failures, skips, failure_rate }
+  durations = @timed_runs(start, end).map(run => @durations[run])
+  Segment {
+    start,
+    end,
+    passes,
+    failures,
+    skips,
+    failure_rate,
+    timed_passes: durations.size,
+    median_duration: sorted.quantiles(durations, [0.5]).map(medians => medians[0]),
+  }
 }

@@ -4,10 +4,12 @@ import ./failures { Failures, LogTable }
 import ./history { History, Segment }
 import ./series { Series }
 import ./splits
+import ./timings { Timings }
 
 pub type MinLength = Size where it >= 1
 pub type Penalty = F64 where it.is_finite() and it >= 0.0
 pub type Confidence = F64 where 0.0 < it < 1.0
+pub type Tick = F64 where it.is_finite() and it > 0.0
 
 pub data Settings {
   // The fewest usable runs on each side of a split.
@@ -17,10 +19,13 @@ pub data Settings {
   penalty: Penalty? = none,
   // About how often a plausible range should hold the true shift.
   confidence: Confidence = 0.95,
+  // The step that durations were rounded to, in their own unit. The default suits seconds that
+  // were measured to the millisecond.
+  clock_tick: Tick = 0.001,
 }
 
 // What shifted.
-pub type Signal = failure_rate
+pub type Signal = failure_rate | timing
 
 // The change from one segment to the next.
 pub data Shift {
@@ -60,6 +65,13 @@ pub fn by_failure_rate(
   runs = history.decided_runs()
   series = Failures(runs.map(run => history.outcomes[run] == :failed), logs)
   divide(test_index, history, Evidence { signal: :failure_rate, runs, series }, settings)
+}
+
+pub fn by_timing(test_index: Size, history: History, settings: Settings) -> Timeline {
+  runs = history.timed_runs(0, history.outcomes.size)
+  series =
+    Timings(runs.map(run => history.durations[run]), settings.clock_tick, settings.min_length)
+  divide(test_index, history, Evidence { signal: :timing, runs, series }, settings)
 }
 
 fn divide<S: Series>(

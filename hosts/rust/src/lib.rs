@@ -4,15 +4,17 @@ use stet_flaky::{stet, Analysis, BadMatrix, Outcome, Settings};
 /// A row for each test, and a column for each run.
 pub struct Matrix {
     pub outcomes: Vec<Outcome>,
+    pub durations: Vec<f64>,
     pub run_count: usize,
 }
 
 impl Matrix {
     /// Makes a suite in which every tenth test, from test 1, turns flaky at 40% of its history.
-    /// Others always pass, or fail at a steady rate. One run in twenty is skipped.
+    /// Every tenth from test 2 slows down at 70%. Others always pass, or fail at a steady rate.
+    /// One run in twenty is skipped.
     pub fn simulated(test_count: usize, run_count: usize) -> Matrix {
         let mut random = Random(1);
-        let mut matrix = Matrix { outcomes: Vec::new(), run_count };
+        let mut matrix = Matrix { outcomes: Vec::new(), durations: Vec::new(), run_count };
         for test in 0..test_count {
             for run in 0..run_count {
                 let failure_rate = match test % 10 {
@@ -27,13 +29,17 @@ impl Matrix {
                 } else {
                     Outcome::Passed
                 });
+
+                let has_slowed = test % 10 == 2 && run >= run_count * 7 / 10;
+                let seconds = if has_slowed { 2.4 } else { 2.0 };
+                matrix.durations.push(seconds * (0.8 + 0.2 * (random.unit() + random.unit())));
             }
         }
         matrix
     }
 
     pub fn analyze(&self, settings: &Settings) -> Result<Analysis, stet::Error<BadMatrix>> {
-        stet_flaky::analyze(&self.outcomes, self.run_count, settings)
+        stet_flaky::analyze(&self.outcomes, &self.durations, self.run_count, settings)
     }
 }
 

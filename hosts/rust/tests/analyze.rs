@@ -13,6 +13,16 @@ fn only_the_tests_that_turned_flaky_are_split() {
 }
 
 #[test]
+fn only_the_tests_that_slowed_down_are_split() {
+    let analysis = Matrix::simulated(40, 2000).analyze(&Settings::with_defaults()).unwrap();
+    for (test, tables) in analysis.tests.iter().enumerate() {
+        let shifts = &tables.timing.shifts;
+        assert_eq!(shifts.len(), usize::from(test % 10 == 2), "test {test}");
+        assert!(shifts.iter().all(|shift| shift.run.abs_diff(1400) < 10));
+    }
+}
+
+#[test]
 fn segments_cover_each_history_and_keep_its_failures() {
     let matrix = Matrix::simulated(20, 500);
     let settings = Settings { min_length: 7, penalty: Some(1.0), ..Settings::with_defaults() };
@@ -34,6 +44,11 @@ fn segments_cover_each_history_and_keep_its_failures() {
 fn a_bad_matrix_is_refused_with_its_reason() {
     let result = Matrix::simulated(1, 9).analyze(&Settings::with_defaults());
     assert!(matches!(result, Err(stet::Error::Failed(BadMatrix::TooFewRuns))));
+
+    let mut matrix = Matrix::simulated(2, 10);
+    (matrix.outcomes[13], matrix.durations[13]) = (Outcome::Passed, -1.0);
+    let error = matrix.analyze(&Settings::with_defaults()).unwrap_err();
+    assert_eq!(error.to_string(), "test 1 passed run 3 with a negative or infinite duration");
 }
 
 #[test]
@@ -41,6 +56,7 @@ fn bad_settings_are_refused() {
     let default = Settings::with_defaults;
     for settings in [
         Settings { min_length: 0, ..default() },
+        Settings { clock_tick: 0.0, ..default() },
         Settings { confidence: 1.0, ..default() },
         Settings { penalty: Some(-1.0), ..default() },
         Settings { penalty: Some(f64::NAN), ..default() },
