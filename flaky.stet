@@ -1,7 +1,8 @@
-// Finds when each test's failure rate or timing shifted.
+// Finds when each test's failure rate or timing shifted, and which tests shifted together.
 
 import parallel
 import ./failures { LogTable }
+import ./groups { Group, group_shifts }
 import ./history { History, Outcome }
 import ./timeline { Settings, Timeline }
 
@@ -11,6 +12,8 @@ pub data TestTables { failure_rate: Timeline, timing: Timeline }
 pub data Analysis {
   // The tables for each row of the matrix.
   tests: List<TestTables>,
+  // The shifts that coincide, of either signal, in order of time.
+  groups: List<Group>,
 }
 
 // Why a matrix was refused.
@@ -65,5 +68,6 @@ export fn analyze(
     }
   })
 
-  Analysis { tests }
+  shifts = tests.flat_map(tables => tables.failure_rate.shifts + tables.timing.shifts)
+  Analysis { tests, groups: group_shifts(shifts) }
 }

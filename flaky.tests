@@ -140,3 +140,12 @@ test "an impossible duration is refused, unless it's never read" {
   expect analyze(row("......"), durations, 3, eager) fails :bad_duration(test_index: 1, run: 2)
   expect analyze(row(each(".....-", ".....F")), durations, 3, eager).tests.size == 2
 }
+
+test "a test that turns flaky is grouped with one that slows down at the same run" {
+  outcomes = row("......FFFFFF" + "............" + "............")
+  durations = List.filled(30, 1.0) + List.filled(6, 2.0)
+  [group] = analyze(outcomes, durations, 12, eager).groups else panic("expected one group")
+  expect (group.earliest, group.latest) == (6, 6)
+  expect group.shifts.map(shift => (shift.test_index, shift.signal))
+    == [(0, Signal.failure_rate), (2, Signal.timing)]
+}

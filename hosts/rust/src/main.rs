@@ -19,6 +19,12 @@ fn main() -> Result<(), Box<dyn Error>> {
         print_shifts(&tables.failure_rate);
         print_shifts(&tables.timing);
     }
+    for group in &analysis.groups {
+        println!(
+            "runs {} to {}: tests {:?} changed together",
+            group.earliest, group.latest, group.tests
+        );
+    }
     Ok(())
 }
 

@@ -23,6 +23,17 @@ fn only_the_tests_that_slowed_down_are_split() {
 }
 
 #[test]
+fn tests_that_changed_together_are_grouped() {
+    let analysis = Matrix::simulated(40, 2000).analyze(&Settings::with_defaults()).unwrap();
+    let tests: Vec<_> = analysis.groups.iter().map(|group| &group.tests[..]).collect();
+    assert_eq!(tests, [[1, 11, 21, 31], [2, 12, 22, 32]]);
+
+    let slowdowns: Vec<_> =
+        analysis.tests.iter().flat_map(|tables| tables.timing.shifts.clone()).collect();
+    assert_eq!(stet_flaky::group_shifts(&slowdowns).unwrap(), analysis.groups[1..]);
+}
+
+#[test]
 fn segments_cover_each_history_and_keep_its_failures() {
     let matrix = Matrix::simulated(20, 500);
     let settings = Settings { min_length: 7, penalty: Some(1.0), ..Settings::with_defaults() };

@@ -1,0 +1,75 @@
+fn shift_of(test_index: Size, earliest: Size, latest: Size) -> Shift {
+  Shift { test_index, signal: :failure_rate, run: earliest, earliest, latest, improvement: 1.0 }
+}
+
+// Groups one range for each test.
+fn tests_grouped(ranges: [(Size, Size)]) -> List<List<Size>> {
+  shifts = List.filled_by(ranges.size, i => shift_of(i, ranges[i].0, ranges[i].1))
+  group_shifts(shifts).map(group => group.tests)
+}
+
+test "a group's range is what its members share" {
+  shifts = [shift_of(7, 10, 30), shift_of(3, 18, 22), shift_of(5, 20, 40), shift_of(1, 50, 60)]
+  expect group_shifts(shifts) == [
+    Group { earliest: 20, latest: 22, tests: [3, 5, 7], shifts: [shifts[1], shifts[2], shifts[0]] },
+  ]
+}
+
+test "ranges coincide if they share a run, and not if they only touch" {
+  expect tests_grouped([(0, 5), (5, 9)]) == [[0, 1]]
+  expect tests_grouped([(0, 4), (5, 9)]) == []
+}
+
+test "a vague shift joins the larger event, and doesn't link it to another" {
+  expect tests_grouped([(0, 99), (10, 10), (10, 11), (80, 80), (80, 81), (79, 80)])
+    == [[1, 2], [0, 3, 4, 5]]
+}
+
+test "a test doesn't form a group with itself" {
+  slowdown = Shift { ..shift_of(0, 5, 9), signal: :timing }
+  expect group_shifts([shift_of(0, 5, 9), slowdown]) == []
+  expect group_shifts([shift_of(0, 5, 9), slowdown, shift_of(1, 9, 9)])
+      .map(group => { (group.tests, group.shifts.size) })
+    == [([0, 1], 3)]
+}
+
+type Drawn { test_index: Size, earliest: Size, width: Size }
+  where test_index < 5 and earliest < 30 and width < 8
+
+fn most_tests_at_one_run(shifts: [Shift]) -> Int {
+  var most = 0
+  for run in 0..40 {
+    there = shifts.filter(shift => shift.earliest <= run <= shift.latest)
+    most = max(most, Set.of(there.map(shift => shift.test_index)).size)
+  }
+
+  most
+}
+
+test "groups coincide, share no shift, and leave out no coincidence" (drawn: [Drawn]) {
+  // Each shift's improvement tells it from the others.
+  shifts = List.filled_by(drawn.size, i => {
+    Drawn { test_index, earliest, width } = drawn[i]
+    Shift { ..shift_of(test_index, earliest, earliest + width), improvement: F64(i) }
+  })
+
+  groups = group_shifts(shifts)
+  var left = copy shifts
+  for group in groups {
+    expect group.tests.size >= 2
+    expect group.tests == Set.of(group.shifts.map(shift => shift.test_index)).keys().sorted()
+    for shift in group.shifts {
+      expect shift.earliest <= group.earliest <= group.latest <= shift.latest
+      _ = left.remove(left.find(shift) else panic("a shift is in two groups, or was made up"))
+    }
+  }
+
+  expect most_tests_at_one_run(left) <= 1
+  for i in 1..groups.size { expect groups[i - 1].latest < groups[i].earliest }
+  if most_tests_at_one_run(shifts) >= 2 {
+    expect groups.map(group => group.tests.size).max() == most_tests_at_one_run(shifts)
+  }
+
+  expect group_shifts(shifts.reversed()).map(group => (group.earliest, group.latest, group.tests))
+    == groups.map(group => (group.earliest, group.latest, group.tests))
+}
