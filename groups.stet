@@ -5,7 +5,8 @@
 
 import ./timeline { Shift }
 
-// Tests that changed together.
+// Tests that changed together. Its range is only where their ranges overlap, so in a large group
+// it's narrow, and may just miss the true run.
 pub data Group {
   // The first run that's in every member's plausible range.
   earliest: Size,

@@ -1,0 +1,39 @@
+//! Sizes at which anything quadratic would take hours.
+use job::Matrix;
+use stet_flaky::{Settings, Shift, Signal};
+
+#[test]
+fn a_thousand_tests_over_twenty_thousand_runs() {
+    let analysis = Matrix::simulated(1000, 20_000).analyze(&Settings::with_defaults()).unwrap();
+    for (kind, run) in [(1, 8000), (2, 14_000)] {
+        // A group's range is what all its members share, so one member's near miss can move it.
+        let group = analysis.groups.iter().find(|group| group.latest.abs_diff(run) <= 1);
+        let tests = &group.expect("the change has a group").tests;
+        assert!(tests.len() >= 95 && tests.iter().all(|test| test % 10 == kind), "{tests:?}");
+    }
+}
+
+#[test]
+fn histories_of_two_million_runs() {
+    let analysis = Matrix::simulated(5, 2_000_000).analyze(&Settings::with_defaults()).unwrap();
+    let shifts = analysis
+        .tests
+        .iter()
+        .map(|tables| (tables.failure_rate.shifts.len(), tables.timing.shifts.len()));
+    assert_eq!(shifts.collect::<Vec<_>>(), [(0, 0), (1, 0), (0, 1), (0, 0), (0, 0)]);
+}
+
+#[test]
+fn a_hundred_thousand_equal_groups() {
+    let shifts: Vec<_> = (0..200_000)
+        .map(|i| Shift {
+            test_index: i % 2,
+            signal: Signal::Timing,
+            run: i / 2,
+            earliest: i / 2,
+            latest: i / 2,
+            improvement: 1.0,
+        })
+        .collect();
+    assert_eq!(stet_flaky::group_shifts(&shifts).unwrap().len(), 100_000);
+}
