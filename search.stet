@@ -19,6 +19,8 @@ const steps_per_pruning = 16
 // those that leave at least `min_length` observations in each period.
 pub fn cheapest_cuts<S: Series>(series: S, min_length: Size, penalty: F64) -> List<Int> {
   require min_length >= 1
+  claim every cut in result { min_length <= cut <= series.size() - min_length }
+  claim every i in 1..result.size { result[i - 1] + min_length <= result[i] }
 
   size = series.size()
   if size < 2 * min_length { return [] }
@@ -26,7 +28,10 @@ pub fn cheapest_cuts<S: Series>(series: S, min_length: Size, penalty: F64) -> Li
   // For each end, the least cost of all that's before it, and where the last period then starts.
   var least = List.filled(size + 1, 0.0), last_start = List.filled(size + 1, 0)
   var starts: List<Start> = [Start { cut: 0, paid: 0.0 }]
-  for end in min_length..=size {
+  for end in min_length..size + 1 {
+    invariant every start in starts { can_start(start.cut, end, min_length) }
+    invariant every at, start in last_start { can_start(start, at, min_length) }
+
     // A start can't stand in for another until its own period is long enough, so it joins late.
     cut = end - min_length
     if cut >= min_length {
@@ -38,11 +43,18 @@ pub fn cheapest_cuts<S: Series>(series: S, min_length: Size, penalty: F64) -> Li
     (least[end], last_start[end]) = cheapest_start(starts, end, series)
   }
 
-  trace_back(last_start)
+  trace_back(last_start, min_length)
+}
+
+// A period that starts at a cut has to be long enough, and so does what's before it.
+spec fn can_start(cut: Int, end: Int, min_length: Int) -> Bool {
+  cut == 0 or min_length <= cut <= end - min_length
 }
 
 // Returns the least cost up to `end`, and the earliest start that has it.
 fn cheapest_start<S: Series>(starts: [Start], end: Int, series: S) -> (F64, Int) {
+  claim result.1 == 0 or any start in starts { start.cut == result.1 }
+
   var least = F64.infinity(), best = 0
   for start in starts {
     cost = start.paid + series.cost(start.cut, end)
@@ -52,9 +64,18 @@ fn cheapest_start<S: Series>(starts: [Start], end: Int, series: S) -> (F64, Int)
   (least, best)
 }
 
-fn trace_back(last_start: [Int]) -> List<Int> {
+fn trace_back(last_start: [Int], min_length: Size) -> List<Int> {
+  proved require every at, start in last_start { can_start(start, at, min_length) }
+  claim every cut in result { min_length <= cut <= last_start.size - 1 - min_length }
+  claim every i in 1..result.size { result[i - 1] + min_length <= result[i] }
+
   var cuts = List<Int>(), cut = last_start[last_start.size - 1]
   while cut > 0 {
+    invariant 0 <= cut and can_start(cut, last_start.size - 1, min_length)
+    invariant every later in cuts { min_length <= later <= last_start.size - 1 - min_length }
+    invariant cuts.is_empty() or can_start(cut, cuts[cuts.size - 1], min_length)
+    invariant every i in 1..cuts.size { cuts[i] + min_length <= cuts[i - 1] }
+
     cuts.push(cut)
     cut = last_start[cut]
   }
@@ -65,6 +86,10 @@ fn trace_back(last_start: [Int]) -> List<Int> {
 
 // Drops starts that can never again be the only cheapest, whatever is observed later.
 fn prune<S: Series>(edit starts: List<Start>, newest: Start, series: S) {
+  claim every start in starts {
+    any was in old starts { was.cut == start.cut }
+  }
+
   var kept = 0
   for i in 0..starts.size {
     start = starts[i]

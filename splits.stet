@@ -6,22 +6,62 @@ import ./series { Series }
 // Returns the bounds of a series' steady periods: 0, each cut that's kept, and the series' size.
 pub fn steady_bounds<S: Series>(series: S, min_length: Size, penalty: F64) -> List<Int> {
   require min_length >= 1
+  claim result.size >= 2 and result[0] == 0 and result[result.size - 1] == series.size()
+  claim result.size == 2 or are_apart(result, min_length)
+  claim are_worthwhile(result, series, penalty)
 
   keep_worthwhile(series, search.cheapest_cuts(series, min_length, penalty), penalty)
+}
+
+pub spec fn are_apart(bounds: [Int], min_length: Int) -> Bool {
+  every i in 1..bounds.size { bounds[i - 1] + min_length <= bounds[i] }
+}
+
+pub spec fn are_worthwhile<S: Series>(bounds: [Int], series: S, penalty: F64) -> Bool {
+  every i in 2..bounds.size {
+    series.improvement(bounds[i - 2], bounds[i - 1], bounds[i]) > penalty
+  }
 }
 
 // Drops each cut whose improvement doesn't exceed the penalty, and adds the series' two ends. The
 // search only proposes such a cut on a tie, or by rounding.
 fn keep_worthwhile<S: Series>(series: S, cuts: [Int], penalty: F64) -> List<Int> {
+  claim result.size >= 2 and result[0] == 0 and result[result.size - 1] == series.size()
+  claim are_worthwhile(result, series, penalty)
+  claim result.size <= cuts.size + 2
+
+  // Dropping a cut never shortens a period.
+  claim every length: Size {
+    if are_apart([0] + cuts + [series.size()], length) { are_apart(result, length) }
+  }
+
   var bounds: List<Int> = [0]
-  for cut in cuts { end_period(edit bounds, cut, series, penalty) }
+  for i, cut in cuts {
+    invariant bounds.size <= i + 1
+    invariant bounds.last() == if i == 0 { 0 } else { cuts[i - 1] }
+    invariant every length: Size {
+      if are_apart([0] + cuts + [series.size()], length) { are_apart(bounds, length) }
+    }
+
+    invariant bounds.size >= 1 and bounds[0] == 0 and are_worthwhile(bounds, series, penalty)
+
+    end_period(edit bounds, cut, series, penalty)
+  }
+
   end_period(edit bounds, series.size(), series, penalty)
   bounds
 }
 
 // Dropping a cut lengthens the period after the cut before it, so that one is judged again.
 fn end_period<S: Series>(edit bounds: List<Int>, end: Int, series: S, penalty: F64) {
+  proved require bounds.size >= 1 and are_worthwhile(bounds, series, penalty)
+  claim 2 <= bounds.size <= (old bounds).size + 1
+  claim bounds == (old bounds)[..bounds.size - 1] + [end]
+  claim are_worthwhile(bounds, series, penalty)
+
   while bounds.size >= 2 {
+    invariant 1 <= bounds.size <= (old bounds).size and bounds == (old bounds)[..bounds.size]
+
     if series.improvement(bounds[bounds.size - 2], bounds[bounds.size - 1], end) > penalty { break }
     bounds.truncate(bounds.size - 1)
   }
@@ -39,6 +79,7 @@ pub fn plausible_cuts<S: Series>(
   confidence: F64,
 ) -> (Int, Int) {
   require start < cut < end
+  claim start < result.0 <= cut <= result.1 < end
 
   enough = series.improvement(start, cut, end) - allowed_shortfall(confidence)
   var first = start + 1, last = end - 1
