@@ -16,6 +16,8 @@ pub fn LogTable.new(max_size: Size) -> LogTable {
 pub type Failures { x_ln_x: [F64], totals: List<Int> } where totals.size >= 1
 
 pub fn Failures.new(failed: [Bool], logs: LogTable) -> Failures {
+  claim result.totals.size == failed.size + 1
+
   var totals = List.filled(failed.size + 1, 0)
   for i, has_failed in failed { totals[i + 1] = totals[i] + Int(has_failed) }
   Failures { x_ln_x: logs.x_ln_x, totals }

@@ -4,6 +4,7 @@ import parallel
 import ./failures { LogTable }
 import ./groups { Group, group_shifts }
 import ./history { History, Outcome }
+import ./rules
 import ./timeline { Settings, Timeline }
 
 // One test's history, divided once by each signal.
@@ -45,6 +46,21 @@ export fn analyze(
   run_count: Size,
   settings: Settings,
 ) -> Analysis fails BadMatrix {
+  claim succeeds
+    == (run_count >= settings.min_length
+      and outcomes.size % run_count == 0
+      and durations.size == outcomes.size
+      and every at, duration in durations {
+        outcomes[at] != :passed or duration.is_nan() or (duration.is_finite() and duration >= 0.0)
+      })
+
+  claim if succeeds {
+    result.tests.size * run_count == outcomes.size and every index, tables in result.tests {
+      rules.are_kept(tables.failure_rate, outcomes.chunk(index, run_count), settings)
+        and rules.are_kept(tables.timing, outcomes.chunk(index, run_count), settings)
+    }
+  }
+
   if run_count < settings.min_length { fail :too_few_runs }
   if outcomes.size % run_count != 0 { fail :partial_row }
   if durations.size != outcomes.size { fail :sizes_differ }

@@ -25,6 +25,14 @@ pub data Segment {
 // A duration is NaN if it wasn't measured.
 pub data History { outcomes: [Outcome], durations: [F64] } where outcomes.size == durations.size
 
+// These are different runs before `end`, in order. So runs that are n places apart in the list are
+// at least n apart in the history.
+pub spec fn are_in_order(runs: [Int], end: Int) -> Bool {
+  (every i, run in runs { i <= run and run + (runs.size - i) <= end }) and every i in 0..runs.size {
+    every j in i..runs.size { runs[j] - runs[i] >= j - i }
+  }
+}
+
 // A failure may stop early or time out, so only a pass's duration says how long the test takes.
 pub fn History.is_timed(self, run: Int) -> Bool {
   @outcomes[run] == :passed and not @durations[run].is_nan()
@@ -32,8 +40,12 @@ pub fn History.is_timed(self, run: Int) -> Bool {
 
 // Returns the passes in `start..end` that have a duration, in order.
 pub fn History.timed_runs(self, start: Size, end: Size) -> List<Int> {
+  claim are_in_order(result, end)
+
   var runs = List<Int>()
   for run in start..end {
+    invariant are_in_order(runs, run)
+
     if @is_timed(run) { runs.push(run) }
   }
 
@@ -42,8 +54,12 @@ pub fn History.timed_runs(self, start: Size, end: Size) -> List<Int> {
 
 // Returns the runs that passed or failed, in order.
 pub fn History.decided_runs(self) -> List<Int> {
+  claim are_in_order(result, @outcomes.size)
+
   var runs = List<Int>()
   for run, outcome in @outcomes {
+    invariant are_in_order(runs, run)
+
     if outcome != :skipped { runs.push(run) }
   }
 

@@ -1,7 +1,8 @@
 // Turns the splits of a series back into runs, and fills one test's tables.
 
 import ./failures { Failures, LogTable }
-import ./history { History, Segment }
+import ./history { History, Segment, are_in_order }
+import ./rules
 import ./series { Series }
 import ./splits
 import ./timings { Timings }
@@ -62,12 +63,18 @@ pub fn by_failure_rate(
   logs: LogTable,
   settings: Settings,
 ) -> Timeline {
+  require history.outcomes.size >= settings.min_length
+  claim rules.are_kept(result, history.outcomes, settings)
+
   runs = history.decided_runs()
   series = Failures(runs.map(run => history.outcomes[run] == :failed), logs)
   divide(test_index, history, Evidence { signal: :failure_rate, runs, series }, settings)
 }
 
 pub fn by_timing(test_index: Size, history: History, settings: Settings) -> Timeline {
+  require history.outcomes.size >= settings.min_length
+  claim rules.are_kept(result, history.outcomes, settings)
+
   runs = history.timed_runs(0, history.outcomes.size)
   series =
     Timings(runs.map(run => history.durations[run]), settings.clock_tick, settings.min_length)
@@ -80,6 +87,11 @@ fn divide<S: Series>(
   evidence: Evidence<S>,
   settings: Settings,
 ) -> Timeline {
+  require history.outcomes.size >= settings.min_length
+  proved require evidence.series.size() == evidence.runs.size
+  proved require are_in_order(evidence.runs, history.outcomes.size)
+  claim rules.are_kept(result, history.outcomes, settings)
+
   penalty = settings.penalty else default_penalty(evidence.runs.size)
   bounds = splits.steady_bounds(evidence.series, settings.min_length, penalty)
   shifts = List.filled_by(bounds.size - 2, i => {
@@ -117,8 +129,26 @@ fn Evidence.shift(
 }
 
 fn segments_between(shifts: [Shift], history: History) -> List<Segment> {
+  claim result.size == shifts.size + 1
+  claim every i, shift in shifts {
+    result[i].end == shift.run and result[i + 1].start == shift.run
+  }
+
+  claim rules.cover_once(result, history.outcomes.size)
+  claim rules.count_their_runs(result, history.outcomes)
+  claim rules.keep_every_failure(result, history.outcomes)
+
   var segments = List<Segment>(), start = 0
-  for shift in shifts {
+  for i, shift in shifts {
+    invariant segments.size == i and start == if i == 0 { 0 } else { shifts[i - 1].run }
+    invariant every k, segment in segments {
+      segment.end == shifts[k].run and segment.start == if k == 0 { 0 } else { shifts[k - 1].run }
+    }
+
+    invariant rules.count_their_runs(segments, history.outcomes)
+    invariant start <= history.outcomes.size
+    invariant rules.keep_every_failure(segments, history.outcomes[..start])
+
     segments.push(history.segment(start, shift.run))
     start = shift.run
   }

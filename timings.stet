@@ -33,6 +33,7 @@ pub type Timings { totals: List<Totals> } where totals.size >= 1
 // tick. A burst of fewer than `min_length` durations can't be a period, so it's treated as a spike.
 pub fn Timings.new(durations: [F64], tick: F64, min_length: Size) -> Timings {
   require min_length >= 1
+  claim result.totals.size == durations.size + 1
 
   levels = durations.map(duration => max(duration, tick).ln())
   medians = running_medians(levels, min(min_length - 1, max_reach))

@@ -1,0 +1,51 @@
+// What `analyze` promises of each table, in terms of only the caller's outcomes and settings.
+
+import ./history { Outcome, Segment }
+import ./timeline { Settings, Timeline }
+
+pub spec fn are_kept(found: Timeline, outcomes: [Outcome], settings: Settings) -> Bool {
+  cover_once(found.segments, outcomes.size)
+    and are_long_enough(found.segments, settings.min_length)
+    and count_their_runs(found.segments, outcomes)
+    and keep_every_failure(found.segments, outcomes)
+    and shifts_divide_segments(found)
+    and shifts_exceed_penalty(found, settings)
+}
+
+// The segments go from the first run to the last, with no gap or overlap.
+pub spec fn cover_once(segments: [Segment], run_count: Int) -> Bool {
+  segments.size >= 1
+    and segments[0].start == 0
+    and segments[segments.size - 1].end == run_count
+    and every i in 1..segments.size { segments[i - 1].end == segments[i].start }
+}
+
+pub spec fn are_long_enough(segments: [Segment], min_length: Int) -> Bool {
+  every segment in segments { segment.end - segment.start >= min_length }
+}
+
+// Each run is counted once, as what it was.
+pub spec fn count_their_runs(segments: [Segment], outcomes: [Outcome]) -> Bool {
+  every segment in segments {
+    segment.start <= segment.end <= outcomes.size
+      and segment.passes == outcomes[segment.start..segment.end].count(it => it == :passed)
+      and segment.failures == outcomes[segment.start..segment.end].count(it => it == :failed)
+      and segment.skips == outcomes[segment.start..segment.end].count(it => it == :skipped)
+  }
+}
+
+pub spec fn keep_every_failure(segments: [Segment], outcomes: [Outcome]) -> Bool {
+  segments.sum(segment => segment.failures) == outcomes.count(it => it == :failed)
+}
+
+// There's a shift where each segment after the first starts, and it's inside its own range.
+pub spec fn shifts_divide_segments(found: Timeline) -> Bool {
+  found.shifts.size == found.segments.size - 1 and every i, shift in found.shifts {
+    shift.run == found.segments[i + 1].start and shift.earliest <= shift.run <= shift.latest
+  }
+}
+
+pub spec fn shifts_exceed_penalty(found: Timeline, settings: Settings) -> Bool {
+  (if settings.penalty is some(penalty) { found.penalty == penalty } else { true })
+    and every shift in found.shifts { shift.improvement > found.penalty }
+}
