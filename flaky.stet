@@ -2,7 +2,7 @@
 
 import parallel
 import ./failures { LogTable }
-import ./groups { Group, group_shifts }
+import ./groups { Group, coincides, group_shifts }
 import ./history { History, Outcome }
 import ./rules
 import ./timeline { Settings, Timeline }
@@ -60,6 +60,8 @@ export fn analyze(
         and rules.are_kept(tables.timing, outcomes.chunk(index, run_count), settings)
     }
   }
+
+  claim if succeeds { every group in result.groups { coincides(group) } }
 
   if run_count < settings.min_length { fail :too_few_runs }
   if outcomes.size % run_count != 0 { fail :partial_row }

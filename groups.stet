@@ -18,15 +18,23 @@ pub data Group {
   shifts: List<Shift>,
 }
 
+// The group has a run, and each of its runs is plausible for every member.
+pub spec fn coincides(group: Group) -> Bool {
+  every shift in group.shifts { shift.earliest <= group.earliest <= group.latest <= shift.latest }
+}
+
 // Groups the shifts at the run that the most tests' ranges hold, and then does the same with the
 // rest. Returns the groups in order of time. `analyze` does this for all its shifts, so call it to
 // group just some of them, or those of several matrices with the same runs.
 export fn group_shifts(shifts: [Shift]) -> List<Group> {
   require shifts.all(shift => shift.earliest <= shift.latest), "a shift's range is backward"
+  claim every group in result { coincides(group) }
 
   var groups = List<Group>()
   var pending: List<List<Shift>> = [shifts.sorted_by(shift => shift.earliest)]
   while pending.pop() is some(part) {
+    invariant every group in groups { coincides(group) }
+
     run = busiest_run(part) else continue
     groups.push(group_at(run, part))
 
@@ -65,6 +73,8 @@ fn busiest_run(shifts: [Shift]) -> Size? {
 }
 
 fn group_at(run: Size, shifts: [Shift]) -> Group {
+  claim coincides(result)
+
   var members = shifts.filter(shift => shift.earliest <= run <= shift.latest)
   members.sort_by(shift => (shift.test_index, shift.run, Int(shift.signal)))
   var tests = members.map(shift => shift.test_index)
