@@ -61,7 +61,9 @@ export fn analyze(
     }
   }
 
-  claim if succeeds { every group in result.groups { coincides(group) } }
+  claim if succeeds {
+    every group in result.groups { coincides(group) }
+  }
 
   if run_count < settings.min_length { fail :too_few_runs }
   if outcomes.size % run_count != 0 { fail :partial_row }

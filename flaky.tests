@@ -149,3 +149,86 @@ test "a test that turns flaky is grouped with one that slows down at the same ru
   expect group.shifts.map(shift => (shift.test_index, shift.signal))
     == [(0, Signal.failure_rate), (2, Signal.timing)]
 }
+
+type Run { outcome: Outcome, duration: F64 } where not duration < 0.0 and duration != F64.infinity()
+
+fn tables_of(runs: [Run], settings: Settings) -> TestTables {
+  analyze(runs.map(run => run.outcome), runs.map(run => run.duration), runs.size, settings).tests[0]
+}
+
+// Repeats each run, so that there are periods to find.
+fn stretched(runs: [(Run, u8)]) -> List<Run> {
+  runs.flat_map(((run, times)) => List.filled(times % 8 + 1, run))
+}
+
+fn log_likelihood(passes: Int, failures: Int) -> F64 {
+  var total = 0.0
+  for count in [passes, failures] {
+    if count > 0 {
+      total += F64(count) * (F64(count) / F64(passes + failures)).ln()
+    }
+  }
+
+  total
+}
+
+test "each shift has enough usable runs on each side, and the improvement that its table shows" (
+  drawn: [(Run, u8)],
+  given: Settings,
+) {
+  runs = stretched(drawn)
+  if runs.is_empty() { return }
+  settings = Settings { ..given, min_length: (given.min_length - 1) % min(runs.size, 6) + 1 }
+  tables = tables_of(runs, settings)
+  for i, shift in tables.failure_rate.shifts {
+    (a, b) = (tables.failure_rate.segments[i], tables.failure_rate.segments[i + 1])
+    expect min(a.passes + a.failures, b.passes + b.failures) >= settings.min_length
+    apart = log_likelihood(a.passes, a.failures) + log_likelihood(b.passes, b.failures)
+    joined = log_likelihood(a.passes + b.passes, a.failures + b.failures)
+    expect shift.improvement.is_near(2.0 * (apart - joined), 1e-8)
+    expect a.start < shift.earliest and shift.latest < b.end
+  }
+
+  for i, shift in tables.timing.shifts {
+    (a, b) = (tables.timing.segments[i], tables.timing.segments[i + 1])
+    expect min(a.timed_passes, b.timed_passes) >= settings.min_length
+    expect shift.improvement.is_finite()
+    expect a.median_duration is some(median) and median.is_finite()
+    expect a.start < shift.earliest and shift.latest < b.end
+  }
+}
+
+test "adding skipped runs only moves the shifts along" (drawn: [(Run, u8)]) {
+  runs = stretched(drawn)
+  if runs.size < eager.min_length { return }
+  padded = runs.flat_map(run => [Run { outcome: :skipped, duration: 9.0 }, run].list())
+  (plain, moved) = (tables_of(runs, eager), tables_of(padded, eager))
+  expect (moved.failure_rate.shifts + moved.timing.shifts).map(shift => {
+    (Int(shift.earliest), Int(shift.run), Int(shift.latest), shift.improvement)
+  })
+    == (plain.failure_rate.shifts + plain.timing.shifts).map(shift => {
+      (2 * shift.earliest, 2 * shift.run + 1, 2 * shift.latest + 1, shift.improvement)
+    })
+}
+
+test "tests that are steadily flaky are seldom split" {
+  rate = each(0.005, 0.05, 0.5)
+  var rng = random.new(3)
+  outcomes =
+    List.filled_by(100 * 1000, _ => if rng.chance(rate) { Outcome.failed } else { :passed })
+  tests = analyze_untimed(outcomes, 1000, Settings {}).tests
+  expect tests.count(tables => not tables.failure_rate.shifts.is_empty()) <= 1
+}
+
+test "95% ranges hold a true shift in timing at least that often" {
+  var rng = random.new(7)
+  durations = List.filled_by(200 * 400, i => {
+    (0.1 * rng.normal()).exp() * if i % 400 < 150 { 3.0 } else { 3.3 }
+  })
+
+  tests = analyze(List.filled(durations.size, :passed), durations, 400, Settings {}).tests
+  shifts = tests.flat_map(tables => tables.timing.shifts)
+  expect shifts.count(shift => shift.earliest <= 150 <= shift.latest) >= 190
+  expect shifts.size <= 205
+  expect shifts.sum(shift => shift.latest - shift.earliest) < 40 * shifts.size
+}

@@ -20,7 +20,9 @@ pub data Group {
 
 // The group has a run, and each of its runs is plausible for every member.
 pub spec fn coincides(group: Group) -> Bool {
-  every shift in group.shifts { shift.earliest <= group.earliest <= group.latest <= shift.latest }
+  every shift in group.shifts {
+    shift.earliest <= group.earliest <= group.latest <= shift.latest
+  }
 }
 
 // Groups the shifts at the run that the most tests' ranges hold, and then does the same with the
