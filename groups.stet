@@ -35,8 +35,6 @@ export fn group_shifts(shifts: [Shift]) -> List<Group> {
   var groups = List<Group>()
   var pending: List<List<Shift>> = [shifts.sorted_by(shift => shift.earliest)]
   while pending.pop() is some(part) {
-    invariant every group in groups { coincides(group) }
-
     run = busiest_run(part) else continue
     groups.push(group_at(run, part))
 

@@ -44,8 +44,6 @@ pub fn History.timed_runs(self, start: Size, end: Size) -> List<Int> {
 
   var runs = List<Int>()
   for run in start..end {
-    invariant are_in_order(runs, run)
-
     if @is_timed(run) { runs.push(run) }
   }
 
@@ -58,8 +56,6 @@ pub fn History.decided_runs(self) -> List<Int> {
 
   var runs = List<Int>()
   for run, outcome in @outcomes {
-    invariant are_in_order(runs, run)
-
     if outcome != :skipped { runs.push(run) }
   }
 

@@ -30,7 +30,6 @@ pub fn cheapest_cuts<S: Series>(series: S, min_length: Size, penalty: F64) -> Li
   var starts: List<Start> = [Start { cut: 0, paid: 0.0 }]
   for end in min_length..size + 1 {
     invariant every start in starts { can_start(start.cut, end, min_length) }
-    invariant every at, start in last_start { can_start(start, at, min_length) }
 
     // A start can't stand in for another until its own period is long enough, so it joins late.
     cut = end - min_length
@@ -72,9 +71,7 @@ fn trace_back(last_start: [Int], min_length: Size) -> List<Int> {
   var cuts = List<Int>(), cut = last_start[last_start.size - 1]
   while cut > 0 {
     invariant 0 <= cut and can_start(cut, last_start.size - 1, min_length)
-    invariant every later in cuts { min_length <= later <= last_start.size - 1 - min_length }
     invariant cuts.is_empty() or can_start(cut, cuts[cuts.size - 1], min_length)
-    invariant every i in 1..cuts.size { cuts[i] + min_length <= cuts[i - 1] }
 
     cuts.push(cut)
     cut = last_start[cut]

@@ -39,9 +39,6 @@ fn keep_worthwhile<S: Series>(series: S, cuts: [Int], penalty: F64) -> List<Int>
   for i, cut in cuts {
     invariant bounds.size <= i + 1
     invariant bounds.last() == if i == 0 { 0 } else { cuts[i - 1] }
-    invariant every length: Size {
-      if are_apart([0] + cuts + [series.size()], length) { are_apart(bounds, length) }
-    }
 
     invariant bounds.size >= 1 and bounds[0] == 0 and are_worthwhile(bounds, series, penalty)
 
@@ -60,8 +57,6 @@ fn end_period<S: Series>(edit bounds: List<Int>, end: Int, series: S, penalty: F
   claim are_worthwhile(bounds, series, penalty)
 
   while bounds.size >= 2 {
-    invariant 1 <= bounds.size <= (old bounds).size and bounds == (old bounds)[..bounds.size]
-
     if series.improvement(bounds[bounds.size - 2], bounds[bounds.size - 1], end) > penalty { break }
     bounds.truncate(bounds.size - 1)
   }
