@@ -123,3 +123,37 @@ test "pruning keeps the least cost of long series that drift and grow noisier" {
     series.cost(a, b)
   })
 }
+
+// Returns the least cost of the whole series over these starts, if its last period is at `theta`.
+fn least_at<S: Series>(theta: F64, starts: [Start], series: S) -> F64 {
+  var least = F64.infinity()
+  for start in starts {
+    loss = series.log_partition(theta) - series.mean(start.cut, series.size()) * theta
+    least = min(least, start.paid + series.weight(start.cut, series.size()) * loss)
+  }
+
+  least
+}
+
+fn expect_no_level_lost<S: Series>(series: S, theta_step: F64) {
+  all = List.filled_by(40, i => {
+    Start { cut: 3 * i, paid: if i == 0 { 0.0 } else { series.cost(0, 3 * i) + 8.0 } }
+  })
+
+  var kept = copy all[..39]
+  prune(edit kept, all[39], series)
+  kept.push(all[39])
+  expect kept.size < 30
+  for step in -400..=400 {
+    theta = F64(step) * theta_step
+    expect least_at(theta, kept, series).is_near(least_at(theta, all, series), 1e-7)
+  }
+}
+
+// A start that's wrongly dropped is seldom on the final path, so this tries the rule by itself.
+test "pruning keeps the cheapest start at every level" {
+  var rng = random.new(each(0..20))
+  logs = LogTable(120)
+  expect_no_level_lost(Failures(List.filled_by(120, _ => rng.chance(0.3)), logs), 0.02)
+  expect_no_level_lost(Timings(List.filled_by(120, _ => rng.normal().exp()), 0.001, 1), 0.02)
+}
