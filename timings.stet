@@ -9,8 +9,8 @@ import ./series { Series }
 // Durations are taken to vary by at least 1%, so that constant ones aren't infinitely precise.
 const min_noise = 0.01
 
-// A duration that's more standard deviations than this from the median around it is a spike, and
-// counts as that median. If it were only clipped, a burst of spikes would still add up to a shift.
+// A duration that's more standard deviations than this from the median around it is a spike. If it
+// were only clipped, a burst of spikes would still add up to a shift.
 const max_deviations = 3.0
 
 // The most durations on each side of a run that go into that median.
@@ -36,7 +36,8 @@ pub fn Timings.new(durations: [F64], tick: F64, min_length: Size) -> Timings {
   claim result.totals.size == durations.size + 1
 
   levels = durations.map(duration => max(duration, tick).ln())
-  medians = running_medians(levels, min(min_length - 1, max_reach))
+  reach = min(min_length - 1, max_reach)
+  medians = running_medians(levels, reach)
   overall_noise = max(noise_of(levels), min_noise)
   noises = local_noises(levels)
   tick_level = tick.ln()
@@ -47,13 +48,24 @@ pub fn Timings.new(durations: [F64], tick: F64, min_length: Size) -> Timings {
     usual_noise = max(overall_noise, 0.5 * (tick_level - medians[i]).exp())
     noise = max(usual_noise, noises[i])
 
-    // Local noise has no say here. Spikes would then be kept where they happen to be many, and
-    // dropped elsewhere, and the difference would look like a shift.
-    is_spike = (level - medians[i]).abs() > max_deviations * usual_noise
+    deviation = (level - medians[i]).abs()
+    full_weight = (1.0 / (noise * noise * weight_unit)).ceil() * weight_unit
+    (counted, weight) = if deviation <= max_deviations * usual_noise {
+      (level, full_weight)
+    } else if deviation <= max_deviations * noise {
+      // Local noise doesn't excuse a spike. They would then be kept where they happen to be many,
+      // and dropped elsewhere, and the difference would look like a shift. But here the median has
+      // to speak for them, or a shift in a noisy stretch would be missed.
+      (medians[i], full_weight)
+    } else {
+      // Spikes drag the median too, so it can't stand in for them. The least weight only breaks
+      // ties.
+      (before, after) = (medians[max(i - reach, 0)], medians[min(i + reach, levels.size - 1)])
+      (tie_breaker(level, before, after, max_deviations * noise), weight_unit)
+    }
 
     // Measuring from the first median keeps the totals small, and changes no improvement.
-    relative = (if is_spike { medians[i] } else { level }) - medians[0]
-    weight = (1.0 / (noise * noise * weight_unit)).ceil() * weight_unit
+    relative = counted - medians[0]
     totals[i + 1] = Totals {
       weight: totals[i].weight + weight,
       level: totals[i].level + weight * (relative / level_unit).round() * level_unit,
@@ -61,6 +73,13 @@ pub fn Timings.new(durations: [F64], tick: F64, min_length: Size) -> Timings {
   }
 
   Timings { totals }
+}
+
+// Returns the level that a spike counts as, given the medians on either side of it. Beside a shift,
+// real spikes can make an ordinary duration look like one, and it should stay on its own side.
+fn tie_breaker(level: F64, before: F64, after: F64, limit: F64) -> F64 {
+  is_ordinary = level.is_near(before, limit) or level.is_near(after, limit)
+  if is_ordinary { level } else { 0.5 * (before + after) }
 }
 
 pub Timings is Series {

@@ -41,6 +41,43 @@ test "a slowdown of the minimum length is found, and a shorter one is a spike" {
   }
 }
 
+// Makes durations of about `seconds(run)`, which vary by 5%.
+fn noisy(size: Size, edit rng: random.Rng, seconds: fn(Int) -> F64) -> List<F64> {
+  List.filled_by(size, run => seconds(run) * (0.05 * rng.normal()).exp())
+}
+
+// A burst pushes the median around it to the edge of the ordinary durations.
+test "a burst among noisy durations seldom makes a shift" {
+  (start, factor) = (each(0, 40, 91), each(0.2, 5.0, 1e300))
+  var rng = random.new(1), split = 0
+  for _ in 0..100 {
+    durations = noisy(100, edit rng, run => if start <= run < start + 9 { factor } else { 1.0 })
+    if not cuts_of(durations).is_empty() { split += 1 }
+  }
+
+  expect split <= 3  // With no burst, about 1 in 100 is split.
+}
+
+// Spikes on one side of a shift tip the median over to the other side's level.
+test "spikes near a shift don't move it" {
+  (length, gap) = (each(1, 4, 8), each(1, 3, 8))
+  start = each(100 - gap - length, 100 + gap)
+  (spike, after) = (each(0.01, 600.0), each(0.5, 2.0))
+  var rng = random.new(1)
+  durations = noisy(200, edit rng, run => {
+    if start <= run < start + length { spike } else if run < 100 { 1.0 } else { after }
+  })
+
+  expect cuts_of(durations) == [100]
+}
+
+test "a shift's range takes in the spikes that hide it" {
+  durations = List.filled(50, 1.0) + List.filled(3, 600.0) + List.filled(50, 2.0)
+  [cut] = cuts_of(durations) else panic("expected one cut")
+  (first, last) = splits.plausible_cuts(Timings(durations, 0.001, 10), 0, cut, 103, 0.95)
+  expect first <= 50 <= cut <= 53 <= last
+}
+
 type Nuisance = timeouts | many_timeouts | two_modes | noise_sets_in | rounded_to_ticks | all_zero
 
 test "untidy durations with no shift aren't split" {
@@ -70,6 +107,16 @@ test "a 10% slowdown is found among timeouts" {
 
   [cut] = cuts_of(durations) else panic("expected one cut")
   expect (cut - 700).abs() <= 10
+}
+
+test "a slowdown is found in a stretch that's ten times as noisy as the rest" {
+  var rng = random.new(each(0..5))
+  durations = List.filled_by(2000, i => {
+    (rng.normal() * if i < 1700 { 0.05 } else { 0.5 }).exp() * if i < 1850 { 1.0 } else { 1.5 }
+  })
+
+  [cut] = cuts_of(durations) else panic("expected one cut")
+  expect (cut - 1850).abs() <= 50
 }
 
 test "the least and greatest durations can be told apart" {
