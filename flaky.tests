@@ -1,6 +1,6 @@
 import random
 import ./history { Segment }
-import ./timeline { Signal }
+import ./timeline { Shift, Signal }
 
 // Reads a row such as "..F-", which has two passes, a failure and a skipped run.
 fn row(text: Str) -> List<Outcome> {
@@ -140,6 +140,63 @@ test "an impossible duration is refused, unless it's never read" {
   expect analyze(row("......"), durations, 3, eager) fails :bad_duration(test_index: 1, run: 2)
   expect analyze(row(each(".....-", ".....F")), durations, 3, eager).tests.size == 2
 }
+
+fn timing_shifts(durations: [F64], settings: Settings) -> List<Shift> {
+  outcomes = List.filled(durations.size, Outcome.passed)
+  analyze(outcomes, durations, durations.size, settings).tests[0].timing.shifts
+}
+
+// Makes 200 durations of a second, apart from a burst in the middle.
+fn with_burst(length: Size, seconds: F64) -> List<F64> {
+  List.filled_by(200, run => if 90 <= run < 90 + length { seconds } else { 1.0 })
+}
+
+test "a burst is a spike if it's shorter than the minimum length, and than 16 runs" {
+  (min_length, longest_spike) = each((1, 0), (2, 1), (10, 9), (16, 15), (17, 15), (40, 15))
+  settings = Settings { min_length }
+  expect timing_shifts(with_burst(longest_spike, 5.0), settings) == []
+  expect timing_shifts(with_burst(longest_spike + 1, 5.0), settings).size == 2
+}
+
+test "a spike is more than three standard deviations from the durations around it" {
+  // Constant durations are taken to vary by 1%.
+  sign = each(-1.0, 1.0)
+  expect timing_shifts(with_burst(9, (sign * 0.0301).exp()), Settings {}) == []
+  expect timing_shifts(with_burst(9, (sign * 0.0299).exp()), Settings {}).size == 2
+}
+
+test "a duration under one clock tick counts as a tick" {
+  clock_tick = each(1e-9, 0.001, 15.0)
+  ticks = List.filled(50, 0.0) + List.filled(50, 0.1) + List.filled(50, 1.0) + List.filled(50, 4.0)
+  shifts = timing_shifts(ticks.map(count => count * clock_tick), Settings { clock_tick })
+  expect shifts.map(shift => shift.run) == [150]
+}
+
+test "durations vary by at least half a clock tick" {
+  clock_tick = each(1e-9, 0.001, 15.0)
+  durations = List.filled(40, 5.0 * clock_tick) + List.filled(60, 10.0 * clock_tick)
+  [shift] = timing_shifts(durations, Settings { clock_tick }) else panic("expected one shift")
+
+  // Half a tick is 10% of the first level, and 5% of the second.
+  z = 2.0.ln() / (0.1 * 0.1 / 40.0 + 0.05 * 0.05 / 60.0).sqrt()
+  expect shift.improvement.is_near(z * z, 0.002 * z * z)
+}
+
+test "on noisy durations, an improvement is about the squared z score of the true noise" {
+  (noise, ratio) = (each(0.03, 0.3), each(0.7, 1.2, 3.0))
+  var rng = random.new(5)
+  levels =
+    List.filled_by(4000, run => noise * rng.normal() + if run < 1500 { 0.0 } else { ratio.ln() })
+  [shift] =
+    timing_shifts(levels.map(level => level.exp()), Settings {}) else panic("expected one shift")
+  z = (mean(levels[shift.run..]) - mean(levels[..shift.run]))
+    / (noise * (1.0 / F64(shift.run) + 1.0 / F64(4000 - shift.run)).sqrt())
+
+  // Noise is the greatest of several estimates, so it errs on the side of fewer shifts.
+  expect 0.7 * z * z < shift.improvement < z * z
+}
+
+fn mean(values: [F64]) -> F64 { values.sum() / F64(values.size) }
 
 test "a test that turns flaky is grouped with one that slows down at the same run" {
   outcomes = row("......FFFFFF" + "............" + "............")
