@@ -207,6 +207,45 @@ test "a test that turns flaky is grouped with one that slows down at the same ru
     == [(0, Signal.failure_rate), (2, Signal.timing)]
 }
 
+// Makes 30 tests of 600 runs, whose changes range from plain to so faint that they're hard to
+// place.
+fn changing_suite(seed: Int) -> (List<Outcome>, List<F64>) {
+  var rng = random.new(seed), outcomes = List<Outcome>(), durations = List<F64>()
+  for _ in 0..30 {
+    (turns_flaky, slows_down) = (150 * rng.between(1, 3), 150 * rng.between(1, 3))
+    (rate, slowdown) = (0.3 * rng.float(), 0.1 * rng.float())
+    for run in 0..600 {
+      outcomes.push(if run >= turns_flaky and rng.chance(rate) { :failed } else { :passed })
+      durations.push((0.05 * rng.normal() + if run < slows_down { 0.0 } else { slowdown }).exp())
+    }
+  }
+
+  (outcomes, durations)
+}
+
+test "a matrix's groups are those of all the shifts in its tables, however vague" {
+  (outcomes, durations) = changing_suite(each(0..5))
+  found = analyze(outcomes, durations, 600, Settings {})
+  shifts = found.tests.flat_map(tables => tables.timing.shifts + tables.failure_rate.shifts)
+  expect found.groups == group_shifts(shifts)
+  expect found.groups.any(group => group.shifts.any(shift => shift.latest - shift.earliest > 100))
+}
+
+// The rows are analyzed at the same time, and share a table of logarithms.
+test "a test gets the same tables in a matrix as it does alone" {
+  (outcomes, durations) = changing_suite(0)
+  for index, tables in analyze(outcomes, durations, 600, Settings {}).tests {
+    alone =
+      analyze(outcomes.chunk(index, 600), durations.chunk(index, 600), 600, Settings {}).tests[0]
+    expect tables.failure_rate == moved_to(index, alone.failure_rate)
+    expect tables.timing == moved_to(index, alone.timing)
+  }
+}
+
+fn moved_to(test_index: Size, found: Timeline) -> Timeline {
+  Timeline { ..found, shifts: found.shifts.map(shift => Shift { ..shift, test_index }) }
+}
+
 type Run { outcome: Outcome, duration: F64 } where not duration < 0.0 and duration != F64.infinity()
 
 fn tables_of(runs: [Run], settings: Settings) -> TestTables {

@@ -46,13 +46,16 @@ fn most_tests_at_one_run(shifts: [Shift]) -> Int {
   most
 }
 
-test "groups coincide, share no shift, and leave out no coincidence" (drawn: [Drawn]) {
-  // Each shift's improvement tells it from the others.
-  shifts = List.filled_by(drawn.size, i => {
+// Each shift's improvement tells it from the others.
+fn shifts_of(drawn: [Drawn]) -> List<Shift> {
+  List.filled_by(drawn.size, i => {
     Drawn { test_index, earliest, width } = drawn[i]
     Shift { ..shift_of(test_index, earliest, earliest + width), improvement: F64(i) }
   })
+}
 
+test "groups coincide, share no shift, and leave out no coincidence" (drawn: [Drawn]) {
+  shifts = shifts_of(drawn)
   groups = group_shifts(shifts)
   var left = copy shifts
   for group in groups {
@@ -72,4 +75,17 @@ test "groups coincide, share no shift, and leave out no coincidence" (drawn: [Dr
 
   expect group_shifts(shifts.reversed()).map(group => (group.earliest, group.latest, group.tests))
     == groups.map(group => (group.earliest, group.latest, group.tests))
+}
+
+test "each group has the most tests that the larger groups left at any run" (drawn: [Drawn]) {
+  shifts = shifts_of(drawn)
+  groups = group_shifts(shifts)
+  for group in groups {
+    larger = groups.filter(other => other.tests.size > group.tests.size)
+    left = shifts.filter(shift => not larger.any(other => other.shifts.has(shift)))
+    expect group.tests.size == most_tests_at_one_run(left)
+    expect group.earliest == group.shifts.map(shift => shift.earliest).max()
+    expect group.latest == group.shifts.map(shift => shift.latest).min()
+    expect group.shifts.map(shift => shift.test_index).is_sorted()
+  }
 }

@@ -1,5 +1,5 @@
 use job::Matrix;
-use stet_flaky::{stet, BadMatrix, Outcome, Settings};
+use stet_flaky::{stet, BadMatrix, Outcome, Settings, Shift, Signal};
 
 #[test]
 fn only_the_tests_that_turned_flaky_are_split() {
@@ -77,4 +77,18 @@ fn bad_settings_are_refused() {
         };
         assert_eq!(error.kind, stet::ErrorKind::InvalidArgument);
     }
+}
+
+#[test]
+fn a_backward_range_is_refused() {
+    let shift = Shift {
+        test_index: 0,
+        signal: Signal::Timing,
+        run: 5,
+        earliest: 5,
+        latest: 4,
+        improvement: 1.0,
+    };
+    let error = stet_flaky::group_shifts(&[shift]).unwrap_err();
+    assert!(error.to_string().contains("a shift's range is backward"), "{error}");
 }
