@@ -56,8 +56,9 @@ export fn analyze(
 
   claim if succeeds {
     result.tests.size * run_count == outcomes.size and every index, tables in result.tests {
-      rules.are_kept(tables.failure_rate, outcomes.chunk(index, run_count), settings)
-        and rules.are_kept(tables.timing, outcomes.chunk(index, run_count), settings)
+      (row, times) = (outcomes.chunk(index, run_count), durations.chunk(index, run_count))
+      rules.are_kept(tables.failure_rate, index, :failure_rate, row, times, settings)
+        and rules.are_kept(tables.timing, index, :timing, row, times, settings)
     }
   }
 

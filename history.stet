@@ -1,6 +1,7 @@
 // One test's results, and the rows of its segment tables.
 
 import sorted
+import ./rules
 
 // What happened to one test in one run. Use `skipped` too where the test didn't exist.
 pub type Outcome = passed | failed | skipped
@@ -38,12 +39,29 @@ pub fn History.is_timed(self, run: Int) -> Bool {
   @outcomes[run] == :passed and not @durations[run].is_nan()
 }
 
+pub spec fn History.timed_before(self, end: Int) -> Int {
+  rules.timed_before(end, @outcomes, @durations)
+}
+
+pub spec fn History.count_before(self, end: Int, outcome: Outcome) -> Int {
+  @outcomes[..end.clamp(0, @outcomes.size)].count(it => it == outcome)
+}
+
+pub spec fn History.decided_before(self, end: Int) -> Int {
+  @count_before(end, :passed) + @count_before(end, :failed)
+}
+
 // Returns the passes in `start..end` that have a duration, in order.
 pub fn History.timed_runs(self, start: Size, end: Size) -> List<Int> {
   claim are_in_order(result, end)
+  claim if start <= end { result.size == @timed_before(end) - @timed_before(start) }
+  claim every i, run in result { @timed_before(run) == @timed_before(start) + i }
 
   var runs = List<Int>()
   for run in start..end {
+    invariant runs.size == @timed_before(run) - @timed_before(start)
+    invariant every i, earlier in runs { @timed_before(earlier) == @timed_before(start) + i }
+
     if @is_timed(run) { runs.push(run) }
   }
 
@@ -53,9 +71,14 @@ pub fn History.timed_runs(self, start: Size, end: Size) -> List<Int> {
 // Returns the runs that passed or failed, in order.
 pub fn History.decided_runs(self) -> List<Int> {
   claim are_in_order(result, @outcomes.size)
+  claim result.size == @decided_before(@outcomes.size)
+  claim every i, run in result { @decided_before(run) == i }
 
   var runs = List<Int>()
   for run, outcome in @outcomes {
+    invariant runs.size == @decided_before(run)
+    invariant every i, earlier in runs { @decided_before(earlier) == i }
+
     if outcome != :skipped { runs.push(run) }
   }
 
@@ -64,6 +87,9 @@ pub fn History.decided_runs(self) -> List<Int> {
 
 pub fn History.segment(self, start: Size, end: Size) -> Segment {
   require start <= end <= @outcomes.size
+  claim result.passes == @count_before(end, :passed) - @count_before(start, :passed)
+  claim result.failures == @count_before(end, :failed) - @count_before(start, :failed)
+  claim result.timed_passes == @timed_before(end) - @timed_before(start)
 
   outcomes = @outcomes[start..end]
   passes = outcomes.count(outcome => outcome == :passed)

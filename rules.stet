@@ -1,15 +1,25 @@
-// What `analyze` promises of each table, in terms of only the caller's outcomes and settings.
+// What `analyze` promises of each table, in terms of only the caller's results and settings.
 
 import ./history { Outcome, Segment }
-import ./timeline { Settings, Timeline }
+import ./timeline { Settings, Signal, Timeline }
 
-pub spec fn are_kept(found: Timeline, outcomes: [Outcome], settings: Settings) -> Bool {
+pub spec fn are_kept(
+  found: Timeline,
+  test_index: Int,
+  signal: Signal,
+  outcomes: [Outcome],
+  durations: [F64],
+  settings: Settings,
+) -> Bool {
   cover_once(found.segments, outcomes.size)
     and are_long_enough(found.segments, settings.min_length)
+    and have_enough_usable_runs(found.segments, signal, settings.min_length)
     and count_their_runs(found.segments, outcomes)
+    and count_their_timed_passes(found.segments, outcomes, durations)
     and keep_every_failure(found.segments, outcomes)
     and shifts_divide_segments(found)
     and shifts_exceed_penalty(found, settings)
+    and every shift in found.shifts { shift.test_index == test_index and shift.signal == signal }
 }
 
 // The segments go from the first run to the last, with no gap or overlap.
@@ -24,6 +34,18 @@ pub spec fn are_long_enough(segments: [Segment], min_length: Int) -> Bool {
   every segment in segments { segment.end - segment.start >= min_length }
 }
 
+// Only a history that isn't split may have too few.
+pub spec fn have_enough_usable_runs(segments: [Segment], signal: Signal, min_length: Int) -> Bool {
+  segments.size == 1 or every segment in segments { usable_runs(segment, signal) >= min_length }
+}
+
+pub spec fn usable_runs(segment: Segment, signal: Signal) -> Int {
+  match signal {
+    :failure_rate => segment.passes + segment.failures
+    :timing => segment.timed_passes
+  }
+}
+
 // Each run is counted once, as what it was.
 pub spec fn count_their_runs(segments: [Segment], outcomes: [Outcome]) -> Bool {
   every segment in segments {
@@ -32,6 +54,27 @@ pub spec fn count_their_runs(segments: [Segment], outcomes: [Outcome]) -> Bool {
       and segment.failures == outcomes[segment.start..segment.end].count(it => it == :failed)
       and segment.skips == outcomes[segment.start..segment.end].count(it => it == :skipped)
   }
+}
+
+pub spec fn count_their_timed_passes(
+  segments: [Segment],
+  outcomes: [Outcome],
+  durations: [F64],
+) -> Bool {
+  every segment in segments {
+    segment.timed_passes
+      == timed_before(segment.end, outcomes, durations)
+        - timed_before(segment.start, outcomes, durations)
+  }
+}
+
+// The number of passes before the run `end` that have a duration.
+pub spec fn timed_before(end: Int, outcomes: [Outcome], durations: [F64]) -> Int {
+  if end <= 0 { return 0 }
+  is_timed = outcomes.get(end - 1) == :passed
+    and durations.get(end - 1) is some(duration)
+    and not duration.is_nan()
+  timed_before(end - 1, outcomes, durations) + if is_timed { 1 } else { 0 }
 }
 
 pub spec fn keep_every_failure(segments: [Segment], outcomes: [Outcome]) -> Bool {

@@ -57,6 +57,13 @@ pub data Timeline {
 // each of `runs`.
 type Evidence<S: Series> { signal: Signal, runs: List<Int>, series: S }
 
+spec fn usable_before(end: Int, signal: Signal, history: History) -> Int {
+  match signal {
+    :failure_rate => history.decided_before(end)
+    :timing => history.timed_before(end)
+  }
+}
+
 pub fn by_failure_rate(
   test_index: Size,
   history: History,
@@ -64,7 +71,9 @@ pub fn by_failure_rate(
   settings: Settings,
 ) -> Timeline {
   require history.outcomes.size >= settings.min_length
-  claim rules.are_kept(result, history.outcomes, settings)
+  claim rules.are_kept(
+    result, test_index, :failure_rate, history.outcomes, history.durations, settings,
+  )
 
   runs = history.decided_runs()
   series = Failures(runs.map(run => history.outcomes[run] == :failed), logs)
@@ -73,7 +82,7 @@ pub fn by_failure_rate(
 
 pub fn by_timing(test_index: Size, history: History, settings: Settings) -> Timeline {
   require history.outcomes.size >= settings.min_length
-  claim rules.are_kept(result, history.outcomes, settings)
+  claim rules.are_kept(result, test_index, :timing, history.outcomes, history.durations, settings)
 
   runs = history.timed_runs(0, history.outcomes.size)
   series =
@@ -90,7 +99,12 @@ fn divide<S: Series>(
   require history.outcomes.size >= settings.min_length
   proved require evidence.series.size() == evidence.runs.size
   proved require are_in_order(evidence.runs, history.outcomes.size)
-  claim rules.are_kept(result, history.outcomes, settings)
+  proved require evidence.runs.size
+    == usable_before(history.outcomes.size, evidence.signal, history)
+  proved require every i, run in evidence.runs { usable_before(run, evidence.signal, history) == i }
+  claim rules.are_kept(
+    result, test_index, evidence.signal, history.outcomes, history.durations, settings,
+  )
 
   penalty = settings.penalty else default_penalty(evidence.runs.size)
   bounds = splits.steady_bounds(evidence.series, settings.min_length, penalty)
@@ -98,7 +112,35 @@ fn divide<S: Series>(
     evidence.shift(test_index, bounds[i], bounds[i + 1], bounds[i + 2], settings.confidence)
   })
 
-  Timeline { segments: segments_between(shifts, history), shifts, penalty }
+  segments = segments_between(shifts, history)
+  prove every i, segment in segments {
+    usable_before(segment.start, evidence.signal, history) == bounds[i]
+  }
+
+  prove every i, segment in segments {
+    usable_before(segment.end, evidence.signal, history) == bounds[i + 1]
+  }
+
+  prove every i, segment in segments {
+    rules.usable_runs(segment, evidence.signal) == bounds[i + 1] - bounds[i]
+  } by {
+    usable_between(segments, i, evidence.signal, history)
+  }
+
+  prove every i, segment in segments { segment.end - segment.start >= bounds[i + 1] - bounds[i] }
+  prove rules.are_long_enough(segments, settings.min_length)
+  prove rules.have_enough_usable_runs(segments, evidence.signal, settings.min_length)
+
+  Timeline { segments, shifts, penalty }
+}
+
+proof fn usable_between(segments: [Segment], i: Int, signal: Signal, history: History) {
+  require 0 <= i < segments.size
+  require rules.count_their_runs(segments, history.outcomes)
+  require rules.count_their_timed_passes(segments, history.outcomes, history.durations)
+  claim rules.usable_runs(segments[i], signal)
+    == usable_before(segments[i].end, signal, history)
+      - usable_before(segments[i].start, signal, history)
 }
 
 // BIC would charge 2 ln n, for a split's place and its new level. Across thousands of tests, that
@@ -136,6 +178,7 @@ fn segments_between(shifts: [Shift], history: History) -> List<Segment> {
 
   claim rules.cover_once(result, history.outcomes.size)
   claim rules.count_their_runs(result, history.outcomes)
+  claim rules.count_their_timed_passes(result, history.outcomes, history.durations)
   claim rules.keep_every_failure(result, history.outcomes)
 
   var segments = List<Segment>(), start = 0
@@ -146,6 +189,7 @@ fn segments_between(shifts: [Shift], history: History) -> List<Segment> {
     }
 
     invariant rules.count_their_runs(segments, history.outcomes)
+    invariant rules.count_their_timed_passes(segments, history.outcomes, history.durations)
     invariant start <= history.outcomes.size
     invariant rules.keep_every_failure(segments, history.outcomes[..start])
 
