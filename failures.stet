@@ -1,9 +1,12 @@
 // Passes and failures, as independent trials with a steady failure rate in each period.
 
+import ./history { Segment }
+import ./rules
 import ./series { Series }
 
 // Holds x ln x for each count, which spares the search three logarithms for each cost.
 pub type LogTable { x_ln_x: List<F64> }
+  claim every x, value in @x_ln_x { identical(value, rules.x_ln_x(x)) }
 
 // Makes a table for series of up to `max_size` observations.
 pub fn LogTable.new(max_size: Size) -> LogTable {
@@ -14,13 +17,45 @@ pub fn LogTable.new(max_size: Size) -> LogTable {
 
 // `totals[cut]` is the number of failures before that cut.
 pub type Failures { x_ln_x: [F64], totals: List<Int> } where totals.size >= 1
+  claim every x, value in @x_ln_x { identical(value, rules.x_ln_x(x)) }
 
 pub fn Failures.new(failed: [Bool], logs: LogTable) -> Failures {
   claim result.totals.size == failed.size + 1
+  claim every cut in 0..failed.size + 1 {
+    result.failures_before(cut) == failed[..cut].count(it => it)
+  }
 
   var totals = List.filled(failed.size + 1, 0)
-  for i, has_failed in failed { totals[i + 1] = totals[i] + Int(has_failed) }
+  for i, has_failed in failed {
+    invariant totals.size == failed.size + 1
+    invariant every cut in 0..i + 1 { totals[cut] == failed[..cut].count(it => it) }
+
+    totals[i + 1] = totals[i] + Int(has_failed)
+  }
+
   Failures { x_ln_x: logs.x_ln_x, totals }
+}
+
+pub spec fn Failures.failures_before(self, cut: Int) -> Int { @totals.get(cut) else 0 }
+
+// The observations `start..end` are the segment's passes and failures.
+pub spec fn Failures.holds(self, start: Int, end: Int, segment: Segment) -> Bool {
+  end - start == segment.passes + segment.failures
+    and @failures_before(end) - @failures_before(start) == segment.failures
+}
+
+pub proof fn Failures.improves_by_counts(
+  self,
+  start: Int,
+  cut: Int,
+  end: Int,
+  before: Segment,
+  after: Segment,
+) {
+  require @holds(start, cut, before) and @holds(cut, end, after)
+  claim if @improvement(start, cut, end) returns gain {
+    identical(gain, rules.gain_from_counts(before, after))
+  }
 }
 
 pub Failures is Series {

@@ -58,6 +58,7 @@ export fn analyze(
     result.tests.size * run_count == outcomes.size and every index, tables in result.tests {
       (row, times) = (outcomes.chunk(index, run_count), durations.chunk(index, run_count))
       rules.are_kept(tables.failure_rate, index, :failure_rate, row, times, settings)
+        and rules.counts_justify_shifts(tables.failure_rate)
         and rules.are_kept(tables.timing, index, :timing, row, times, settings)
     }
   }

@@ -51,6 +51,13 @@ pub spec fn History.decided_before(self, end: Int) -> Int {
   @count_before(end, :passed) + @count_before(end, :failed)
 }
 
+// As many of `runs` as were decided before `end` hold all the failures that came before it.
+pub spec fn History.has_failures_before(self, end: Int, runs: [Int]) -> Bool {
+  decided = @decided_before(end)
+  0 <= decided <= runs.size
+    and runs[..decided].count(run => @outcomes.get(run) == :failed) == @count_before(end, :failed)
+}
+
 // Returns the passes in `start..end` that have a duration, in order.
 pub fn History.timed_runs(self, start: Size, end: Size) -> List<Int> {
   claim are_in_order(result, end)
@@ -73,10 +80,12 @@ pub fn History.decided_runs(self) -> List<Int> {
   claim are_in_order(result, @outcomes.size)
   claim result.size == @decided_before(@outcomes.size)
   claim every i, run in result { @decided_before(run) == i }
+  claim every end in 0..@outcomes.size + 1 { @has_failures_before(end, result) }
 
   var runs = List<Int>()
   for run, outcome in @outcomes {
     invariant runs.size == @decided_before(run)
+    invariant every end in 0..run + 1 { @has_failures_before(end, runs) }
     invariant every i, earlier in runs { @decided_before(earlier) == i }
 
     if outcome != :skipped { runs.push(run) }

@@ -92,3 +92,32 @@ pub spec fn shifts_exceed_penalty(found: Timeline, settings: Settings) -> Bool {
   (if settings.penalty is some(penalty) { found.penalty == penalty } else { true })
     and every shift in found.shifts { shift.improvement > found.penalty }
 }
+
+// Each split is worth more than the penalty by the counts in the table itself, and not only by the
+// number that's reported. This is for failure rate, since a table doesn't hold the durations.
+pub spec fn counts_justify_shifts(found: Timeline) -> Bool {
+  found.shifts.size == found.segments.size - 1 and every i, shift in found.shifts {
+    gain = gain_from_counts(found.segments[i], found.segments[i + 1])
+    shift.improvement == gain and gain > found.penalty
+  }
+}
+
+pub spec fn gain_from_counts(before: Segment, after: Segment) -> F64 {
+  if failure_share(before) == failure_share(after) { return 0.0 }
+  deviance(before.passes + after.passes, before.failures + after.failures)
+    - deviance(before.passes, before.failures)
+    - deviance(after.passes, after.failures)
+}
+
+pub spec fn failure_share(segment: Segment) -> F64 {
+  F64(segment.failures) / F64(segment.passes + segment.failures)
+}
+
+// This is -2 times the log-likelihood of so many passes and failures, at their own failure rate.
+pub spec fn deviance(passes: Int, failures: Int) -> F64 {
+  2.0 * (x_ln_x(passes + failures) - x_ln_x(failures) - x_ln_x(passes))
+}
+
+pub spec fn x_ln_x(x: Int) -> F64 {
+  if x == 0 { 0.0 } else { F64(x) * F64(x).ln() }
+}

@@ -74,10 +74,41 @@ pub fn by_failure_rate(
   claim rules.are_kept(
     result, test_index, :failure_rate, history.outcomes, history.durations, settings,
   )
+  claim rules.counts_justify_shifts(result)
 
   runs = history.decided_runs()
   series = Failures(runs.map(run => history.outcomes[run] == :failed), logs)
-  divide(test_index, history, Evidence { signal: :failure_rate, runs, series }, settings)
+  prove every cut in 0..runs.size + 1 {
+    series.failures_before(cut) == runs[..cut].count(run => history.outcomes.get(run) == :failed)
+  }
+
+  prove every end in 0..history.outcomes.size + 1 {
+    series.failures_before(history.decided_before(end)) == history.count_before(end, :failed)
+  } by {
+    prove history.has_failures_before(end, runs)
+  }
+
+  evidence = Evidence { signal: :failure_rate, runs, series }
+  found = divide(test_index, history, evidence, settings)
+  prove every i, shift in found.shifts {
+    shift.improvement == rules.gain_from_counts(found.segments[i], found.segments[i + 1])
+  } by {
+    (a, b) = (found.segments[i], found.segments[i + 1])
+    prove a.end == shift.run and b.start == shift.run
+    (start, cut, end) = (
+      history.decided_before(a.start),
+      history.decided_before(shift.run),
+      history.decided_before(b.end),
+    )
+    prove evidence.series.improvement(start, cut, end) returns _
+    counts_between(found.segments, i, :failure_rate, history)
+    counts_between(found.segments, i + 1, :failure_rate, history)
+    prove evidence.series.holds(start, cut, a)
+    prove evidence.series.holds(cut, end, b)
+    evidence.series.improves_by_counts(start, cut, end, a, b)
+  }
+
+  found
 }
 
 pub fn by_timing(test_index: Size, history: History, settings: Settings) -> Timeline {
@@ -105,6 +136,13 @@ fn divide<S: Series>(
   claim rules.are_kept(
     result, test_index, evidence.signal, history.outcomes, history.durations, settings,
   )
+  claim every i, shift in result.shifts {
+    start = usable_before(result.segments[i].start, evidence.signal, history)
+    cut = usable_before(shift.run, evidence.signal, history)
+    end = usable_before(result.segments[i + 1].end, evidence.signal, history)
+    evidence.series.improvement(start, cut, end) returns _
+      and shift.improvement == evidence.series.improvement(start, cut, end)
+  }
 
   penalty = settings.penalty else default_penalty(evidence.runs.size)
   bounds = splits.steady_bounds(evidence.series, settings.min_length, penalty)
@@ -124,7 +162,7 @@ fn divide<S: Series>(
   prove every i, segment in segments {
     rules.usable_runs(segment, evidence.signal) == bounds[i + 1] - bounds[i]
   } by {
-    usable_between(segments, i, evidence.signal, history)
+    counts_between(segments, i, evidence.signal, history)
   }
 
   prove every i, segment in segments { segment.end - segment.start >= bounds[i + 1] - bounds[i] }
@@ -134,13 +172,17 @@ fn divide<S: Series>(
   Timeline { segments, shifts, penalty }
 }
 
-proof fn usable_between(segments: [Segment], i: Int, signal: Signal, history: History) {
+proof fn counts_between(segments: [Segment], i: Int, signal: Signal, history: History) {
   require 0 <= i < segments.size
   require rules.count_their_runs(segments, history.outcomes)
   require rules.count_their_timed_passes(segments, history.outcomes, history.durations)
   claim rules.usable_runs(segments[i], signal)
     == usable_before(segments[i].end, signal, history)
       - usable_before(segments[i].start, signal, history)
+  claim segments[i].failures
+    == history.count_before(segments[i].end, :failed)
+      - history.count_before(segments[i].start, :failed)
+  claim segments[i].start <= segments[i].end <= history.outcomes.size
 }
 
 // BIC would charge 2 ln n, for a split's place and its new level. Across thousands of tests, that
