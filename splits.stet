@@ -76,11 +76,28 @@ pub fn plausible_cuts<S: Series>(
   require start < cut < end
   claim start < result.0 <= cut <= result.1 < end
 
+  // The range leaves out no plausible cut, and is no wider than it has to be.
+  spec best = series.improvement(start, cut, end)
+  claim every other in start + 1..end {
+    result.0 <= other <= result.1
+      or falls_short(series.improvement(start, other, end), best, confidence)
+  }
+
+  claim result.0 == cut
+    or not falls_short(series.improvement(start, result.0, end), best, confidence)
+  claim result.1 == cut
+    or not falls_short(series.improvement(start, result.1, end), best, confidence)
+
   enough = series.improvement(start, cut, end) - allowed_shortfall(confidence)
   var first = start + 1, last = end - 1
   while first < cut and series.improvement(start, first, end) < enough { first += 1 }
   while last > cut and series.improvement(start, last, end) < enough { last -= 1 }
   (first, last)
+}
+
+// The improvement is more than -2 ln(1 - sqrt(confidence)) below the best.
+spec fn falls_short(improvement: F64, best: F64, confidence: F64) -> Bool {
+  improvement < best - -2.0 * (-confidence.sqrt()).log1p()
 }
 
 // The true cut's improvement is within d of the best with a probability of about (1 - e^(-d/2))^2
