@@ -2,10 +2,10 @@
 
 import parallel
 import ./failures { LogTable }
-import ./groups { Group, coincides, group_shifts }
+import ./groups { Group, group_shifts }
 import ./history { History, Outcome }
 import ./rules
-import ./timeline { Settings, Timeline }
+import ./timeline { Settings, Shift, Timeline }
 
 // One test's history, divided once by each signal.
 pub data TestTables { failure_rate: Timeline, timing: Timeline }
@@ -37,6 +37,11 @@ BadMatrix is Shown {
   }
 }
 
+// Every shift in every table.
+spec fn shifts_in(tests: [TestTables]) -> [Shift] {
+  tests.flat_map(tables => tables.failure_rate.shifts + tables.timing.shifts)
+}
+
 // Divides each test's history into steady periods. Both slices have a row of `run_count` runs for
 // each test, oldest first, so a test's run is at `test_index * run_count + run`. Only a pass's
 // duration is read, and it's NaN if it wasn't measured.
@@ -63,9 +68,7 @@ export fn analyze(
     }
   }
 
-  claim if succeeds {
-    every group in result.groups { coincides(group) }
-  }
+  claim if succeeds { groups.are_sound(result.groups, shifts_in(result.tests)) }
 
   if run_count < settings.min_length { fail :too_few_runs }
   if outcomes.size % run_count != 0 { fail :partial_row }

@@ -25,16 +25,56 @@ pub spec fn coincides(group: Group) -> Bool {
   }
 }
 
+// The group has members, and `tests` names each of their tests once, in order, and no other.
+pub spec fn names_its_tests(group: Group) -> Bool {
+  group.shifts.size >= 1
+    and (every shift in group.shifts { group.tests.has(shift.test_index) })
+    and (every test_index in group.tests {
+      any shift in group.shifts { shift.test_index == test_index }
+    })
+    and every i in 1..group.tests.size { group.tests[i - 1] < group.tests[i] }
+}
+
+pub spec fn is_among(shift: Shift, shifts: [Shift]) -> Bool {
+  any other in shifts { identical(other, shift) }
+}
+
+pub spec fn groups_holding(shift: Shift, groups: [Group]) -> Int {
+  groups.count(group => is_among(shift, group.shifts))
+}
+
+// Each group's members coincide and were among `shifts`, and no shift is in two groups.
+pub spec fn are_sound(groups: [Group], shifts: [Shift]) -> Bool {
+  (every group in groups { coincides(group) and names_its_tests(group) })
+    and (every group in groups {
+      every member in group.shifts { is_among(member, shifts) }
+    })
+    and every shift in shifts { groups_holding(shift, groups) <= 1 }
+}
+
 // Groups the shifts at the run that the most tests' ranges hold, and then does the same with the
 // rest. Returns the groups in order of time. `analyze` does this for all its shifts, so call it to
 // group just some of them, or those of several matrices with the same runs.
 export fn group_shifts(shifts: [Shift]) -> List<Group> {
   require shifts.all(shift => shift.earliest <= shift.latest), "a shift's range is backward"
-  claim every group in result { coincides(group) }
+  claim are_sound(result, shifts)
 
   var groups = List<Group>()
   var pending: List<List<Shift>> = [shifts.sorted_by(shift => shift.earliest)]
   while pending.pop() is some(part) {
+    invariant every group in groups { coincides(group) and names_its_tests(group) }
+    invariant every group in groups {
+      every member in group.shifts { is_among(member, shifts) }
+    }
+
+    invariant every waiting in pending {
+      every member in waiting { is_among(member, shifts) }
+    }
+
+    invariant every shift in shifts {
+      groups_holding(shift, groups) + pending.count(waiting => is_among(shift, waiting)) <= 1
+    }
+
     run = busiest_run(part) else continue
     groups.push(group_at(run, part))
 
@@ -73,7 +113,11 @@ fn busiest_run(shifts: [Shift]) -> Size? {
 }
 
 fn group_at(run: Size, shifts: [Shift]) -> Group {
-  claim coincides(result)
+  claim coincides(result) and names_its_tests(result)
+  claim every shift: Shift {
+    is_among(shift, result.shifts)
+      == (is_among(shift, shifts) and shift.earliest <= run <= shift.latest)
+  }
 
   var members = shifts.filter(shift => shift.earliest <= run <= shift.latest)
   members.sort_by(shift => (shift.test_index, shift.run, Int(shift.signal)))
