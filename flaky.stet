@@ -68,7 +68,10 @@ export fn analyze(
     }
   }
 
-  claim if succeeds { groups.are_sound(result.groups, shifts_in(result.tests)) }
+  claim if succeeds {
+    groups.are_sound(result.groups, shifts_in(result.tests))
+      and groups.are_complete(result.groups, shifts_in(result.tests))
+  }
 
   if run_count < settings.min_length { fail :too_few_runs }
   if outcomes.size % run_count != 0 { fail :partial_row }

@@ -5,6 +5,8 @@
 
 import ./timeline { Shift }
 
+part proofs/groups
+
 // Tests that changed together. Its range is only where their ranges overlap, so in a large group
 // it's narrow, and may just miss the true run.
 pub data Group {
@@ -25,9 +27,9 @@ pub spec fn coincides(group: Group) -> Bool {
   }
 }
 
-// The group has members, and `tests` names each of their tests once, in order, and no other.
+// The group has two tests or more, and `tests` names each member's once, in order, and no other.
 pub spec fn names_its_tests(group: Group) -> Bool {
-  group.shifts.size >= 1
+  group.tests.size >= 2
     and (every shift in group.shifts { group.tests.has(shift.test_index) })
     and (every test_index in group.tests {
       any shift in group.shifts { shift.test_index == test_index }
@@ -52,12 +54,27 @@ pub spec fn are_sound(groups: [Group], shifts: [Shift]) -> Bool {
     and every shift in shifts { groups_holding(shift, groups) <= 1 }
 }
 
+// They're of different tests, and could have come at the same run.
+pub spec fn could_group(a: Shift, b: Shift) -> Bool {
+  a.test_index != b.test_index and a.earliest <= b.latest and b.earliest <= a.latest
+}
+
+// No two of the shifts that are in no group could have formed one.
+pub spec fn are_complete(groups: [Group], shifts: [Shift]) -> Bool {
+  every a in shifts {
+    every b in shifts {
+      if could_group(a, b) { groups_holding(a, groups) + groups_holding(b, groups) >= 1 }
+    }
+  }
+}
+
 // Groups the shifts at the run that the most tests' ranges hold, and then does the same with the
 // rest. Returns the groups in order of time. `analyze` does this for all its shifts, so call it to
 // group just some of them, or those of several matrices with the same runs.
 export fn group_shifts(shifts: [Shift]) -> List<Group> {
   require shifts.all(shift => shift.earliest <= shift.latest), "a shift's range is backward"
   claim are_sound(result, shifts)
+  claim are_complete(result, shifts)
 
   var groups = List<Group>()
   var pending: List<List<Shift>> = [shifts.sorted_by(shift => shift.earliest)]
@@ -75,6 +92,18 @@ export fn group_shifts(shifts: [Shift]) -> List<Group> {
       groups_holding(shift, groups) + pending.count(waiting => is_among(shift, waiting)) <= 1
     }
 
+    invariant every waiting in pending { are_ready(waiting) }
+    invariant every a in shifts {
+      every b in shifts {
+        if could_group(a, b) {
+          groups_holding(a, groups)
+              + groups_holding(b, groups)
+              + pending.count(waiting => is_among(a, waiting) and is_among(b, waiting))
+            >= 1
+        }
+      }
+    }
+
     run = busiest_run(part) else continue
     groups.push(group_at(run, part))
 
@@ -90,11 +119,34 @@ export fn group_shifts(shifts: [Shift]) -> List<Group> {
 // Returns the run that's in the ranges of the most tests, and then of the most shifts, unless no
 // two tests share a run. `shifts` are in order of `earliest`.
 fn busiest_run(shifts: [Shift]) -> Size? {
+  proved require are_ready(shifts)
+  claim if result is some(run) { has_two_tests(run, shifts) }
+  claim if result is none {
+    every a in shifts {
+      every b in shifts { not could_group(a, b) }
+    }
+  }
+
   by_latest = shifts.sorted_by(shift => shift.latest)
   var open_by_test = Map<Int, Int>(), closed = 0
   var most = (2, 0), tied = List<Size>()
   for i, shift in shifts {
+    invariant 0 <= closed <= i
+    invariant i == 0 or every k in 0..closed { by_latest[k].latest < shifts[i - 1].earliest }
+    invariant counts_open(open_by_test, shifts[..i], by_latest[..closed])
+    invariant most.0 >= 2
+    invariant every run in tied { has_two_tests(run, shifts) }
+    invariant if tied.is_empty() {
+      most == (2, 0) and every k in 0..i {
+        every j in 0..k { not could_group(shifts[j], shifts[k]) }
+      }
+    }
+
     while by_latest[closed].latest < shift.earliest {
+      invariant 0 <= closed <= shifts.size
+      invariant every k in 0..closed { by_latest[k].latest < shift.earliest }
+      invariant counts_open(open_by_test, shifts[..i], by_latest[..closed])
+
       test_index = by_latest[closed].test_index
       edit open = open_by_test.get(test_index) else panic("a range closed before it opened")
       open -= 1
@@ -103,6 +155,11 @@ fn busiest_run(shifts: [Shift]) -> Size? {
     }
 
     open_by_test.increment(shift.test_index)
+    proof left_open(shift.test_index, shifts, i, by_latest, closed)
+    prove count_for(shift.test_index, shifts[..i + 1])
+      != count_for(shift.test_index, by_latest[..closed])
+    prove counts_open(open_by_test, shifts[..i + 1], by_latest[..closed])
+    proof sweep_finds_crowds(open_by_test, shifts, i, by_latest, closed)
     crowd = (open_by_test.size, i + 1 - closed)
     if crowd > most { (most, tied) = (crowd, []) }
     if crowd == most { tied.push(shift.earliest) }
@@ -113,6 +170,7 @@ fn busiest_run(shifts: [Shift]) -> Size? {
 }
 
 fn group_at(run: Size, shifts: [Shift]) -> Group {
+  proved require has_two_tests(run, shifts)
   claim coincides(result) and names_its_tests(result)
   claim every shift: Shift {
     is_among(shift, result.shifts)
