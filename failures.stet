@@ -26,12 +26,7 @@ pub fn Failures.new(failed: [Bool], logs: LogTable) -> Failures {
   }
 
   var totals = List.filled(failed.size + 1, 0)
-  for i, has_failed in failed {
-    invariant totals.size == failed.size + 1
-    invariant every cut in 0..i + 1 { totals[cut] == failed[..cut].count(it => it) }
-
-    totals[i + 1] = totals[i] + Int(has_failed)
-  }
+  for i, has_failed in failed { totals[i + 1] = totals[i] + Int(has_failed) }
 
   Failures { x_ln_x: logs.x_ln_x, totals }
 }

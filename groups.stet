@@ -143,7 +143,7 @@ fn busiest_run(shifts: [Shift]) -> Size? {
     }
 
     while by_latest[closed].latest < shift.earliest {
-      invariant 0 <= closed <= shifts.size
+      // Only ranges that end before this run have closed.
       invariant every k in 0..closed { by_latest[k].latest < shift.earliest }
       invariant counts_open(open_by_test, shifts[..i], by_latest[..closed])
 
@@ -155,6 +155,8 @@ fn busiest_run(shifts: [Shift]) -> Size? {
     }
 
     open_by_test.increment(shift.test_index)
+
+    // This shift's own range is open, so its test's count can't have come to zero.
     proof left_open(shift.test_index, shifts, i, by_latest, closed)
     prove count_for(shift.test_index, shifts[..i + 1])
       != count_for(shift.test_index, by_latest[..closed])

@@ -67,7 +67,6 @@ pub fn History.timed_runs(self, start: Size, end: Size) -> List<Int> {
   var runs = List<Int>()
   for run in start..end {
     invariant runs.size == @timed_before(run) - @timed_before(start)
-    invariant every i, earlier in runs { @timed_before(earlier) == @timed_before(start) + i }
 
     if @is_timed(run) { runs.push(run) }
   }
@@ -86,7 +85,6 @@ pub fn History.decided_runs(self) -> List<Int> {
   for run, outcome in @outcomes {
     invariant runs.size == @decided_before(run)
     invariant every end in 0..run + 1 { @has_failures_before(end, runs) }
-    invariant every i, earlier in runs { @decided_before(earlier) == i }
 
     if outcome != :skipped { runs.push(run) }
   }

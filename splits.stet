@@ -40,6 +40,7 @@ fn keep_worthwhile<S: Series>(series: S, cuts: [Int], penalty: F64) -> List<Int>
     invariant bounds.size <= i + 1
     invariant bounds.last() == if i == 0 { 0 } else { cuts[i - 1] }
 
+    // Every cut that's been kept so far is worthwhile between its present neighbors.
     invariant bounds.size >= 1 and bounds[0] == 0 and are_worthwhile(bounds, series, penalty)
 
     end_period(edit bounds, cut, series, penalty)

@@ -82,29 +82,19 @@ pub fn by_failure_rate(
     series.failures_before(cut) == runs[..cut].count(run => history.outcomes.get(run) == :failed)
   }
 
-  prove every end in 0..history.outcomes.size + 1 {
-    series.failures_before(history.decided_before(end)) == history.count_before(end, :failed)
-  } by {
-    prove history.has_failures_before(end, runs)
-  }
-
   evidence = Evidence { signal: :failure_rate, runs, series }
   found = divide(test_index, history, evidence, settings)
   prove every i, shift in found.shifts {
     shift.improvement == rules.gain_from_counts(found.segments[i], found.segments[i + 1])
   } by {
     (a, b) = (found.segments[i], found.segments[i + 1])
-    prove a.end == shift.run and b.start == shift.run
     (start, cut, end) = (
       history.decided_before(a.start),
       history.decided_before(shift.run),
       history.decided_before(b.end),
     )
-    prove evidence.series.improvement(start, cut, end) returns _
     counts_between(found.segments, i, :failure_rate, history)
     counts_between(found.segments, i + 1, :failure_rate, history)
-    prove evidence.series.holds(start, cut, a)
-    prove evidence.series.holds(cut, end, b)
     evidence.series.improves_by_counts(start, cut, end, a, b)
   }
 

@@ -48,23 +48,14 @@ proof fn left_open(test_index: Int, shifts: [Shift], i: Int, by_latest: [Shift],
     }
 
   run = shifts[i].earliest
-  prove by_latest[closed..].count(it => it.test_index == test_index and it.latest < run) == 0
   count_same(
     by_latest[..closed],
     it => it.test_index == test_index,
     it => it.test_index == test_index and it.latest < run,
   )
   prove count_for(test_index, by_latest[..closed])
-    == by_latest.count(it => it.test_index == test_index and it.latest < run)
-  prove count_for(test_index, by_latest[..closed])
     == shifts.count(it => it.test_index == test_index and it.latest < run)
   prove shifts[i + 1..].count(it => it.test_index == test_index and it.latest < run) == 0
-  prove count_for(test_index, by_latest[..closed])
-    == shifts[..i + 1].count(it => it.test_index == test_index and it.latest < run)
-  prove count_for(test_index, shifts[..i + 1])
-    == count_for(test_index, by_latest[..closed])
-      + shifts[..i + 1].count(it => it.test_index == test_index and it.latest >= run)
-  count_range(shifts[..i + 1], it => it.test_index == test_index and it.latest >= run)
 }
 
 proof fn few_closed(shifts: [Shift], i: Int, by_latest: [Shift], closed: Int) {
@@ -73,9 +64,7 @@ proof fn few_closed(shifts: [Shift], i: Int, by_latest: [Shift], closed: Int) {
 
   run = shifts[i].earliest
   prove by_latest[..closed].count(it => it.latest < run) == closed
-  prove by_latest.count(it => it.latest < run) >= closed
   prove shifts[i..].count(it => it.latest < run) == 0
-  prove shifts.count(it => it.latest < run) <= i
 }
 
 proof fn sweep_finds_crowds(
@@ -95,17 +84,13 @@ proof fn sweep_finds_crowds(
 
   few_closed(shifts, i, by_latest, closed)
   left_open(shifts[i].test_index, shifts, i, by_latest, closed)
-  prove open.has(shifts[i].test_index)
   if open.size >= 2 {
     (a, b) = (open.entry_list()[0].key, open.entry_list()[1].key)
-    prove a != b and open.has(a) and open.has(b)
     left_open(a, shifts, i, by_latest, closed)
     left_open(b, shifts, i, by_latest, closed)
   }
 
   prove every j in 0..i {
     if could_group(shifts[j], shifts[i]) { open.has(shifts[j].test_index) }
-  } by {
-    left_open(shifts[j].test_index, shifts, i, by_latest, closed)
   }
 }
