@@ -17,10 +17,10 @@
 ## Other rules
 - The minimum length counts usable runs, so skipped runs don't help a period to reach it.
 - Skipped runs between two periods belong to the earlier segment.
-- A plausible range is worked out with the neighboring shifts held fixed. It includes the unusable runs just before a plausible cut, and isn't limited by the minimum length.
+- A plausible range runs from the first to the last cut whose improvement is at most -2 ln(1 - √confidence) below the shift's, with the neighboring shifts held fixed. It includes the unusable runs just before a plausible cut, and isn't limited by the minimum length.
 - A run is usable for failure rate if it passed or failed, and for timing if it passed and has a duration. Unusable runs are treated like skipped ones.
 - Timing is compared by ratio, and is taken to vary by at least 1% and by at least half a clock tick. A duration under one tick counts as a tick.
-- A duration far from those around it is a spike, and moves no shift. So is a burst that's shorter than the minimum length, or than 16 runs if that's less. Segment medians still include spikes.
-- A spike says almost nothing about which side of a shift it's on, so one that's beside a shift widens its range, as a skipped run does. It still counts toward the minimum length.
+- A duration more than three standard deviations from the median around it is a spike, and moves no shift. So is a burst that's shorter than the minimum length, or than 16 runs if that's less. With a minimum length of 1, nothing is a spike. Segment medians still include spikes.
+- A spike says almost nothing about which side of a shift it's on, so spikes near a shift widen its range. They still count toward the minimum length. In a stretch so noisy that a spike isn't unusual there, it counts as the median around it.
 - A change in how much durations vary isn't a shift.
 - A group needs two different tests, and may mix the two signals. The run with the most tests gets its group first. A shift that coincides with no other test's is in no group.

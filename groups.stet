@@ -70,7 +70,8 @@ pub spec fn are_complete(groups: [Group], shifts: [Shift]) -> Bool {
 
 // Groups the shifts at the run that the most tests' ranges hold, and then does the same with the
 // rest. Returns the groups in order of time. `analyze` does this for all its shifts, so call it to
-// group just some of them, or those of several matrices with the same runs.
+// group just some of them, or those of several matrices with the same runs. Tests are told apart
+// only by `test_index`, so give each matrix's tests numbers of their own.
 export fn group_shifts(shifts: [Shift]) -> List<Group> {
   require shifts.all(shift => shift.earliest <= shift.latest), "a shift's range is backward"
   claim are_sound(result, shifts)
