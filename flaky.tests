@@ -196,6 +196,15 @@ test "on noisy durations, an improvement is about the squared z score of the tru
   expect 0.7 * z * z < shift.improvement < z * z
 }
 
+test "a slowdown is found in a test that used to be noisy" {
+  var rng = random.new(1)
+  durations = List.filled_by(1000, run => {
+    (rng.normal() * if run < 500 { 0.5 } else { 0.02 }).exp() * if run < 900 { 1.0 } else { 1.1 }
+  })
+
+  expect timing_shifts(durations, Settings {}).map(shift => shift.run) == [900]
+}
+
 fn mean(values: [F64]) -> F64 { values.sum() / F64(values.size) }
 
 test "a test that turns flaky is grouped with one that slows down at the same run" {
