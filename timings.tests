@@ -122,3 +122,32 @@ test "a slowdown is found in a stretch that's ten times as noisy as the rest" {
 test "the least and greatest durations can be told apart" {
   expect cuts_of(List.filled(20, 0.0) + List.filled(20, F64.max_value())) == [20]
 }
+
+type Elsewhere = nothing | noisier | far_noisier | often_cached | a_few_ticks
+
+fn durations_elsewhere(kind: Elsewhere, size: Size, edit rng: random.Rng) -> List<F64> {
+  List.filled_by(if kind == :nothing { 0 } else { size }, _ => match kind {
+    :nothing | :noisier => (0.15 * rng.normal()).exp()
+    :far_noisier => rng.normal().exp()
+    :often_cached => if rng.chance(0.3) { 0.0 } else { 1.0 }
+    :a_few_ticks => 0.001 * F64(rng.between(1, 3))
+  })
+}
+
+test "a plain shift is found and placed closely, whatever the rest of the history is like" {
+  (earlier, later) = (each(Elsewhere.all), each(Elsewhere.all))
+  (spike_rate, seed) = (each(0.0, 0.02), each(0..4))
+  var rng = random.new(seed)
+  before = durations_elsewhere(earlier, rng.between(200, 3000), edit rng)
+  after = durations_elsewhere(later, rng.between(200, 3000), edit rng)
+  quiet = List.filled_by(400, i => {
+    if rng.chance(spike_rate) { 1.5 } else { (0.02 * rng.normal() + 0.1 * F64(i / 200)).exp() }
+  })
+
+  series = Timings(before + quiet + after, 0.001, 10)
+  bounds = splits.steady_bounds(series, 10, 3.0 * F64(series.size()).ln())
+  truth = before.size + 200
+  i = bounds.find_where(cut => (cut - truth).abs() <= 3) else panic("the shift was missed")
+  (first, last) = splits.plausible_cuts(series, bounds[i - 1], bounds[i], bounds[i + 1], 0.95)
+  expect truth - 5 <= first <= truth <= last <= truth + 5
+}
