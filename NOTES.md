@@ -20,6 +20,7 @@
 - A plausible range runs from the first to the last cut whose improvement is at most -2 ln(1 - √confidence) below the shift's, with the neighboring shifts held fixed. It includes the unusable runs just before a plausible cut, and isn't limited by the minimum length.
 - A run is usable for failure rate if it passed or failed, and for timing if it passed and has a duration. Unusable runs are treated like skipped ones.
 - Timing is compared by ratio, and is taken to vary by at least 1% and by at least half a clock tick. A duration under one tick counts as a tick.
+- It's also taken to vary as much as the whole history does, except in a quieter era, which goes by its own noise. An era has at least 48 usable runs, and its noise has to differ by more than chance.
 - A duration more than three standard deviations from the median around it is a spike, and moves no shift. So is a burst that's shorter than the minimum length, or than 16 runs if that's less. With a minimum length of 1, nothing is a spike. Segment medians still include spikes.
 - A spike says almost nothing about which side of a shift it's on, so spikes near a shift widen its range. They still count toward the minimum length. In a stretch so noisy that a spike isn't unusual there, it counts as the median around it.
 - A change in how much durations vary isn't a shift.

@@ -33,10 +33,10 @@ fn timing_observations(
     .filter(run => outcomes[run] == :passed and not durations[run].is_nan())
   levels = runs.map(run => max(durations[run], settings.clock_tick).ln())
   reach = min(settings.min_length, 16) - 1
-  overall_noise = max(noise_in(levels), 0.01)
+  usual = usual_noises_in(levels)
   List.filled_by(runs.size, i => {
     median = median_around(levels, i, reach)
-    usual_noise = max(overall_noise, 0.5 * (settings.clock_tick.ln() - median).exp())
+    usual_noise = max(usual[i], 0.5 * (settings.clock_tick.ln() - median).exp())
     noise = max(usual_noise, noise_around(levels, i))
     var level = levels[i], weight = 1.0 / (noise * noise)
     if not level.is_near(median, 3.0 * noise) {
@@ -66,6 +66,38 @@ fn noise_in(levels: [F64]) -> F64 {
   if levels.size < 2 { return 0.0 }
   steps = List.filled_by(levels.size - 1, i => (levels[i + 1] - levels[i]).abs())
   steps.sorted()[(steps.size - 1) * 4 / 5] / 1.812
+}
+
+fn usual_noises_in(levels: [F64]) -> List<F64> {
+  overall = max(noise_in(levels), 0.01)
+  eras = eras_in(levels, overall)
+  eras.flat_map(((start, end)) => {
+    own = noise_in(levels[start..end])
+    if eras.size > 1 and own < overall / 2.0 { return usual_noises_in(levels[start..end]) }
+    List.filled(end - start, max(min(own, overall), 0.01))
+  })
+}
+
+// Tries every start for every end, at each 16th level, for the rate at which pairs differ.
+fn eras_in(levels: [F64], noise: F64) -> List<(Int, Int)> {
+  pairs = List.filled_by(levels.size / 2, i => {
+    differ = (levels[2 * i] - levels[2 * i + 1]).abs() > noise
+    Observation { run: 2 * i, value: if differ { 1.0 } else { 0.0 }, weight: 1.0 }
+  })
+
+  // For each end, the least cost and the starts of the eras that have it.
+  var best = List<(F64, List<Int>)>()
+  for end in 0..=levels.size / 16 {
+    best.push((deviance(:failure_rate, pairs[..8 * end]), [0]))
+    for start in 3..=end - 3 {
+      last = deviance(:failure_rate, pairs[8 * start..8 * end])
+      cost = best[start].0 + 3.0 * F64(levels.size).ln() + last
+      if cost < best[end].0 - rounding { best[end] = (cost, best[start].1 + [16 * start]) }
+    }
+  }
+
+  starts = best[best.size - 1].1
+  List.filled_by(starts.size, i => (starts[i], starts.get(i + 1) else levels.size))
 }
 
 // Returns the most noise in this block of 48 levels or the ones beside it.

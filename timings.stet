@@ -4,6 +4,7 @@
 // None of those is a shift, so each duration is judged against the ones around it.
 
 import sorted
+import ./eras { era_bounds }
 import ./series { Series }
 
 // Durations are taken to vary by at least 1%, so that constant ones aren't infinitely precise.
@@ -38,14 +39,14 @@ pub fn Timings.new(durations: [F64], tick: F64, min_length: Size) -> Timings {
   levels = durations.map(duration => max(duration, tick).ln())
   reach = min(min_length - 1, max_reach)
   medians = running_medians(levels, reach)
-  overall_noise = max(noise_of(levels), min_noise)
+  usual = usual_noises(levels)
   noises = local_noises(levels)
   tick_level = tick.ln()
 
   var totals = List.filled(levels.size + 1, Totals { weight: 0.0, level: 0.0 })
   for i, level in levels {
     // A duration that's rounded up one time and down the next varies by up to half a tick.
-    usual_noise = max(overall_noise, 0.5 * (tick_level - medians[i]).exp())
+    usual_noise = max(usual[i], 0.5 * (tick_level - medians[i]).exp())
     noise = max(usual_noise, noises[i])
 
     deviation = (level - medians[i]).abs()
@@ -127,6 +128,32 @@ fn replace_in_order(edit window: [F64], leaving: F64, arriving: F64) {
   }
 
   window[at] = arriving
+}
+
+// Returns the noise that each level is taken to have at least. That's the whole history's, unless
+// the level's own era is quieter, since a noisy year mustn't hide the shifts in a quiet one. A few
+// blocks wouldn't do in place of an era, as they can be quiet by luck.
+fn usual_noises(levels: [F64]) -> List<F64> {
+  overall = max(noise_of(levels), min_noise)
+  if overall == min_noise { return List.filled(levels.size, overall) }
+  bounds = era_bounds(levels, overall)
+  if bounds.size == 2 { return List.filled(levels.size, overall) }
+
+  var noises = List<F64>()
+  for i in 1..bounds.size {
+    era = levels[bounds[i - 1]..bounds[i]]
+    own = noise_of(era)
+
+    // By the whole history's measure, eras that are far quieter all look alike, so they're divided
+    // again by their own. The noise halves each time, which keeps this shallow.
+    if own < 0.5 * overall {
+      noises.append(usual_noises(era))
+    } else {
+      noises.grow_by(era.size, own.clamp(min_noise, overall))
+    }
+  }
+
+  noises
 }
 
 // Estimates each level's standard deviation. Noise may set in anywhere in a block, so a block takes

@@ -23,6 +23,15 @@ test "noise is measured well, even across a shift" {
   expect noise_of(levels).is_near(0.1, 0.005)
 }
 
+test "a quieter era has a usual noise of its own, and a noisier one doesn't" {
+  var rng = random.new(1)
+  quiet = each(0.02, 0.3, 0.6)
+  levels = List.filled_by(4000, i => rng.normal() * if i < 3000 { 1.0 } else { quiet })
+  noises = usual_noises(levels)
+  expect noises[1000] == noise_of(levels)
+  expect noises[3500].is_near(quiet, 0.1 * quiet)
+}
+
 test "a split's improvement in timing is its squared z score" {
   // These have the least noise, 1%, and the logarithms differ by 1/8.
   series = Timings(List.filled(20, 2.0) + List.filled(30, 2.0 * 0.125.exp()), 0.001, 10)
