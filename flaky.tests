@@ -205,6 +205,16 @@ test "a slowdown is found in a test that used to be noisy" {
   expect timing_shifts(durations, Settings {}).map(shift => shift.run) == [900]
 }
 
+test "a test whose latest runs turn noisy is seldom said to have shifted" {
+  var rng = random.new(1), split = 0
+  for _ in 0..200 {
+    durations = List.filled_by(95, run => (rng.normal() * if run < 75 { 0.05 } else { 0.5 }).exp())
+    if not timing_shifts(durations, Settings {}).is_empty() { split += 1 }
+  }
+
+  expect split <= 6  // With steady noise, about 1 in 100 is split.
+}
+
 fn mean(values: [F64]) -> F64 { values.sum() / F64(values.size) }
 
 test "a test that turns flaky is grouped with one that slows down at the same run" {
