@@ -160,3 +160,27 @@ test "a plain shift is found and placed closely, whatever the rest of the histor
   (first, last) = splits.plausible_cuts(series, bounds[i - 1], bounds[i], bounds[i + 1], 0.95)
   expect truth - 5 <= first <= truth <= last <= truth + 5
 }
+
+// Noise is measured in blocks, so this tries every way for a stretch to lie across them.
+test "a noisy stretch seldom makes a shift, wherever it is and however long the history" {
+  (length, noise) = (each(12, 20, 30), each(0.2, 0.5))
+  place = each(Place.all)
+  var rng = random.new(1), split = 0
+  for size in 100..100 + 5 * block_size {
+    start = match place {
+      :first => 0
+      :middle => (size - length) / 2
+      :last => size - length
+    }
+
+    durations = List.filled_by(size, run => {
+      (rng.normal() * if start <= run < start + length { noise } else { 0.05 }).exp()
+    })
+
+    if not cuts_of(durations).is_empty() { split += 1 }
+  }
+
+  expect split <= 7  // That's 3%.
+}
+
+type Place = first | middle | last
