@@ -37,7 +37,7 @@ fn timing_observations(
   List.filled_by(runs.size, i => {
     median = median_around(levels, i, reach)
     usual_noise = max(usual[i], 0.5 * (settings.clock_tick.ln() - median).exp())
-    noise = max(usual_noise, noise_around(levels, i))
+    noise = max(usual_noise, noise_around(levels, i, usual_noise))
     var level = levels[i], weight = 1.0 / (noise * noise)
     if not level.is_near(median, 3.0 * noise) {
       sides = [median_around(levels, i - reach, reach), median_around(levels, i + reach, reach)]
@@ -56,15 +56,25 @@ fn timing_observations(
   })
 }
 
+// A window that would pass an end is moved back inside.
+fn window(levels: [F64], start: Int, width: Int) -> List<F64> {
+  size = min(width, levels.size)
+  moved = start.clamp(0, levels.size - size)
+  copy levels[moved..moved + size]
+}
+
 fn median_around(levels: [F64], at: Int, reach: Int) -> F64 {
-  width = min(2 * reach + 1, levels.size)
-  start = (at - reach).clamp(0, levels.size - width)
-  levels[start..start + width].sorted()[width / 2]
+  ranked = window(levels, at - reach, 2 * reach + 1).sorted()
+  ranked[ranked.size / 2]
+}
+
+fn steps_in(levels: [F64]) -> List<F64> {
+  List.filled_by(levels.size - 1, i => (levels[i + 1] - levels[i]).abs())
 }
 
 fn noise_in(levels: [F64]) -> F64 {
   if levels.size < 2 { return 0.0 }
-  steps = List.filled_by(levels.size - 1, i => (levels[i + 1] - levels[i]).abs())
+  steps = steps_in(levels)
   steps.sorted()[(steps.size - 1) * 4 / 5] / 1.812
 }
 
@@ -100,17 +110,18 @@ fn eras_in(levels: [F64], noise: F64) -> List<(Int, Int)> {
   List.filled_by(starts.size, i => (starts[i], starts.get(i + 1) else levels.size))
 }
 
-// Returns the most noise in this block of 48 levels or the ones beside it.
-fn noise_around(levels: [F64], at: Int) -> F64 {
-  count = max(levels.size / 48, 1)
+// Returns the most noise in this block of 48 levels, the ones beside it, or the nearest 12 levels
+// if they have 6 large steps.
+fn noise_around(levels: [F64], at: Int, usual_noise: F64) -> F64 {
   var most = 0.0
-  for block in 0..count {
-    if (block - min(at / 48, count - 1)).abs() > 1 { continue }
-    end = if block == count - 1 { levels.size } else { 48 * block + 48 }
-    most = max(most, noise_in(levels[48 * block..end]))
+  for start in 0..levels.size by 48 {
+    if (start / 48 - at / 48).abs() > 1 { continue }
+    most = max(most, noise_in(window(levels, start, 48)))
   }
 
-  most
+  nearest = window(levels, at - 6, 12)
+  large_steps = steps_in(nearest).count(step => step > 1.5 * usual_noise)
+  if large_steps >= 6 { max(most, noise_in(nearest)) } else { most }
 }
 
 // Returns -2 times the log-likelihood of one steady period, an observation at a time.

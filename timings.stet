@@ -17,8 +17,11 @@ const max_deviations = 3.0
 // The most durations on each side of a run that go into that median.
 const max_reach = 15
 
-// Noise is measured in blocks of at least this many runs.
+// Noise is measured in blocks of this many runs.
 const block_size = 48
+
+// A stretch that's too short for a block to notice is measured in a patch of this many.
+const patch_size = 12
 
 // Logarithms and weights are rounded to whole numbers of these units, which keeps their running
 // totals exact, so that stretches with equal durations have equal means.
@@ -47,7 +50,7 @@ pub fn Timings.new(durations: [F64], tick: F64, min_length: Size) -> Timings {
   for i, level in levels {
     // A duration that's rounded up one time and down the next varies by up to half a tick.
     usual_noise = max(usual[i], 0.5 * (tick_level - medians[i]).exp())
-    noise = max(usual_noise, noises[i])
+    noise = max(usual_noise, max(noises[i], patch_noise(levels, i, usual_noise)))
 
     deviation = (level - medians[i]).abs()
     full_weight = (1.0 / (noise * noise * weight_unit)).ceil() * weight_unit
@@ -159,16 +162,28 @@ fn usual_noises(levels: [F64]) -> List<F64> {
 // Estimates each level's standard deviation. Noise may set in anywhere in a block, so a block takes
 // the greatest of its own and its neighbors'.
 fn local_noises(levels: [F64]) -> List<F64> {
-  last = max(levels.size / block_size - 1, 0)  // This block also takes the runs that are left over.
+  // The last block overlaps the one before it, since a longer one would dilute the latest runs.
+  last = levels.size.ceil_div(block_size) - 1
   measured = List.filled_by(last + 1, block => {
-    rest = levels[block * block_size..]
-    noise_of(if block == last { rest } else { rest[..block_size] })
+    noise_of(levels.first_items((block + 1) * block_size).last_items(block_size))
   })
 
   List.filled_by(levels.size, i => {
-    block = min(i / block_size, last)
+    block = i / block_size
     max(measured[block], max(measured[max(block - 1, 0)], measured[min(block + 1, last)]))
   })
+}
+
+// Returns the noise in the patch around `at` if most of its steps are large, and otherwise 0. The
+// few large steps of a shift or a spike mustn't count as noise.
+fn patch_noise(levels: [F64], at: Size, usual_noise: F64) -> F64 {
+  patch = levels.first_items(max(at + patch_size / 2, patch_size)).last_items(patch_size)
+  var large_steps = 0
+  for i in 1..patch.size {
+    large_steps += Int((patch[i] - patch[i - 1]).abs() > 1.5 * usual_noise)
+  }
+
+  if large_steps >= patch_size / 2 { noise_of(patch) } else { 0.0 }
 }
 
 // Measures noise by the steps from one level to the next, which a shift barely affects. In normal
