@@ -1,6 +1,7 @@
 //! Sizes at which anything quadratic would take hours.
 use job::Matrix;
-use stet_flaky::{Settings, Shift, Signal};
+use std::time::{Duration, Instant};
+use stet_flaky::{Group, Settings, Shift, Signal};
 
 #[test]
 fn a_thousand_tests_over_twenty_thousand_runs() {
@@ -36,4 +37,25 @@ fn a_hundred_thousand_equal_groups() {
         })
         .collect();
     assert_eq!(stet_flaky::group_shifts(&shifts).unwrap().len(), 100_000);
+}
+
+fn shift(test_index: usize, earliest: usize, latest: usize) -> Shift {
+    Shift { test_index, signal: Signal::Timing, run: earliest, earliest, latest, improvement: 1.0 }
+}
+
+/// These calls need about a second at most, so the limit leaves room for a slow machine.
+fn group_quickly(shifts: &[Shift], shape: &str) -> Vec<Group> {
+    let started = Instant::now();
+    let groups = stet_flaky::group_shifts(shifts).unwrap();
+    let elapsed = started.elapsed();
+    assert!(elapsed < Duration::from_secs(20), "{shape} took {elapsed:.0?}");
+    groups
+}
+
+#[test]
+fn a_growing_suite_whose_tests_all_shift_together() {
+    let shifts: Vec<_> = (0..2000)
+        .flat_map(|event| (0..event + 2).map(move |test| shift(test, 20 * event, 20 * event)))
+        .collect();
+    assert_eq!(group_quickly(&shifts, "a growing suite").len(), 2000);
 }
