@@ -1,5 +1,6 @@
 //! Sizes at which anything quadratic would take hours.
 use job::Matrix;
+use std::ops::RangeInclusive;
 use std::time::{Duration, Instant};
 use stet_flaky::{Group, Settings, Shift, Signal};
 
@@ -58,4 +59,46 @@ fn a_growing_suite_whose_tests_all_shift_together() {
         .flat_map(|event| (0..event + 2).map(move |test| shift(test, 20 * event, 20 * event)))
         .collect();
     assert_eq!(group_quickly(&shifts, "a growing suite").len(), 2000);
+}
+
+#[test]
+fn events_are_grouped_quickly_in_any_order_of_size() {
+    const EVENTS: usize = 2000;
+    let orders: [(&str, fn(usize) -> usize); 5] = [
+        ("shrinking", |event| EVENTS - event),
+        ("growing", |event| event),
+        ("largest at both ends", |event| event.abs_diff(EVENTS - event)),
+        ("largest in the middle", |event| EVENTS - event.abs_diff(EVENTS - event)),
+        ("scattered", |event| event * 769 % EVENTS),
+    ];
+    for (order, size) in orders {
+        // Vague shifts leave no gap between events, so those can't be taken one at a time.
+        for vagueness in [0, 30, 3000] {
+            let mut shifts = Vec::new();
+            for event in 0..EVENTS {
+                let run = 20 * event;
+                shifts.extend((1..size(event) + 3).map(|test| shift(test, run, run + test % 5)));
+                shifts.push(shift(0, run, run + vagueness));
+            }
+            let groups = group_quickly(&shifts, &format!("{order}, with vagueness {vagueness},"));
+            assert_eq!(groups.len(), EVENTS);
+        }
+    }
+}
+
+#[test]
+fn ranges_are_grouped_quickly_however_they_overlap() {
+    const COUNT: usize = 100_000;
+    let shapes: [(&str, fn(usize) -> Shift, RangeInclusive<usize>); 4] = [
+        ("nested", |i| shift(i, i, 2 * COUNT - i), 1..=1),
+        ("nested in one test", |i| shift(0, i, 2 * COUNT - i), 0..=0),
+        // Where runs tie, the number of groups depends on which goes first.
+        ("a chain", |i| shift(i, i, i + 1), COUNT / 3..=COUNT / 2),
+        ("sliding", |i| shift(i, i / 5, i / 5 + 499), 40..=80),
+    ];
+    for (shape, shift_at, expected) in shapes {
+        let shifts: Vec<_> = (0..COUNT).map(shift_at).collect();
+        let count = group_quickly(&shifts, shape).len();
+        assert!(expected.contains(&count), "{shape} made {count} groups");
+    }
 }
