@@ -24,4 +24,4 @@
 - A duration more than three standard deviations from the median around it is a spike, and moves no shift. So is a burst that's shorter than the minimum length, or than 16 runs if that's less. With a minimum length of 1, nothing is a spike. Segment medians still include spikes.
 - A spike says almost nothing about which side of a shift it's on, so spikes near a shift widen its range. They still count toward the minimum length. In a stretch so noisy that a spike isn't unusual there, it counts as the median around it.
 - A change in how much durations vary isn't a shift.
-- A group needs two different tests, and may mix the two signals. The run with the most tests gets its group first. A shift that coincides with no other test's is in no group.
+- A group needs two different tests, and may mix the two signals. The run with the most tests gets its group first. On a tie, it's the one with the most shifts, and then the latest. A shift that coincides with no other test's is in no group.

@@ -4,6 +4,7 @@
 // let one vague shift join events that are months apart.
 
 import ./timeline { Shift }
+import ./ungrouped { Ungrouped }
 
 part proofs/groups
 
@@ -77,69 +78,71 @@ export fn group_shifts(shifts: [Shift]) -> List<Group> {
   claim are_sound(result, shifts)
   claim are_complete(result, shifts)
 
-  var groups = List<Group>()
-  var pending: List<List<Shift>> = [shifts.sorted_by(shift => shift.earliest)]
-  while pending.pop() is some(part) {
+  var groups = List<Group>(), ungrouped = Ungrouped(shifts)
+  var crowds = Heap.of(crowds_in(shifts.sorted_by(shift => shift.earliest)), is_busier)
+  while crowds.pop(is_busier) is some(counted) {
     invariant every group in groups { coincides(group) and names_its_tests(group) }
     invariant every group in groups {
       every member in group.shifts { is_among(member, shifts) }
     }
 
-    invariant every waiting in pending {
-      every member in waiting { is_among(member, shifts) }
+    invariant every shift: Shift {
+      if ungrouped.has(shift) { is_among(shift, shifts) }
     }
 
     invariant every shift in shifts {
-      groups_holding(shift, groups) + pending.count(waiting => is_among(shift, waiting)) <= 1
+      groups_holding(shift, groups) == if ungrouped.has(shift) { 0 } else { 1 }
     }
 
-    invariant every waiting in pending { are_ready(waiting) }
     invariant every a in shifts {
       every b in shifts {
-        if could_group(a, b) {
-          groups_holding(a, groups)
-              + groups_holding(b, groups)
-              + pending.count(waiting => is_among(a, waiting) and is_among(b, waiting))
-            >= 1
+        if could_group(a, b) and ungrouped.has(a) and ungrouped.has(b) {
+          meet_in(a, b, crowds.items())
         }
       }
     }
 
-    run = busiest_run(part) else continue
-    groups.push(group_at(run, part))
-
-    // A shift before this run can't overlap one after it, so the two sides are independent.
-    pending.push(part.filter(shift => shift.latest < run))
-    pending.push(part.filter(shift => shift.earliest > run))
+    // Groups may have taken shifts from this crowd since it was counted. Crowds only shrink, so if
+    // it's whole, it's the busiest.
+    group = group_of(ungrouped.at(counted.run)) else continue
+    crowd = Crowd { run: counted.run, tests: group.tests.size, shifts: group.shifts.size }
+    if crowd == counted {
+      ungrouped.remove_at(crowd.run)
+      groups.push(group)
+    } else {
+      crowds.push(crowd, is_busier)
+    }
   }
 
   groups.sort_by(group => group.earliest)
   groups
 }
 
-// Returns the run that's in the ranges of the most tests, and then of the most shifts, unless no
-// two tests share a run. `shifts` are in order of `earliest`.
-fn busiest_run(shifts: [Shift]) -> Size? {
+// How many tests, and how many shifts, have ranges that hold a run.
+type Crowd { run: Size, tests: Size, shifts: Size }
+
+fn is_busier(a: Crowd, b: Crowd) -> Bool { (a.tests, a.shifts, a.run) > (b.tests, b.shifts, b.run) }
+
+// Returns the crowd at each run where a range begins, if it has two tests or more. `shifts` are in
+// order of `earliest`.
+fn crowds_in(shifts: [Shift]) -> List<Crowd> {
   proved require are_ready(shifts)
-  claim if result is some(run) { has_two_tests(run, shifts) }
-  claim if result is none {
-    every a in shifts {
-      every b in shifts { not could_group(a, b) }
+  claim every a in shifts {
+    every b in shifts {
+      if could_group(a, b) { meet_in(a, b, result) }
     }
   }
 
   by_latest = shifts.sorted_by(shift => shift.latest)
   var open_by_test = Map<Int, Int>(), closed = 0
-  var most = (2, 0), tied = List<Size>()
+  var crowds = List<Crowd>()
   for i, shift in shifts {
     invariant 0 <= closed <= i
     invariant i == 0 or every k in 0..closed { by_latest[k].latest < shifts[i - 1].earliest }
     invariant counts_open(open_by_test, shifts[..i], by_latest[..closed])
-    invariant most.0 >= 2
-    invariant every run in tied { has_two_tests(run, shifts) }
-    invariant if tied.is_empty() {
-      most == (2, 0) and every k in 0..i {
-        every j in 0..k { not could_group(shifts[j], shifts[k]) }
+    invariant every k in 0..i {
+      every j in 0..k {
+        if could_group(shifts[j], shifts[k]) { meet_in(shifts[j], shifts[k], crowds) }
       }
     }
 
@@ -163,27 +166,36 @@ fn busiest_run(shifts: [Shift]) -> Size? {
       != count_for(shift.test_index, by_latest[..closed])
     prove counts_open(open_by_test, shifts[..i + 1], by_latest[..closed])
     proof sweep_finds_crowds(open_by_test, shifts, i, by_latest, closed)
-    crowd = (open_by_test.size, i + 1 - closed)
-    if crowd > most { (most, tied) = (crowd, []) }
-    if crowd == most { tied.push(shift.earliest) }
+    if open_by_test.size >= 2 {
+      // Where several ranges begin at one run, the last count has them all.
+      if crowds.last()?.run == shift.earliest { _ = crowds.pop() }
+      crowds.push(Crowd { run: shift.earliest, tests: open_by_test.size, shifts: i + 1 - closed })
+    }
   }
 
-  // Taking the middle one halves the work, where many equal groups would take quadratic time.
-  tied.get(tied.size / 2)
+  crowds
 }
 
-fn group_at(run: Size, shifts: [Shift]) -> Group {
-  proved require has_two_tests(run, shifts)
-  claim coincides(result) and names_its_tests(result)
-  claim every shift: Shift {
-    is_among(shift, result.shifts)
-      == (is_among(shift, shifts) and shift.earliest <= run <= shift.latest)
+// Makes a group of shifts whose ranges share a run, unless they're of fewer than two tests.
+fn group_of(take members: List<Shift>) -> Group? {
+  proved require every a in members {
+    every b in members { a.earliest <= b.latest }
   }
 
-  var members = shifts.filter(shift => shift.earliest <= run <= shift.latest)
+  claim if result is some(group) {
+    coincides(group) and names_its_tests(group) and is_permutation(group.shifts, old members)
+  }
+
+  claim if result is none {
+    every a in old members {
+      every b in old members { a.test_index == b.test_index }
+    }
+  }
+
   members.sort_by(shift => (shift.test_index, shift.run, Int(shift.signal)))
   var tests = members.map(shift => shift.test_index)
   tests.dedup()
+  if tests.size < 2 { return none }
   Group {
     earliest: members.map(shift => shift.earliest).max() else panic("a group has members"),
     latest: members.map(shift => shift.latest).min() else panic("a group has members"),

@@ -25,6 +25,17 @@ test "a vague shift joins the larger event, and doesn't link it to another" {
     == [[1, 2], [0, 3, 4, 5]]
 }
 
+test "between equal events, a vague shift joins the latest" {
+  expect tests_grouped([(0, 99), (10, 10), (50, 50), (80, 80)]) == [[0, 3]]
+}
+
+test "an event that loses a vague shift waits its turn for the next" {
+  // Run 50 starts with four tests. Run 10 takes two of them, which leaves run 80 the larger.
+  early: List<(Size, Size)> = [(10, 10), (10, 10), (10, 10), (10, 50), (10, 50)]
+  expect tests_grouped(early + [(50, 50), (50, 80), (80, 80), (80, 80)])
+    == [[0, 1, 2, 3, 4], [6, 7, 8]]
+}
+
 test "a test doesn't form a group with itself" {
   slowdown = Shift { ..shift_of(0, 5, 9), signal: :timing }
   expect group_shifts([shift_of(0, 5, 9), slowdown]) == []

@@ -1,4 +1,4 @@
-// Why the sweep in `busiest_run` finds a run if, and only if, two tests share one.
+// Why the sweep in `crowds_in` finds a crowd wherever two tests share a run.
 
 part of groups
 
@@ -9,11 +9,10 @@ spec fn are_ready(shifts: [Shift]) -> Bool {
   }
 }
 
-spec fn has_two_tests(run: Int, shifts: [Shift]) -> Bool {
-  any a in shifts {
-    a.earliest <= run <= a.latest and any b in shifts {
-      b.earliest <= run <= b.latest and a.test_index != b.test_index
-    }
+// One of the crowds is at a run that both ranges hold.
+spec fn meet_in(a: Shift, b: Shift, crowds: [Crowd]) -> Bool {
+  any crowd in crowds {
+    a.earliest <= crowd.run <= a.latest and b.earliest <= crowd.run <= b.latest
   }
 }
 
@@ -77,19 +76,12 @@ proof fn sweep_finds_crowds(
   require is_swept(shifts, i, by_latest, closed)
   require counts_open(open, shifts[..i + 1], by_latest[..closed])
   claim closed <= i
-  claim if open.size >= 2 { has_two_tests(shifts[i].earliest, shifts) }
   claim if open.size < 2 {
     every j in 0..i { not could_group(shifts[j], shifts[i]) }
   }
 
   few_closed(shifts, i, by_latest, closed)
   left_open(shifts[i].test_index, shifts, i, by_latest, closed)
-  if open.size >= 2 {
-    (a, b) = (open.entry_list()[0].key, open.entry_list()[1].key)
-    left_open(a, shifts, i, by_latest, closed)
-    left_open(b, shifts, i, by_latest, closed)
-  }
-
   prove every j in 0..i {
     if could_group(shifts[j], shifts[i]) { open.has(shifts[j].test_index) }
   }
