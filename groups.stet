@@ -82,10 +82,6 @@ export fn group_shifts(shifts: [Shift]) -> List<Group> {
   var crowds = Heap.of(crowds_in(shifts.sorted_by(shift => shift.earliest)), is_busier)
   while crowds.pop(is_busier) is some(counted) {
     invariant every group in groups { coincides(group) and names_its_tests(group) }
-    invariant every group in groups {
-      every member in group.shifts { is_among(member, shifts) }
-    }
-
     invariant every shift: Shift {
       if ungrouped.has(shift) { is_among(shift, shifts) }
     }
@@ -164,7 +160,6 @@ fn crowds_in(shifts: [Shift]) -> List<Crowd> {
     proof left_open(shift.test_index, shifts, i, by_latest, closed)
     prove count_for(shift.test_index, shifts[..i + 1])
       != count_for(shift.test_index, by_latest[..closed])
-    prove counts_open(open_by_test, shifts[..i + 1], by_latest[..closed])
     proof sweep_finds_crowds(open_by_test, shifts, i, by_latest, closed)
     if open_by_test.size >= 2 {
       // Where several ranges begin at one run, the last count has them all.

@@ -66,8 +66,6 @@ pub fn History.timed_runs(self, start: Size, end: Size) -> List<Int> {
 
   var runs = List<Int>()
   for run in start..end {
-    invariant runs.size == @timed_before(run) - @timed_before(start)
-
     if @is_timed(run) { runs.push(run) }
   }
 

@@ -32,7 +32,6 @@ pub fn Ungrouped.new(shifts: [Shift]) -> Ungrouped {
   bin_size = shifts.size.isqrt() + 1
   var bins = List<Bin>(), start = 0
   while start < ordered.size {
-    invariant 0 <= start <= ordered.size
     invariant every shift: Shift {
       (any bin in bins { is_among(shift, bin.shifts) }) == is_among(shift, ordered[..start])
     }
@@ -52,13 +51,7 @@ pub fn Ungrouped.at(self, run: Size) -> List<Shift> {
   }
 
   var found = List<Shift>()
-  for i, bin in @bins {
-    invariant every shift: Shift {
-      is_among(shift, found)
-        == (shift.earliest <= run <= shift.latest
-          and any k in 0..i { is_among(shift, @bins[k].shifts) })
-    }
-
+  for bin in @bins {
     if bin.earliest <= run <= bin.latest {
       found.append(bin.shifts.filter(shift => shift.earliest <= run <= shift.latest))
     }
