@@ -4,6 +4,9 @@
 - **What if the whole matrix is shorter than the minimum length?** No table could both cover it and respect the minimum, so the call is refused. A test that merely has too few usable runs, such as a new one, gets a single segment.
 - **Do failure rate and timing share one table?** They don't. Each test gets a table for each, so that a shift says which of the two changed.
 - **Does the duration of a failed run count?** It doesn't. A failure often stops early or times out, which would make each shift in failure rate look like a shift in timing too.
+- **Are frequent outliers spikes, or noise?** Once about one pass in ten is far from the rest, as with cached results or retries, they count as noise, and can hide even a doubling. Setting them aside would find it, but would make false shifts wherever they happen to outnumber the rest.
+- **Should a group's range be as reliable as a shift's?** It's only what the members' ranges share, so it misses the true run more often than `confidence` says. A range worked out from all the members' runs could be reliable, but might not lie inside each of theirs.
+- **Should the minimum length decide what a spike is?** It does, so at 1 nothing is a spike, and at 2 a pair of timeouts is a period. A setting of its own would let short periods of failures be found without that.
 
 ## Rules that must always hold
 1. Every run of a test's history is in exactly one segment of each table.
@@ -20,7 +23,7 @@
 - A plausible range runs from the first to the last cut whose improvement is at most -2 ln(1 - √confidence) below the shift's, with the neighboring shifts held fixed. It includes the unusable runs just before a plausible cut, and isn't limited by the minimum length.
 - A run is usable for failure rate if it passed or failed, and for timing if it passed and has a duration. Unusable runs are treated like skipped ones.
 - Timing is compared by ratio, and is taken to vary by at least 1% and by at least half a clock tick. A duration under one tick counts as a tick.
-- It's also taken to vary as much as the whole history does, except in a quieter era, which goes by its own noise. An era has at least 48 usable runs, and its noise has to differ by more than chance.
+- Timing is also taken to vary as much as the whole history does, except in a quieter era, which goes by its own noise. An era has at least 48 usable runs, and its noise has to differ by more than chance.
 - A duration more than three standard deviations from the median around it is a spike, and moves no shift. So is a burst that's shorter than the minimum length, or than 16 runs if that's less. With a minimum length of 1, nothing is a spike. Segment medians still include spikes.
 - A spike says almost nothing about which side of a shift it's on, so spikes near a shift widen its range. They still count toward the minimum length. In a stretch so noisy that a spike isn't unusual there, it counts as the median around it.
 - A change in how much durations vary isn't a shift.
