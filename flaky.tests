@@ -215,6 +215,22 @@ test "a test whose latest runs turn noisy is seldom said to have shifted" {
   expect split <= 6  // With steady noise, about 1 in 100 is split.
 }
 
+test "a slowdown is found where every fifth pass is cached, or very slow" {
+  (outlier, slowed) = each((0.01, 4.0), (600.0, 2.4))
+  durations = List.filled_by(1000, run => if run % 5 == 2 {
+    outlier
+  } else if run < 500 {
+    2.0
+  } else {
+    slowed
+  })
+
+  found = analyze(List.filled(1000, :passed), durations, 1000, Settings {}).tests[0].timing
+  expect spans(found) == [(0, 500), (500, 1000)]
+  expect found.segments.map(segment => segment.median_duration) == [2.0, slowed]
+  expect found.shifts[0].earliest <= 500 <= found.shifts[0].latest
+}
+
 fn mean(values: [F64]) -> F64 { values.sum() / F64(values.size) }
 
 test "a test that turns flaky is grouped with one that slows down at the same run" {
