@@ -23,20 +23,38 @@ fn failure_observations(outcomes: [Outcome]) -> List<Observation> {
   observed
 }
 
+fn timed_runs(outcomes: [Outcome], durations: [F64]) -> List<Int> {
+  indexes(0, outcomes.size).filter(run => outcomes[run] == :passed and not durations[run].is_nan())
+}
+
 fn timing_observations(
   outcomes: [Outcome],
   durations: [F64],
   settings: Settings,
 ) -> List<Observation> {
-  runs = List
-    .filled_by(outcomes.size, run => run)
-    .filter(run => outcomes[run] == :passed and not durations[run].is_nan())
-  levels = runs.map(run => max(durations[run], settings.clock_tick).ln())
+  runs = timed_runs(outcomes, durations)
+  all = runs.map(run => max(durations[run], settings.clock_tick).ln())
   reach = min(settings.min_length, 16) - 1
+  is_outlier = outliers_in(all, settings.clock_tick, reach)
+  kept = indexes(0, runs.size).filter(i => not is_outlier[i])
+  rest = weighed(kept.map(i => runs[i]), kept.map(i => all[i]), settings.clock_tick, reach)
+  runs.map(run => {
+    like = rest.last_where(one => one.run <= run) else rest[0]
+    Observation {
+      run,
+      value: like.value,
+      weight: if like.run == run { like.weight } else { 1.0 / 1024.0 },
+    }
+  })
+}
+
+fn indexes(start: Int, end: Int) -> List<Int> { List.filled_by(end - start, i => start + i) }
+
+fn weighed(runs: [Int], levels: [F64], tick: F64, reach: Int) -> List<Observation> {
   usual = usual_noises_in(levels)
   List.filled_by(runs.size, i => {
     median = median_around(levels, i, reach)
-    usual_noise = max(usual[i], 0.5 * (settings.clock_tick.ln() - median).exp())
+    usual_noise = max(usual[i], 0.5 * (tick.ln() - median).exp())
     noise = max(usual_noise, noise_around(levels, i, usual_noise))
     var level = levels[i], weight = 1.0 / (noise * noise)
     if not level.is_near(median, 3.0 * noise) {
@@ -53,6 +71,93 @@ fn timing_observations(
       value: ((level - median_around(levels, 0, reach)) * 1024.0).round() / 1024.0,
       weight: (weight * 1024.0).ceil() / 1024.0,
     }
+  })
+}
+
+// Returns whether each level is one of the scattered outliers of a test that has many.
+fn outliers_in(levels: [F64], tick: F64, reach: Int) -> List<Bool> {
+  if levels.is_empty() { return [] }
+  noises = core_noises_in(levels)
+
+  // The far steps are paired off from the first, and each pair that's close enough is a spike.
+  far_steps = indexes(1, levels.size).filter(i => {
+    (a, b) = (levels[i - 1], levels[i])
+    is_beyond(5.0, min(a, b), max(a, b), noises[i], tick)
+  })
+
+  var ends = List<Int>()
+  for k in 1..far_steps.size {
+    (before, step) = (far_steps[k - 1], far_steps[k])
+    if step - before <= reach and not ends.has(before) { ends.push(step) }
+  }
+
+  // Wherever 128 runs have enough spikes, a spell goes from 64 before them to 64 after.
+  var in_spell = List.filled(levels.size, false)
+  for first in ends {
+    nearby = ends.filter(end => first <= end < first + 128)
+    if 25 * nearby.size < min(levels.size, 128) { continue }
+    for i in max(first - 64, 0)..min(nearby[nearby.size - 1] + 64, levels.size) {
+      in_spell[i] = true
+    }
+  }
+
+  var found = List<Bool>()
+  while found.size < levels.size {
+    start = found.size
+    end = indexes(start, levels.size).first_where(i => in_spell[i] != in_spell[start])
+      else levels.size
+    found += if in_spell[start] {
+      outliers_in_spell(levels[start..end], noises[start..end], tick, 3.0 * F64(levels.size).ln())
+    } else {
+      List.filled(end - start, false)
+    }
+  }
+
+  found
+}
+
+// Two ways to divide a spell cost the same, so the rules allow either.
+type Tie {}
+
+fn outliers_in_spell(levels: [F64], noises: [F64], tick: F64, penalty: F64) -> List<Bool> {
+  short_medians = List.filled_by(levels.size, i => median_around(levels, i, 4))
+  strays = List.filled_by(levels.size, i => {
+    is_beyond(3.0, levels[i], median_around(short_medians, i, 31), noises[i], tick)
+  })
+
+  stretches = steady_stretches(strays, 1, 1, penalty, rounding)
+  if stretches != steady_stretches(strays, 1, 1, penalty, -rounding) { fail Tie {} }
+  stretches.flat_map(((start, end)) => {
+    stretch = indexes(start, end)
+    few = stretch.size / 4 + stretch.size.isqrt()
+    own = median_around(levels[start..end], 0, stretch.size)
+    far_from_own = stretch.filter(i => is_beyond(5.0, levels[i], own, noises[i], tick))
+    is_scatter = stretch.count(i => strays[i]) <= few
+    stretch.map(i => {
+      (is_scatter or (far_from_own.size <= few and far_from_own.has(i)))
+        and [i - 15, i, i + 15].all(at => {
+          is_beyond(5.0, levels[i], median_around(short_medians, at, 31), noises[i], tick)
+        })
+    })
+  })
+}
+
+fn is_beyond(deviations: F64, level: F64, center: F64, noise: F64, tick: F64) -> Bool {
+  (level - center).abs() > deviations * max(noise, 0.5 * (tick.ln() - center).exp())
+}
+
+fn core_noise_in(levels: [F64]) -> F64 {
+  if levels.size < 2 { return 0.01 }
+  steps = steps_in(levels)
+  max(steps.sorted()[(steps.size - 1) / 3] / 0.609, 0.01)
+}
+
+fn core_noises_in(levels: [F64]) -> List<F64> {
+  overall = core_noise_in(levels)
+  eras_in(levels, overall).flat_map(((start, end)) => {
+    own = core_noise_in(levels[start..end])
+    if own < overall / 2.0 or own > overall * 2.0 { return core_noises_in(levels[start..end]) }
+    List.filled(end - start, own)
   })
 }
 
@@ -88,26 +193,38 @@ fn usual_noises_in(levels: [F64]) -> List<F64> {
   })
 }
 
-// Tries every start for every end, at each 16th level, for the rate at which pairs differ.
+// An era begins at a 16th level where pairs come to differ at another rate.
 fn eras_in(levels: [F64], noise: F64) -> List<(Int, Int)> {
-  pairs = List.filled_by(levels.size / 2, i => {
-    differ = (levels[2 * i] - levels[2 * i + 1]).abs() > noise
-    Observation { run: 2 * i, value: if differ { 1.0 } else { 0.0 }, weight: 1.0 }
+  differ = List.filled_by(levels.size / 2, i => (levels[2 * i] - levels[2 * i + 1]).abs() > noise)
+  steady_stretches(differ, 8, 3, 3.0 * F64(levels.size).ln(), rounding).map(((start, end)) => {
+    (2 * start, if end == differ.size { levels.size } else { 2 * end })
   })
+}
 
-  // For each end, the least cost and the starts of the eras that have it.
+// Divides flags by their rate. It tries every start for every end, in whole spans. A later start
+// has to be cheaper by `margin`.
+fn steady_stretches(
+  flags: [Bool],
+  span: Int,
+  min_spans: Int,
+  penalty: F64,
+  margin: F64,
+) -> List<(Int, Int)> {
+  trials =
+    List.filled_by(flags.size, i => Observation { run: i, value: F64(Int(flags[i])), weight: 1.0 })
+
+  // For each end, the least cost and the starts of the stretches that have it.
   var best = List<(F64, List<Int>)>()
-  for end in 0..=levels.size / 16 {
-    best.push((deviance(:failure_rate, pairs[..8 * end]), [0]))
-    for start in 3..=end - 3 {
-      last = deviance(:failure_rate, pairs[8 * start..8 * end])
-      cost = best[start].0 + 3.0 * F64(levels.size).ln() + last
-      if cost < best[end].0 - rounding { best[end] = (cost, best[start].1 + [16 * start]) }
+  for end in 0..=flags.size / span {
+    best.push((deviance(:failure_rate, trials[..span * end]), [0]))
+    for start in min_spans..=end - min_spans {
+      cost = best[start].0 + penalty + deviance(:failure_rate, trials[span * start..span * end])
+      if cost < best[end].0 - margin { best[end] = (cost, best[start].1 + [span * start]) }
     }
   }
 
   starts = best[best.size - 1].1
-  List.filled_by(starts.size, i => (starts[i], starts.get(i + 1) else levels.size))
+  List.filled_by(starts.size, i => (starts[i], starts.get(i + 1) else flags.size))
 }
 
 // Returns the most noise in this block of 48 levels, the ones beside it, or the nearest 12 levels
@@ -190,10 +307,10 @@ fn expect_modeled(found: Timeline, signal: Signal, observed: [Observation], sett
   }
 }
 
-fn expect_medians(found: Timeline, durations: [F64], timed: [Observation]) {
+fn expect_medians(found: Timeline, durations: [F64], timed: [Int]) {
   for segment in found.segments {
-    inside = timed.filter(one => segment.start <= one.run < segment.end)
-    ranked = inside.map(one => durations[one.run]).sorted()
+    inside = timed.filter(run => segment.start <= run < segment.end)
+    ranked = inside.map(run => durations[run]).sorted()
     expect segment.timed_passes == ranked.size
     expect (segment.median_duration is none) == ranked.is_empty()
     if segment.median_duration is some(median) {
@@ -238,11 +355,11 @@ fn expect_history_modeled(seed: Int, size: Size) {
   }
 
   tables = analyze(outcomes, durations, size, settings).tests[0]
-  timed = timing_observations(outcomes, durations, settings)
   expect_modeled(tables.failure_rate, :failure_rate, failure_observations(outcomes), settings)
+  expect_medians(tables.failure_rate, durations, timed_runs(outcomes, durations))
+  expect_medians(tables.timing, durations, timed_runs(outcomes, durations))
+  timed = timing_observations(outcomes, durations, settings) catch Tie(_) { return }
   expect_modeled(tables.timing, :timing, timed, settings)
-  expect_medians(tables.failure_rate, durations, timed)
-  expect_medians(tables.timing, durations, timed)
 }
 
 type ShortSize = Size where 1 <= it <= 80

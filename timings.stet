@@ -5,14 +5,15 @@
 
 import sorted
 import ./eras { era_bounds }
+import ./outliers { frequent_outliers }
 import ./series { Series }
 
 // Durations are taken to vary by at least 1%, so that constant ones aren't infinitely precise.
-const min_noise = 0.01
+pub const min_noise = 0.01
 
 // A duration that's more standard deviations than this from the median around it is a spike. If it
 // were only clipped, a burst of spikes would still add up to a shift.
-const max_deviations = 3.0
+pub const max_deviations = 3.0
 
 // The most durations on each side of a run that go into that median.
 const max_reach = 15
@@ -40,16 +41,40 @@ pub fn Timings.new(durations: [F64], tick: F64, min_length: Size) -> Timings {
   claim result.totals.size == durations.size + 1
 
   levels = durations.map(duration => max(duration, tick).ln())
-  reach = min(min_length - 1, max_reach)
+  (tick_level, reach) = (tick.ln(), min(min_length - 1, max_reach))
+  is_outlier = frequent_outliers(levels, tick_level, reach)
+  var rest = List<F64>()
+  for i, level in levels {
+    if not is_outlier[i] { rest.push(level) }
+  }
+
+  readings = weigh(rest, tick_level, reach)
+  var totals = List.filled(levels.size + 1, Totals { weight: 0.0, level: 0.0 }), used = 0
+  for i in 0..levels.size {
+    // An outlier repeats the reading before it with the least weight, which only breaks ties.
+    used += Int(not is_outlier[i])
+    reading = readings[max(used - 1, 0)]
+    weight = if is_outlier[i] { weight_unit } else { reading.weight }
+    totals[i + 1] = Totals {
+      weight: totals[i].weight + weight,
+      level: totals[i].level + weight * reading.level,
+    }
+  }
+
+  Timings { totals }
+}
+
+// What a duration counts as, and how much.
+type Reading { level: F64, weight: F64 }
+
+// Judges each level against the ones around it. A spike lasts for at most `reach` levels.
+fn weigh(levels: [F64], tick_level: F64, reach: Size) -> List<Reading> {
   medians = running_medians(levels, reach)
   usual = usual_noises(levels)
   noises = local_noises(levels)
-  tick_level = tick.ln()
-
-  var totals = List.filled(levels.size + 1, Totals { weight: 0.0, level: 0.0 })
-  for i, level in levels {
-    // A duration that's rounded up one time and down the next varies by up to half a tick.
-    usual_noise = max(usual[i], 0.5 * (tick_level - medians[i]).exp())
+  List.filled_by(levels.size, i => {
+    level = levels[i]
+    usual_noise = max(usual[i], tick_noise(medians[i], tick_level))
     noise = max(usual_noise, max(noises[i], patch_noise(levels, i, usual_noise)))
 
     deviation = (level - medians[i]).abs()
@@ -69,15 +94,12 @@ pub fn Timings.new(durations: [F64], tick: F64, min_length: Size) -> Timings {
     }
 
     // Measuring from the first median keeps the totals small, and changes no improvement.
-    relative = counted - medians[0]
-    totals[i + 1] = Totals {
-      weight: totals[i].weight + weight,
-      level: totals[i].level + weight * (relative / level_unit).round() * level_unit,
-    }
-  }
-
-  Timings { totals }
+    Reading { level: ((counted - medians[0]) / level_unit).round() * level_unit, weight }
+  })
 }
+
+// A duration that's rounded up one time and down the next varies by up to half a tick.
+pub fn tick_noise(level: F64, tick_level: F64) -> F64 { 0.5 * (tick_level - level).exp() }
 
 // Returns the level that a spike counts as, given the medians on either side of it. Beside a shift,
 // real spikes can make an ordinary duration look like one, and it should stay on its own side.
@@ -105,7 +127,7 @@ pub Timings is Series {
 
 // Returns the median of each value and the `reach` values on each side of it. Near an end the
 // window stays whole, and stops moving.
-fn running_medians(values: [F64], reach: Size) -> List<F64> {
+pub fn running_medians(values: [F64], reach: Size) -> List<F64> {
   width = min(2 * reach + 1, values.size)
   var window = values[..width].sorted(), next = width
   List.filled_by(values.size, i => {
@@ -189,10 +211,13 @@ fn patch_noise(levels: [F64], at: Size, usual_noise: F64) -> F64 {
 // Measures noise by the steps from one level to the next, which a shift barely affects. In normal
 // noise, four steps in five are under 1.812 standard deviations. The median step would overlook a
 // second, slower mode that a third of the runs fall into.
-fn noise_of(levels: [F64]) -> F64 {
+fn noise_of(levels: [F64]) -> F64 { ranked_step(levels, 4, 5) / 1.812 }
+
+// Returns the size that `part` in `whole` of the steps from one level to the next are under.
+pub fn ranked_step(levels: [F64], part: Size, whole: Size) -> F64 {
   if levels.size < 2 { return 0.0 }
   var steps = List.filled_by(levels.size - 1, i => (levels[i + 1] - levels[i]).abs())
-  rank = (steps.size - 1) * 4 / 5
+  rank = (steps.size - 1) * part / whole
   sorted.select_nth(edit steps, rank, (a, b) => a < b)
-  steps[rank] / 1.812
+  steps[rank]
 }

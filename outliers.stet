@@ -1,0 +1,155 @@
+// Finds the far outliers of a test that has many, such as passes that were served from a cache.
+//
+// A few spikes are easy to tell from the durations around them. Many would be measured as noise,
+// and here and there would outnumber the rest by chance. So they're found first, by a noise and a
+// median that they can't sway much.
+
+import ./eras { era_bounds }
+import ./failures { Failures, LogTable }
+import ./splits
+import ./timings { max_deviations, min_noise, ranked_step, running_medians, tick_noise }
+
+// Two levels are far apart if they differ by more standard deviations than this.
+const far_deviations = 5.0
+
+// Spikes are frequent where a window has one for every 25 of its runs.
+const rate_window = 128
+const runs_per_spike = 25
+
+// At one in five, outliers are the majority of fewer than one in ten million windows of this reach.
+const wide_reach = 31
+
+// Outliers make so wide a median change well before or after a shift. Taking it of short medians
+// brings that down to a few runs, which `max_lag` amply covers.
+const short_reach = 4
+const max_lag = 15
+
+// Returns whether each level is an outlier to set aside. Some level isn't, if there are any. A
+// spike lasts for at most `reach` levels.
+pub fn frequent_outliers(levels: [F64], tick_level: F64, reach: Size) -> List<Bool> {
+  if levels.is_empty() { return [] }
+  noises = core_noises(levels)
+  penalty = 3.0 * F64(levels.size).ln()
+  var is_outlier = List.filled(levels.size, false)
+  spikes = spike_ends(levels, Scale { noises, tick_level }, reach)
+  for spell in spells(spikes, levels.size) {
+    Spell { start, end } = spell
+    scale = Scale { noises: noises[start..end], tick_level }
+    for i, is_set_aside in scattered(levels[start..end], scale, penalty) {
+      is_outlier[start + i] = is_set_aside
+    }
+  }
+
+  is_outlier
+}
+
+// The standard deviation of the ordinary levels at each run.
+type Scale { noises: [F64], tick_level: F64 }
+
+fn Scale.exceeds(self, deviations: F64, at: Int, level: F64, center: F64) -> Bool {
+  distance = (level - center).abs()
+  distance > deviations * @noises[at] and distance > deviations * tick_noise(center, @tick_level)
+}
+
+// Returns where each far spike ends. A far step begins one, and another within `reach` ends it, so
+// the two edges of a period aren't counted.
+fn spike_ends(levels: [F64], scale: Scale, reach: Size) -> List<Int> {
+  var ends = List<Int>(), began: Int? = none
+  for i in 1..levels.size {
+    (low, high) = (min(levels[i - 1], levels[i]), max(levels[i - 1], levels[i]))
+    if not scale.exceeds(far_deviations, i, low, high) { continue }
+    if began is some(start) and i - start <= reach {
+      ends.push(i)
+      began = none
+    } else {
+      began = i
+    }
+  }
+
+  ends
+}
+
+// A part of a history in which spikes are frequent, with half a window on each side.
+type Spell { start: Int, end: Int }
+
+fn spells(spikes: [Int], size: Size) -> List<Spell> {
+  enough = min(rate_window, size).ceil_div(runs_per_spike)
+  var found = List<Spell>()
+  for i in enough..=spikes.size {
+    (first, last) = (spikes[i - enough], spikes[i - 1])
+    if last - first >= rate_window { continue }
+    (start, end) = (max(first - rate_window / 2, 0), min(last + rate_window / 2, size))
+    if edit found.last() is some(latest) and start <= latest.end {
+      latest.end = end
+    } else {
+      found.push(Spell { start, end })
+    }
+  }
+
+  found
+}
+
+// Returns whether each level is far from those around it, and isn't part of a brief period or of a
+// noisy stretch. Those have to stand out from chance by `penalty`.
+fn scattered(levels: [F64], scale: Scale, penalty: F64) -> List<Bool> {
+  // Beside a shift, an ordinary level is near the median on its own side.
+  medians = running_medians(running_medians(levels, short_reach), wide_reach)
+  var is_outlier = List.filled_by(levels.size, i => {
+    [i, max(i - max_lag, 0), min(i + max_lag, levels.size - 1)].all(at => {
+      scale.exceeds(far_deviations, i, levels[i], medians[at])
+    })
+  })
+
+  // A brief period strays from so wide a median too, but its runs come thicker than chance would
+  // have them. The limit here is nearer, or a period that's barely far would pass for scatter.
+  strays = List.filled_by(levels.size, i => scale.exceeds(max_deviations, i, levels[i], medians[i]))
+  logs = LogTable(levels.size)
+  bounds = splits.steady_bounds(Failures(strays, logs), 1, penalty)
+  for next in 1..bounds.size {
+    (start, end) = (bounds[next - 1], bounds[next])
+    if are_few(strays[start..end]) { continue }
+
+    // The stretch may have a level of its own, with outliers from that. If not, it's just noisy.
+    own = levels[start..end].sorted()[(end - start) / 2]
+    is_far = List.filled_by(end - start, i => {
+      scale.exceeds(far_deviations, start + i, levels[start + i], own)
+    })
+
+    has_level = are_few(is_far)
+    for i in start..end {
+      is_outlier[i] = is_outlier[i] and has_level and is_far[i - start]
+    }
+  }
+
+  is_outlier
+}
+
+// The limit is a quarter, and room for chance, so that one in five is safely under it.
+fn are_few(flags: [Bool]) -> Bool { flags.count(it => it) <= flags.size / 4 + flags.size.isqrt() }
+
+// Returns the noise of each level's era. If it varied by block, the same outliers could be set
+// aside in one block and kept in the next, and the difference would look like a shift.
+fn core_noises(levels: [F64]) -> List<F64> {
+  overall = core_noise(levels)
+  bounds = era_bounds(levels, overall)
+  if bounds.size == 2 { return List.filled(levels.size, overall) }
+
+  var noises = List<F64>()
+  for i in 1..bounds.size {
+    era = levels[bounds[i - 1]..bounds[i]]
+    own = core_noise(era)
+
+    // Eras that are far from the whole history's noise look alike, so they're divided again.
+    if 0.5 * overall <= own <= 2.0 * overall {
+      noises.grow_by(era.size, own)
+    } else {
+      noises.append(core_noises(era))
+    }
+  }
+
+  noises
+}
+
+// Measures noise by the smallest steps, which outliers don't reach. In normal noise, one step in
+// three is under 0.609 standard deviations.
+fn core_noise(levels: [F64]) -> F64 { max(ranked_step(levels, 1, 3) / 0.609, min_noise) }
