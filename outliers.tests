@@ -86,3 +86,58 @@ test "far outliers neither hide nor make a shift, with a minimum length that the
   expect Plan { ..plan, slowdown: 1.2 }.percent_right(settings) >= 90
   expect plan.percent_right(settings) >= 97
 }
+
+// Returns a pass of about `seconds`, or with a chance of `rate`, one of about `outlier`.
+fn pass_or(outlier: F64, rate: F64, seconds: F64, edit rng: random.Rng) -> F64 {
+  (0.05 * rng.normal()).exp() * if rng.chance(rate) { outlier } else { seconds }
+}
+
+test "far outliers hide none of a series of shifts" {
+  (outlier, length) = (each(0.01, 600.0), each(40, 100))
+  found = drawn_shifts(1000, Settings {}, (run, edit rng) => {
+    pass_or(outlier, 0.2, if run / length % 2 == 0 { 2.0 } else { 4.0 }, edit rng)
+  })
+
+  expect found.count(shifts => shifts.size == 1000 / length - 1) >= 90
+}
+
+test "a period of twice the minimum length is found among far outliers, even if it's like them" {
+  (rate, seconds) = (each(0.12, 0.2), each(0.01, 2.4, 2.8, 4.0, 600.0))
+  found = drawn_shifts(1000, Settings {}, (run, edit rng) => {
+    pass_or(0.01, rate, if 500 <= run < 520 { seconds } else { 2.0 }, edit rng)
+  })
+
+  expect found.count(shifts => shifts.size == 2 and shifts.all(shift => 490 <= shift.run <= 530))
+    >= 90
+}
+
+test "a period of the minimum length is found where outliers are rare, though not elsewhere" {
+  min_length = each(2, 10)
+  found = drawn_shifts(1000, Settings { min_length }, (run, edit rng) => {
+    if run < 400 and run % 5 == 2 or run % 100 == 50 { return 0.01 }
+    pass_or(0.01, 0.0, if 800 <= run < 800 + min_length { 4.0 } else { 2.0 }, edit rng)
+  })
+
+  expect found.count(shifts => shifts.map(shift => shift.run) == [800, 800 + min_length]) >= 90
+}
+
+test "a shift to the outliers' own level is found, within a few runs" {
+  outlier = each(0.01, 4.0)
+  found = drawn_shifts(1000, Settings {}, (run, edit rng) => {
+    pass_or(outlier, 0.2, if run < 500 { 2.0 } else { outlier }, edit rng)
+  })
+
+  expect found.count(shifts => shifts is [shift] and (shift.run - 500).abs() <= 10) >= 90
+}
+
+// Setting aside only some of them would leave a difference that looks like a shift.
+test "steady outliers make no shift when they're too many, or too near, to be set aside" {
+  (outlier, rate) = (each(0.01, 2.4, 2.6, 2.8, 3.0), each(0.12, 0.2, 0.28, 0.35, 0.5))
+  found = drawn_shifts(1000, Settings {}, (_, edit rng) => pass_or(outlier, rate, 2.0, edit rng))
+  expect found.count(shifts => shifts.is_empty()) >= 97
+}
+
+test "some level is always left" (numbers: List<u8>, size: u8) {
+  levels = numbers.map(n => F64(n % (size % 7 + 1)))
+  expect levels.is_empty() or frequent_outliers(levels, -7.0, size % 16).has(false)
+}
