@@ -1,12 +1,5 @@
 # Notes
 
-## Open questions about the spec
-- **What if the whole matrix is shorter than the minimum length?** No table could both cover it and respect the minimum, so the call is refused. A test that merely has too few usable runs, such as a new one, gets a single segment.
-- **Do failure rate and timing share one table?** They don't. Each test gets a table for each, so that a shift says which of the two changed.
-- **Does the duration of a failed run count?** It doesn't. A failure often stops early or times out, which would make each shift in failure rate look like a shift in timing too.
-- **Should a group's range be as reliable as a shift's?** It's only what the members' ranges share, so it misses the true run more often than `confidence` says. A range worked out from all the members' runs could be reliable, but might not lie inside each of theirs.
-- **Should the minimum length decide what a spike is?** It does, so at 1 nothing is a spike, and at 2 a pair of timeouts is a period. A setting of its own would let short periods of failures be found without that.
-
 ## Rules that must always hold
 1. Every run of a test's history is in exactly one segment of each table.
 2. No segment is shorter than the minimum length.
@@ -16,16 +9,25 @@
 6. A shift lies inside its own plausible range.
 7. Tests are grouped only if all their shifts could have come at the same run, and no shift is in two groups.
 8. Far outliers in up to one pass in five, fast or slow, neither hide a plain shift in timing nor make one, even where they begin or stop. Over 1,000 runs with 5% noise, a 20% slowdown or more is found once and in its range at least 90% of the time, and at most 3% of steady histories get a shift.
+9. A group's event range contains its overlap, and each of its runs is in the ranges of at least n − k of its n member shifts.
 
 ## Other rules
+- A matrix with fewer runs than the minimum length is refused. A test that merely has too few usable runs, such as a new one, gets a single segment.
+- Each signal has its own table, so that a shift says which of the two changed.
+- Only the durations of passes count, since a failure often stops early or times out.
 - The minimum length counts usable runs, so skipped runs don't help a period to reach it.
 - Skipped runs between two periods belong to the earlier segment.
 - A plausible range runs from the first to the last cut whose improvement is at most -2 ln(1 - √confidence) below the shift's, with the neighboring shifts held fixed. It includes the unusable runs just before a plausible cut, and isn't limited by the minimum length.
 - A run is usable for failure rate if it passed or failed, and for timing if it passed and has a duration. Unusable runs are treated like skipped ones.
 - Timing is compared by ratio, and is taken to vary by at least 1% and by at least half a clock tick. A duration under one tick counts as a tick.
 - Timing is also taken to vary as much as the whole history does, except in a quieter era, which goes by its own noise. An era has at least 48 usable runs, and its noise has to differ by more than chance.
-- A duration more than three standard deviations from the median around it is a spike, and moves no shift. So is a burst that's shorter than the minimum length, or than 16 runs if that's less. With a minimum length of 1, nothing is a spike. Segment medians still include spikes.
+- A duration more than three standard deviations from the median around it is a spike, and moves no shift. Segment medians still include spikes.
+- The minimum length decides how long a burst of spikes can be. It's shorter than that, and than 16 runs. So at 1 nothing is a spike, and at 2 a pair of timeouts is a period.
+- Such a burst moves no shift only if it's well clear of the noise. Those of its runs that fall within three standard deviations aren't spikes, and can add up to a shift. With 5% noise, 9 runs that are 20% slower make one in most histories, and 9 that are 50% slower almost never do.
 - In a spell of frequent spikes, which is one in 25 usable runs or more, far outliers are set aside before anything else is measured. They're spikes too, even in a burst of the minimum length, unless they come too thickly for chance. So a brief period there may need more runs. Far means five standard deviations, by a measure of noise that the outliers raise somewhat. Where they're well over a quarter of the runs, they count as noise.
 - A spike says almost nothing about which side of a shift it's on, so spikes near a shift widen its range. They still count toward the minimum length. In a stretch so noisy that a spike isn't unusual there, it counts as the median around it.
 - A change in how much durations vary isn't a shift.
 - A group needs two different tests, and may mix the two signals. The run with the most tests gets its group first. On a tie, it's the one with the most shifts, and then the latest. A shift that coincides with no other test's is in no group.
+- A group's `earliest` and `latest` are its members' overlap. Its event range runs from the first to the last run that's in at least n − k of its n member shifts' ranges. If each range misses on its own with a chance of 1 − confidence, k is the least number such that the chance of k misses or fewer is at least the confidence. An exact tie may round either way.
+- `group_shifts` takes the confidence that its shifts were found with, and refuses the values that the setting refuses.
+- `group_shifts` tells tests apart by their index alone, so two matrices' tests need numbers of their own.
