@@ -3,7 +3,17 @@
 // Each member's range misses now and then, so in a large group some nearly always do, and their
 // overlap misses with them. The event's range allows for as many misses as chance would bring.
 
-import ./timeline { Confidence }
+import ./timeline { Confidence, Shift }
+
+// Returns the first and last runs that are in the ranges of all but `misses` of the members.
+pub fn event_range(members: [Shift], misses: Size) -> (Size, Size) {
+  require misses < members.size
+
+  // The ranges share a run, so none ends before the last has begun.
+  starts = members.map(shift => shift.earliest).sorted()
+  ends = members.map(shift => shift.latest).sorted()
+  (starts[members.size - 1 - misses], ends[misses])
+}
 
 // Returns the least k such that, with a chance of `confidence` or more, at most k of `count` ranges
 // miss. Each holds its run with that same chance.

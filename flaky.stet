@@ -97,5 +97,5 @@ export fn analyze(
   })
 
   shifts = tests.flat_map(tables => tables.failure_rate.shifts + tables.timing.shifts)
-  Analysis { tests, groups: group_shifts(shifts) }
+  Analysis { tests, groups: group_shifts(shifts, settings.confidence) }
 }

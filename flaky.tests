@@ -260,10 +260,26 @@ fn changing_suite(seed: Int) -> (List<Outcome>, List<F64>) {
 
 test "a matrix's groups are those of all the shifts in its tables, however vague" {
   (outcomes, durations) = changing_suite(each(0..5))
-  found = analyze(outcomes, durations, 600, Settings {})
+  confidence = each(0.95, 0.99)
+  found = analyze(outcomes, durations, 600, Settings { confidence })
   shifts = found.tests.flat_map(tables => tables.timing.shifts + tables.failure_rate.shifts)
-  expect found.groups == group_shifts(shifts)
+  expect found.groups == group_shifts(shifts, confidence)
   expect found.groups.any(group => group.shifts.any(shift => shift.latest - shift.earliest > 100))
+}
+
+test "the event range of 100 tests that turned flakier together holds the true run" {
+  var rng = random.new(1), held = 0
+  for _ in 0..100 {
+    outcomes = List.filled_by(100 * 1000, i => {
+      if rng.chance(if i % 1000 < 500 { 0.05 } else { 0.2 }) { Outcome.failed } else { :passed }
+    })
+
+    groups = analyze_untimed(outcomes, 1000, Settings {}).groups
+    largest = groups.max_by(group => group.tests.size) else panic("expected a group")
+    if largest.event_earliest <= 500 <= largest.event_latest { held += 1 }
+  }
+
+  expect held >= 95
 }
 
 // The rows are analyzed at the same time, and share a table of logarithms.

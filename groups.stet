@@ -3,18 +3,23 @@
 // Every range in a group holds one common run. Linking any two ranges that overlap would instead
 // let one vague shift join events that are months apart.
 
-import ./timeline { Shift }
+import ./events { event_range, likely_misses }
+import ./timeline { Confidence, Shift }
 import ./ungrouped { Ungrouped }
 
 part proofs/groups
 
-// Tests that changed together. Its range is only where their ranges overlap, so in a large group
-// it's narrow, and may just miss the true run.
+// Tests that changed together. Search the event's range for the cause. The overlap of the members'
+// ranges is narrow in a large group, and often misses the true run.
 pub data Group {
   // The first run that's in every member's plausible range.
   earliest: Size,
   // The last such run.
   latest: Size,
+  // The first run at which the event might plausibly have come, given that some ranges miss.
+  event_earliest: Size,
+  // The last such run.
+  event_latest: Size,
   // The tests' rows, in order. There are at least two.
   tests: List<Size>,
   // The members, in order of test.
@@ -72,8 +77,9 @@ pub spec fn are_complete(groups: [Group], shifts: [Shift]) -> Bool {
 // Groups the shifts at the run that the most tests' ranges hold, and then does the same with the
 // rest. Returns the groups in order of time. `analyze` does this for all its shifts, so call it to
 // group just some of them, or those of several matrices with the same runs. Tests are told apart
-// only by `test_index`, so give each matrix's tests numbers of their own.
-export fn group_shifts(shifts: [Shift]) -> List<Group> {
+// only by `test_index`, so give each matrix's tests numbers of their own. `confidence` is the
+// one that the shifts were found with.
+export fn group_shifts(shifts: [Shift], confidence: Confidence) -> List<Group> {
   require shifts.all(shift => shift.earliest <= shift.latest), "a shift's range is backward"
   claim are_sound(result, shifts)
   claim are_complete(result, shifts)
@@ -100,7 +106,7 @@ export fn group_shifts(shifts: [Shift]) -> List<Group> {
 
     // Groups may have taken shifts from this crowd since it was counted. Crowds only shrink, so if
     // it's whole, it's the busiest.
-    group = group_of(ungrouped.at(counted.run)) else continue
+    group = group_of(ungrouped.at(counted.run), confidence) else continue
     crowd = Crowd { run: counted.run, tests: group.tests.size, shifts: group.shifts.size }
     if crowd == counted {
       ungrouped.remove_at(crowd.run)
@@ -172,7 +178,7 @@ fn crowds_in(shifts: [Shift]) -> List<Crowd> {
 }
 
 // Makes a group of shifts whose ranges share a run, unless they're of fewer than two tests.
-fn group_of(take members: List<Shift>) -> Group? {
+fn group_of(take members: List<Shift>, confidence: Confidence) -> Group? {
   proved require every a in members {
     every b in members { a.earliest <= b.latest }
   }
@@ -191,9 +197,12 @@ fn group_of(take members: List<Shift>) -> Group? {
   var tests = members.map(shift => shift.test_index)
   tests.dedup()
   if tests.size < 2 { return none }
+  (event_earliest, event_latest) = event_range(members, likely_misses(members.size, confidence))
   Group {
     earliest: members.map(shift => shift.earliest).max() else panic("a group has members"),
     latest: members.map(shift => shift.latest).min() else panic("a group has members"),
+    event_earliest,
+    event_latest,
     tests,
     shifts: members,
   }

@@ -5,14 +5,48 @@ fn shift_of(test_index: Size, earliest: Size, latest: Size) -> Shift {
 // Groups one range for each test.
 fn tests_grouped(ranges: [(Size, Size)]) -> List<List<Size>> {
   shifts = List.filled_by(ranges.size, i => shift_of(i, ranges[i].0, ranges[i].1))
-  group_shifts(shifts).map(group => group.tests)
+  group_shifts(shifts, 0.95).map(group => group.tests)
 }
 
-test "a group's range is what its members share" {
+test "a group's overlap is what its members share, and its event range lets one of three miss" {
   shifts = [shift_of(7, 10, 30), shift_of(3, 18, 22), shift_of(5, 20, 40), shift_of(1, 50, 60)]
-  expect group_shifts(shifts) == [
-    Group { earliest: 20, latest: 22, tests: [3, 5, 7], shifts: [shifts[1], shifts[2], shifts[0]] },
+  expect group_shifts(shifts, 0.95) == [
+    Group {
+      earliest: 20,
+      latest: 22,
+      event_earliest: 18,
+      event_latest: 30,
+      tests: [3, 5, 7],
+      shifts: [shifts[1], shifts[2], shifts[0]],
+    },
   ]
+}
+
+// Returns the overlap and the event range of shifts that form one group.
+fn ranges_of(shifts: [Shift], confidence: Confidence) -> ((Int, Int), (Int, Int)) {
+  [group] = group_shifts(shifts, confidence) else panic("expected one group")
+  ((group.earliest, group.latest), (group.event_earliest, group.event_latest))
+}
+
+test "the event range of two tests takes in both of their ranges" {
+  expect ranges_of([shift_of(0, 0, 5), shift_of(1, 5, 9)], 0.95) == ((5, 5), (0, 9))
+}
+
+test "a larger group, or a lower confidence, lets more ranges miss" {
+  (count, run, confidence, event) = each(
+    (100, 500, 0.95, (491, 509)),
+    (100, 500, 0.8, (477, 523)),
+    (20_000, 30_000, 0.95, (28_949, 31_051)),
+  )
+  shifts = List.filled_by(count, i => shift_of(i, run - i, run + i))
+  expect ranges_of(shifts, confidence) == ((run, run), event)
+}
+
+test "an event range counts shifts, and not tests" {
+  // One of 7 ranges may miss, and two of 8.
+  shifts = List.filled_by(8, i => shift_of(i % 2, 10 - i, 10 + i))
+  expect ranges_of(shifts[..7], 0.95) == ((10, 10), (9, 11))
+  expect ranges_of(shifts, 0.95) == ((10, 10), (8, 12))
 }
 
 test "ranges coincide if they share a run, and not if they only touch" {
@@ -38,8 +72,8 @@ test "an event that loses a vague shift waits its turn for the next" {
 
 test "a test doesn't form a group with itself" {
   slowdown = Shift { ..shift_of(0, 5, 9), signal: :timing }
-  expect group_shifts([shift_of(0, 5, 9), slowdown]) == []
-  expect group_shifts([shift_of(0, 5, 9), slowdown, shift_of(1, 9, 9)])
+  expect group_shifts([shift_of(0, 5, 9), slowdown], 0.95) == []
+  expect group_shifts([shift_of(0, 5, 9), slowdown, shift_of(1, 9, 9)], 0.95)
       .map(group => { (group.tests, group.shifts.size) })
     == [([0, 1], 3)]
 }
@@ -67,7 +101,7 @@ fn shifts_of(drawn: [Drawn]) -> List<Shift> {
 
 test "groups coincide, share no shift, and leave out no coincidence" (drawn: [Drawn]) {
   shifts = shifts_of(drawn)
-  groups = group_shifts(shifts)
+  groups = group_shifts(shifts, 0.95)
   var left = copy shifts
   for group in groups {
     expect group.tests.size >= 2
@@ -84,13 +118,14 @@ test "groups coincide, share no shift, and leave out no coincidence" (drawn: [Dr
     expect groups.map(group => group.tests.size).max() == most_tests_at_one_run(shifts)
   }
 
-  expect group_shifts(shifts.reversed()).map(group => (group.earliest, group.latest, group.tests))
+  expect group_shifts(shifts.reversed(), 0.95)
+      .map(group => (group.earliest, group.latest, group.tests))
     == groups.map(group => (group.earliest, group.latest, group.tests))
 }
 
 test "each group has the most tests that the larger groups left at any run" (drawn: [Drawn]) {
   shifts = shifts_of(drawn)
-  groups = group_shifts(shifts)
+  groups = group_shifts(shifts, 0.95)
   for group in groups {
     larger = groups.filter(other => other.tests.size > group.tests.size)
     left = shifts.filter(shift => not larger.any(other => other.shifts.has(shift)))
@@ -99,4 +134,10 @@ test "each group has the most tests that the larger groups left at any run" (dra
     expect group.latest == group.shifts.map(shift => shift.latest).min()
     expect group.shifts.map(shift => shift.test_index).is_sorted()
   }
+}
+
+test "the confidence changes only the event ranges" (drawn: [Drawn], confidence: Confidence) {
+  shifts = shifts_of(drawn)
+  expect group_shifts(shifts, confidence).map(group => (group.earliest, group.latest, group.shifts))
+    == group_shifts(shifts, 0.95).map(group => (group.earliest, group.latest, group.shifts))
 }

@@ -22,7 +22,7 @@ fn main() -> Result<(), Box<dyn Error>> {
     for group in &analysis.groups {
         println!(
             "runs {} to {}: tests {:?} changed together",
-            group.earliest, group.latest, group.tests
+            group.event_earliest, group.event_latest, group.tests
         );
     }
     Ok(())

@@ -30,7 +30,7 @@ fn tests_that_changed_together_are_grouped() {
 
     let slowdowns: Vec<_> =
         analysis.tests.iter().flat_map(|tables| tables.timing.shifts.clone()).collect();
-    assert_eq!(stet_flaky::group_shifts(&slowdowns).unwrap(), analysis.groups[1..]);
+    assert_eq!(stet_flaky::group_shifts(&slowdowns, 0.95).unwrap(), analysis.groups[1..]);
 }
 
 #[test]
@@ -80,6 +80,14 @@ fn bad_settings_are_refused() {
 }
 
 #[test]
+fn grouping_refuses_the_confidences_that_the_setting_does() {
+    for confidence in [0.0, 1.0, -0.5, 95.0, f64::INFINITY, f64::NAN] {
+        let error = stet_flaky::group_shifts(&[], confidence).unwrap_err();
+        assert_eq!(error.kind, stet::ErrorKind::InvalidArgument, "{confidence}");
+    }
+}
+
+#[test]
 fn a_backward_range_is_refused() {
     let shift = Shift {
         test_index: 0,
@@ -89,6 +97,6 @@ fn a_backward_range_is_refused() {
         latest: 4,
         improvement: 1.0,
     };
-    let error = stet_flaky::group_shifts(&[shift]).unwrap_err();
+    let error = stet_flaky::group_shifts(&[shift], 0.95).unwrap_err();
     assert!(error.to_string().contains("a shift's range is backward"), "{error}");
 }

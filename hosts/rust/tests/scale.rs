@@ -8,9 +8,11 @@ use stet_flaky::{Group, Settings, Shift, Signal};
 fn a_thousand_tests_over_twenty_thousand_runs() {
     let analysis = Matrix::simulated(1000, 20_000).analyze(&Settings::with_defaults()).unwrap();
     for (kind, run) in [(1, 8000), (2, 14_000)] {
-        // A group's range is what all its members share, so one member's near miss can move it.
+        // A group's overlap is what all its members share, so one member's near miss can move it.
         let group = analysis.groups.iter().find(|group| group.latest.abs_diff(run) <= 1);
-        let tests = &group.expect("the change has a group").tests;
+        let Group { tests, event_earliest, event_latest, .. } =
+            group.expect("the change has a group");
+        assert!((*event_earliest..=*event_latest).contains(&run));
         assert!(tests.len() >= 95 && tests.iter().all(|test| test % 10 == kind), "{tests:?}");
     }
 }
@@ -37,7 +39,7 @@ fn a_hundred_thousand_equal_groups() {
             improvement: 1.0,
         })
         .collect();
-    assert_eq!(stet_flaky::group_shifts(&shifts).unwrap().len(), 100_000);
+    assert_eq!(stet_flaky::group_shifts(&shifts, 0.95).unwrap().len(), 100_000);
 }
 
 fn shift(test_index: usize, earliest: usize, latest: usize) -> Shift {
@@ -47,7 +49,7 @@ fn shift(test_index: usize, earliest: usize, latest: usize) -> Shift {
 /// These calls need about a second at most, so the limit leaves room for a slow machine.
 fn group_quickly(shifts: &[Shift], shape: &str) -> Vec<Group> {
     let started = Instant::now();
-    let groups = stet_flaky::group_shifts(shifts).unwrap();
+    let groups = stet_flaky::group_shifts(shifts, 0.95).unwrap();
     let elapsed = started.elapsed();
     assert!(elapsed < Duration::from_secs(20), "{shape} took {elapsed:.0?}");
     groups
