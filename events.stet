@@ -3,16 +3,88 @@
 // Each member's range misses now and then, so in a large group some nearly always do, and their
 // overlap misses with them. The event's range allows for as many misses as chance would bring.
 
+import sorted/numbers
 import ./timeline { Confidence, Shift }
 
-// Returns the first and last runs that are in the ranges of all but `misses` of the members.
+pub spec fn ranges_holding(run: Int, shifts: [Shift]) -> Int {
+  shifts.count(shift => shift.earliest <= run <= shift.latest)
+}
+
+// The runs from `first` to `last` are just those in the ranges of all but `misses` of the members.
+pub spec fn allows_misses(first: Int, last: Int, members: [Shift], misses: Int) -> Bool {
+  every run: Int {
+    (first <= run <= last) == (ranges_holding(run, members) >= members.size - misses)
+  }
+}
+
+// Returns the first and last runs that are in the ranges of all but `misses` of the members. The
+// ranges share a run.
 pub fn event_range(members: [Shift], misses: Size) -> (Size, Size) {
   require misses < members.size
+  proved require every a in members {
+    every b in members { a.earliest <= b.latest }
+  }
 
-  // The ranges share a run, so none ends before the last has begun.
-  starts = members.map(shift => shift.earliest).sorted()
-  ends = members.map(shift => shift.latest).sorted()
-  (starts[members.size - 1 - misses], ends[misses])
+  claim allows_misses(result.0, result.1, members, misses)
+
+  // No range ends before the last has begun, so the two ends can be found apart.
+  first = ranked(members.map(shift => Int(shift.earliest)), members.size - 1 - misses)
+  last = ranked(members.map(shift => Int(shift.latest)), misses)
+  prove every run: Int {
+    ranges_holding(run, members) == min(
+      members.count(shift => shift.earliest <= run),
+      members.count(shift => run <= shift.latest),
+    )
+  }
+
+  (first, last)
+}
+
+// Returns the run that would be at `rank` if they were sorted.
+fn ranked(take runs: List<Int>, rank: Size) -> Int {
+  require rank < runs.size
+  claim every run: Int {
+    (result <= run) == ((old runs).count(it => it <= run) > rank)
+  }
+
+  claim every run: Int {
+    (run <= result) == ((old runs).count(it => run <= it) >= (old runs).size - rank)
+  }
+
+  numbers.sort_ints(edit runs)
+  prove every run: Int { (runs[rank] <= run) == (runs.count(it => it <= run) > rank) } by {
+    counts_around(runs, rank, run)
+  }
+
+  prove every run: Int {
+    (run <= runs[rank]) == (runs.count(it => run <= it) >= runs.size - rank)
+  } by {
+    counts_around(runs, rank, run)
+  }
+
+  runs[rank]
+}
+
+proof fn counts_around(runs: [Int], rank: Int, run: Int) {
+  require 0 <= rank < runs.size
+  require every i in 1..runs.size { runs[i - 1] <= runs[i] }
+  claim (runs[rank] <= run) == (runs.count(it => it <= run) > rank)
+  claim (run <= runs[rank]) == (runs.count(it => run <= it) >= runs.size - rank)
+
+  prove every i in 0..rank + 1 { runs[i] <= runs[rank] }
+  prove every i in rank..runs.size { runs[rank] <= runs[i] }
+
+  if runs[rank] <= run {
+    prove runs[..rank + 1].count(it => it <= run) == rank + 1
+  } else {
+    prove runs[rank..].count(it => it <= run) == 0
+  }
+
+  if run <= runs[rank] {
+    prove runs[rank..].count(it => run <= it) == runs.size - rank
+  } else {
+    prove runs[..rank + 1].count(it => run <= it) == 0
+  }
 }
 
 // Returns the least k such that, with a chance of `confidence` or more, at most k of `count` ranges

@@ -1,6 +1,7 @@
 // Finds when each test's failure rate or timing shifted, and which tests shifted together.
 
 import parallel
+import ./events
 import ./failures { LogTable }
 import ./groups { Group, group_shifts }
 import ./history { History, Outcome }
@@ -71,6 +72,9 @@ export fn analyze(
   claim if succeeds {
     groups.are_sound(result.groups, shifts_in(result.tests))
       and groups.are_complete(result.groups, shifts_in(result.tests))
+      and every group in result.groups {
+        groups.places_its_event(group, events.likely_misses(group.shifts.size, settings.confidence))
+      }
   }
 
   if run_count < settings.min_length { fail :too_few_runs }

@@ -3,7 +3,7 @@
 // Every range in a group holds one common run. Linking any two ranges that overlap would instead
 // let one vague shift join events that are months apart.
 
-import ./events { event_range, likely_misses }
+import ./events { allows_misses, event_range, likely_misses }
 import ./timeline { Confidence, Shift }
 import ./ungrouped { Ungrouped }
 
@@ -31,6 +31,13 @@ pub spec fn coincides(group: Group) -> Bool {
   every shift in group.shifts {
     shift.earliest <= group.earliest <= group.latest <= shift.latest
   }
+}
+
+// The event's range holds the overlap, and has just the runs that enough members' ranges hold.
+pub spec fn places_its_event(group: Group, misses: Int) -> Bool {
+  group.event_earliest <= group.earliest
+    and group.latest <= group.event_latest
+    and allows_misses(group.event_earliest, group.event_latest, group.shifts, misses)
 }
 
 // The group has two tests or more, and `tests` names each member's once, in order, and no other.
@@ -83,11 +90,18 @@ export fn group_shifts(shifts: [Shift], confidence: Confidence) -> List<Group> {
   require shifts.all(shift => shift.earliest <= shift.latest), "a shift's range is backward"
   claim are_sound(result, shifts)
   claim are_complete(result, shifts)
+  claim every group in result {
+    places_its_event(group, likely_misses(group.shifts.size, confidence))
+  }
 
   var groups = List<Group>(), ungrouped = Ungrouped(shifts)
   var crowds = Heap.of(crowds_in(shifts.sorted_by(shift => shift.earliest)), is_busier)
   while crowds.pop(is_busier) is some(counted) {
     invariant every group in groups { coincides(group) and names_its_tests(group) }
+    invariant every group in groups {
+      places_its_event(group, likely_misses(group.shifts.size, confidence))
+    }
+
     invariant every shift: Shift {
       if ungrouped.has(shift) { is_among(shift, shifts) }
     }
@@ -187,6 +201,10 @@ fn group_of(take members: List<Shift>, confidence: Confidence) -> Group? {
     coincides(group) and names_its_tests(group) and is_permutation(group.shifts, old members)
   }
 
+  claim if result is some(group) {
+    places_its_event(group, likely_misses(group.shifts.size, confidence))
+  }
+
   claim if result is none {
     every a in old members {
       every b in old members { a.test_index == b.test_index }
@@ -197,13 +215,12 @@ fn group_of(take members: List<Shift>, confidence: Confidence) -> Group? {
   var tests = members.map(shift => shift.test_index)
   tests.dedup()
   if tests.size < 2 { return none }
+  prove every i in 1..tests.size { tests[i - 1] < tests[i] }
+
+  earliest = members.map(shift => shift.earliest).max() else panic("a group has members")
+  latest = members.map(shift => shift.latest).min() else panic("a group has members")
   (event_earliest, event_latest) = event_range(members, likely_misses(members.size, confidence))
-  Group {
-    earliest: members.map(shift => shift.earliest).max() else panic("a group has members"),
-    latest: members.map(shift => shift.latest).min() else panic("a group has members"),
-    event_earliest,
-    event_latest,
-    tests,
-    shifts: members,
-  }
+  prove events.ranges_holding(earliest, members) == members.size
+  prove events.ranges_holding(latest, members) == members.size
+  Group { earliest, latest, event_earliest, event_latest, tests, shifts: members }
 }
