@@ -120,11 +120,13 @@ export fn group_shifts(shifts: [Shift], confidence: Confidence) -> List<Group> {
 
     // Groups may have taken shifts from this crowd since it was counted. Crowds only shrink, so if
     // it's whole, it's the busiest.
-    group = group_of(ungrouped.at(counted.run), confidence) else continue
-    crowd = Crowd { run: counted.run, tests: group.tests.size, shifts: group.shifts.size }
+    members = ungrouped.at(counted.run)
+    tests = tests_of(members)
+    if tests.size < 2 { continue }
+    crowd = Crowd { run: counted.run, tests: tests.size, shifts: members.size }
     if crowd == counted {
       ungrouped.remove_at(crowd.run)
-      groups.push(group)
+      groups.push(group_of(members, confidence))
     } else {
       crowds.push(crowd, is_busier)
     }
@@ -191,32 +193,38 @@ fn crowds_in(shifts: [Shift]) -> List<Crowd> {
   crowds
 }
 
-// Makes a group of shifts whose ranges share a run, unless they're of fewer than two tests.
-fn group_of(take members: List<Shift>, confidence: Confidence) -> Group? {
+// Returns each member's test once, in order.
+fn tests_of(members: [Shift]) -> List<Size> {
+  claim every shift in members { result.has(shift.test_index) }
+  claim every test_index in result {
+    any shift in members { shift.test_index == test_index }
+  }
+
+  claim every i in 1..result.size { result[i - 1] < result[i] }
+  claim (result.size >= 2) == any a in members {
+    any b in members { a.test_index != b.test_index }
+  }
+
+  var tests = members.map(shift => shift.test_index).sorted()
+  tests.dedup()
+  tests
+}
+
+// Makes a group of shifts whose ranges share a run. They're of two tests or more.
+fn group_of(take members: List<Shift>, confidence: Confidence) -> Group {
   proved require every a in members {
     every b in members { a.earliest <= b.latest }
   }
 
-  claim if result is some(group) {
-    coincides(group) and names_its_tests(group) and is_permutation(group.shifts, old members)
+  proved require any a in members {
+    any b in members { a.test_index != b.test_index }
   }
 
-  claim if result is some(group) {
-    places_its_event(group, likely_misses(group.shifts.size, confidence))
-  }
-
-  claim if result is none {
-    every a in old members {
-      every b in old members { a.test_index == b.test_index }
-    }
-  }
+  claim coincides(result) and names_its_tests(result) and is_permutation(result.shifts, old members)
+  claim places_its_event(result, likely_misses(result.shifts.size, confidence))
 
   members.sort_by(shift => (shift.test_index, shift.run, Int(shift.signal)))
-  var tests = members.map(shift => shift.test_index)
-  tests.dedup()
-  if tests.size < 2 { return none }
-  prove every i in 1..tests.size { tests[i - 1] < tests[i] }
-
+  tests = tests_of(members)
   earliest = members.map(shift => shift.earliest).max() else panic("a group has members")
   latest = members.map(shift => shift.latest).min() else panic("a group has members")
   (event_earliest, event_latest) = event_range(members, likely_misses(members.size, confidence))
