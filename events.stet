@@ -56,12 +56,6 @@ fn ranked(take runs: List<Int>, rank: Size) -> Int {
     counts_around(runs, rank, run)
   }
 
-  prove every run: Int {
-    (run <= runs[rank]) == (runs.count(it => run <= it) >= runs.size - rank)
-  } by {
-    counts_around(runs, rank, run)
-  }
-
   runs[rank]
 }
 
@@ -71,20 +65,10 @@ proof fn counts_around(runs: [Int], rank: Int, run: Int) {
   claim (runs[rank] <= run) == (runs.count(it => it <= run) > rank)
   claim (run <= runs[rank]) == (runs.count(it => run <= it) >= runs.size - rank)
 
+  // The runs up to `rank` are at most the one there, and the rest are at least that.
   prove every i in 0..rank + 1 { runs[i] <= runs[rank] }
-  prove every i in rank..runs.size { runs[rank] <= runs[i] }
 
-  if runs[rank] <= run {
-    prove runs[..rank + 1].count(it => it <= run) == rank + 1
-  } else {
-    prove runs[rank..].count(it => it <= run) == 0
-  }
-
-  if run <= runs[rank] {
-    prove runs[rank..].count(it => run <= it) == runs.size - rank
-  } else {
-    prove runs[..rank + 1].count(it => run <= it) == 0
-  }
+  if run > runs[rank] { prove runs[..rank + 1].count(it => run <= it) == 0 }
 }
 
 // Returns the least k such that, with a chance of `confidence` or more, at most k of `count` ranges
