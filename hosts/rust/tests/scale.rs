@@ -28,6 +28,16 @@ fn histories_of_two_million_runs() {
 }
 
 #[test]
+fn histories_of_two_million_runs_with_one_in_five_cached() {
+    let mut matrix = Matrix::simulated(3, 2_000_000);
+    matrix.durations.iter_mut().step_by(5).for_each(|seconds| *seconds = 0.01);
+    let analysis = matrix.analyze(&Settings::with_defaults()).unwrap();
+    let shifts = analysis.tests.iter().map(|tables| tables.timing.shifts.len());
+    assert_eq!(shifts.collect::<Vec<_>>(), [0, 0, 1]);
+    assert!(analysis.tests[2].timing.shifts[0].run.abs_diff(1_400_000) < 10);
+}
+
+#[test]
 fn a_hundred_thousand_equal_groups() {
     let shifts: Vec<_> = (0..200_000)
         .map(|i| Shift {
