@@ -8,7 +8,7 @@
 5. Pruning only saves time: no other way to divide the history has a lower penalized cost.
 6. A shift lies inside its own plausible range.
 7. Tests are grouped only if all their shifts could have come at the same run, and no shift is in two groups.
-8. Far outliers in up to one pass in five, fast or slow, neither hide a plain shift in timing nor make one, even where they begin or stop. Over 1,000 runs with 5% noise, a 20% slowdown or more is found once and in its range at least 90% of the time, and at most 3% of steady histories get a shift.
+8. Far outliers in up to one pass in five, fast or slow, neither hide a plain shift in timing nor make one, even where they begin or stop. Over 1,000 passes of 2 s with 5% noise, and outliers of 0.01 s or 600 s, a doubling or a 20% slowdown is found once and in its range at least 90% of the time, and at most 3% of steady histories get a shift.
 9. A group's event range contains its overlap, and each of its runs is in the ranges of at least n − k of its n member shifts.
 
 ## Other rules
@@ -22,7 +22,7 @@
 - Timing is compared by ratio, and is taken to vary by at least 1% and by at least half a clock tick. A duration under one tick counts as a tick.
 - Timing is also taken to vary as much as the whole history does, except in a quieter era, which goes by its own noise. An era has at least 48 usable runs, and its noise has to differ by more than chance.
 - A duration more than three standard deviations from the median around it is a spike, and moves no shift. Segment medians still include spikes.
-- The minimum length decides how long a burst of spikes can be. It's shorter than that, and than 16 runs. So at 1 nothing is a spike, and at 2 a pair of timeouts is a period.
+- The minimum length decides how long a burst of spikes can be. It's shorter than that, and than 16 runs. So at 1 nothing is a spike, and at 2 a pair of timeouts is a period, unless spikes are frequent there.
 - Such a burst moves no shift only if it's well clear of the noise. Those of its runs that fall within three standard deviations aren't spikes, and can add up to a shift. With 5% noise, 9 runs that are 20% slower make one in most histories, and 9 that are 50% slower almost never do.
 - In a spell of frequent spikes, which is one in 25 usable runs or more, far outliers are set aside before anything else is measured. They're spikes too, even in a burst of the minimum length, unless they come too thickly for chance. So a brief period there may need more runs. Far means five standard deviations, by a measure of noise that the outliers raise somewhat. Where they're well over a quarter of the runs, they count as noise.
 - A spike says almost nothing about which side of a shift it's on, so spikes near a shift widen its range. They still count toward the minimum length. In a stretch so noisy that a spike isn't unusual there, it counts as the median around it.
