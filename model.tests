@@ -27,15 +27,42 @@ fn timed_runs(outcomes: [Outcome], durations: [F64]) -> List<Int> {
   indexes(0, outcomes.size).filter(run => outcomes[run] == :passed and not durations[run].is_nan())
 }
 
+// Where several divisions cost the same, the rules allow any. `way` numbers the combinations of
+// such choices, and `count` is how many combinations the choices so far have.
+type Ties { way: Int, count: Int = 1 }
+
+fn Ties.choose(edit self, divisions: [Division]) -> Division {
+  chosen = @way / @count % divisions.size
+  @count *= divisions.size
+  divisions[chosen]
+}
+
+// Returns the observations for each way of telling the outliers apart.
+fn timing_ways(
+  outcomes: [Outcome],
+  durations: [F64],
+  settings: Settings,
+) -> List<List<Observation>> {
+  var ways = List<List<Observation>>(), count = 1
+  while ways.size < count {
+    var ties = Ties { way: ways.size }
+    ways.push(timing_observations(outcomes, durations, settings, edit ties))
+    count = max(count, ties.count)
+  }
+
+  ways
+}
+
 fn timing_observations(
   outcomes: [Outcome],
   durations: [F64],
   settings: Settings,
+  edit ties: Ties,
 ) -> List<Observation> {
   runs = timed_runs(outcomes, durations)
   all = runs.map(run => max(durations[run], settings.clock_tick).ln())
   reach = min(settings.min_length, 16) - 1
-  is_outlier = outliers_in(all, settings.clock_tick, reach)
+  is_outlier = outliers_in(all, settings.clock_tick, reach, edit ties)
   kept = indexes(0, runs.size).filter(i => not is_outlier[i])
   rest = weighed(kept.map(i => runs[i]), kept.map(i => all[i]), settings.clock_tick, reach)
   runs.map(run => {
@@ -75,9 +102,10 @@ fn weighed(runs: [Int], levels: [F64], tick: F64, reach: Int) -> List<Observatio
 }
 
 // Returns whether each level is one of the scattered outliers of a test that has many.
-fn outliers_in(levels: [F64], tick: F64, reach: Int) -> List<Bool> {
+fn outliers_in(levels: [F64], tick: F64, reach: Int, edit ties: Ties) -> List<Bool> {
   if levels.is_empty() { return [] }
   noises = core_noises_in(levels)
+  penalty = 3.0 * F64(levels.size).ln()
 
   // The far steps are paired off from the first, and each pair that's close enough is a spike.
   far_steps = indexes(1, levels.size).filter(i => {
@@ -107,7 +135,7 @@ fn outliers_in(levels: [F64], tick: F64, reach: Int) -> List<Bool> {
     end = indexes(start, levels.size).first_where(i => in_spell[i] != in_spell[start])
       else levels.size
     found += if in_spell[start] {
-      outliers_in_spell(levels[start..end], noises[start..end], tick, 3.0 * F64(levels.size).ln())
+      outliers_in_spell(levels[start..end], noises[start..end], tick, penalty, edit ties)
     } else {
       List.filled(end - start, false)
     }
@@ -116,18 +144,19 @@ fn outliers_in(levels: [F64], tick: F64, reach: Int) -> List<Bool> {
   found
 }
 
-// Two ways to divide a spell cost the same, so the rules allow either.
-type Tie {}
-
-fn outliers_in_spell(levels: [F64], noises: [F64], tick: F64, penalty: F64) -> List<Bool> {
+fn outliers_in_spell(
+  levels: [F64],
+  noises: [F64],
+  tick: F64,
+  penalty: F64,
+  edit ties: Ties,
+) -> List<Bool> {
   short_medians = List.filled_by(levels.size, i => median_around(levels, i, 4))
   strays = List.filled_by(levels.size, i => {
     is_beyond(3.0, levels[i], median_around(short_medians, i, 31), noises[i], tick)
   })
 
-  stretches = steady_stretches(strays, 1, 1, penalty, rounding)
-  if stretches != steady_stretches(strays, 1, 1, penalty, -rounding) { fail Tie {} }
-  stretches.flat_map(((start, end)) => {
+  ties.choose(cheapest_divisions(strays, 1, 1, penalty)).flat_map(((start, end)) => {
     stretch = indexes(start, end)
     few = stretch.size / 4 + stretch.size.isqrt()
     own = median_around(levels[start..end], 0, stretch.size)
@@ -196,35 +225,37 @@ fn usual_noises_in(levels: [F64]) -> List<F64> {
 // An era begins at a 16th level where pairs come to differ at another rate.
 fn eras_in(levels: [F64], noise: F64) -> List<(Int, Int)> {
   differ = List.filled_by(levels.size / 2, i => (levels[2 * i] - levels[2 * i + 1]).abs() > noise)
-  steady_stretches(differ, 8, 3, 3.0 * F64(levels.size).ln(), rounding).map(((start, end)) => {
+  cheapest_divisions(differ, 8, 3, 3.0 * F64(levels.size).ln())[0].map(((start, end)) => {
     (2 * start, if end == differ.size { levels.size } else { 2 * end })
   })
 }
 
-// Divides flags by their rate. It tries every start for every end, in whole spans. A later start
-// has to be cheaper by `margin`.
-fn steady_stretches(
-  flags: [Bool],
-  span: Int,
-  min_spans: Int,
-  penalty: F64,
-  margin: F64,
-) -> List<(Int, Int)> {
+// The start and end of each stretch.
+type Division = List<(Int, Int)>
+
+// Returns each cheapest way to divide flags by their rate, those with earlier starts first. It
+// tries every start for every end, in whole spans.
+fn cheapest_divisions(flags: [Bool], span: Int, min_spans: Int, penalty: F64) -> List<Division> {
   trials =
     List.filled_by(flags.size, i => Observation { run: i, value: F64(Int(flags[i])), weight: 1.0 })
 
-  // For each end, the least cost and the starts of the stretches that have it.
-  var best = List<(F64, List<Int>)>()
+  // For each end, the least cost, and the stretches' starts in each way that has it.
+  var least = List<F64>(), ways = List<List<List<Int>>>()
   for end in 0..=flags.size / span {
-    best.push((deviance(:failure_rate, trials[..span * end]), [0]))
+    least.push(deviance(:failure_rate, trials[..span * end]))
+    ways.push([[0]])
     for start in min_spans..=end - min_spans {
-      cost = best[start].0 + penalty + deviance(:failure_rate, trials[span * start..span * end])
-      if cost < best[end].0 - margin { best[end] = (cost, best[start].1 + [span * start]) }
+      cost = least[start] + penalty + deviance(:failure_rate, trials[span * start..span * end])
+      if cost < least[end] - rounding { (least[end], ways[end]) = (cost, []) }
+      if cost < least[end] + rounding {
+        ways[end] += ways[start].map(starts => starts + [span * start])
+      }
     }
   }
 
-  starts = best[best.size - 1].1
-  List.filled_by(starts.size, i => (starts[i], starts.get(i + 1) else flags.size))
+  ways[ways.size - 1].map(starts => {
+    List.filled_by(starts.size, i => (starts[i], starts.get(i + 1) else flags.size))
+  })
 }
 
 // Returns the most noise in this block of 48 levels, the ones beside it, or the nearest 12 levels
@@ -277,24 +308,36 @@ fn least_cost(signal: Signal, observed: [Observation], min_length: Size, penalty
 
 const rounding = 1e-6
 
-fn expect_modeled(found: Timeline, signal: Signal, observed: [Observation], settings: Settings) {
+// How a table compares with the model. A wrong shift is given by its run.
+type Verdict =
+  | right
+  | wrong_penalty
+  | not_cheapest
+  | wrong_periods(Int)
+  | wrong_improvement(Int)
+  | wrong_range(Int)
+
+fn judge(found: Timeline, signal: Signal, observed: [Observation], settings: Settings) -> Verdict {
   penalty = settings.penalty else (3.0 * F64(max(observed.size, 1)).ln())
-  expect found.penalty == penalty
+  if found.penalty != penalty { return :wrong_penalty }
 
   periods =
     found.segments.map(segment => observed.filter(one => segment.start <= one.run < segment.end))
   var cost = penalty * F64(found.shifts.size)
   for period in periods { cost += deviance(signal, period) }
-  expect cost.is_near(least_cost(signal, observed, settings.min_length, penalty), rounding)
+  if not cost.is_near(least_cost(signal, observed, settings.min_length, penalty), rounding) {
+    return :not_cheapest
+  }
 
   for i, shift in found.shifts {
     (before, after) = (periods[i], periods[i + 1])
-    expect min(before.size, after.size) >= settings.min_length
-    expect shift.run == after[0].run
+    if min(before.size, after.size) < settings.min_length or shift.run != after[0].run {
+      return :wrong_periods(shift.run)
+    }
 
     both = before + after
     improvement = gain(signal, both, before.size)
-    expect shift.improvement.is_near(improvement, rounding)
+    if not shift.improvement.is_near(improvement, rounding) { return :wrong_improvement(shift.run) }
 
     // A cut is plausible if its shortfall d has (1 - e^(-d/2))^2 within the confidence.
     plausible = List.filled_by(both.size - 1, at => at + 1).filter(cut => {
@@ -302,9 +345,13 @@ fn expect_modeled(found: Timeline, signal: Signal, observed: [Observation], sett
       (1.0 - (-0.5 * shortfall).exp()).powi(2) <= settings.confidence
     })
 
-    expect shift.earliest == both[plausible[0] - 1].run + 1
-    expect shift.latest == both[plausible[plausible.size - 1]].run
+    (first, last) = (plausible[0], plausible[plausible.size - 1])
+    if shift.earliest != both[first - 1].run + 1 or shift.latest != both[last].run {
+      return :wrong_range(shift.run)
+    }
   }
+
+  :right
 }
 
 fn expect_medians(found: Timeline, durations: [F64], timed: [Int]) {
@@ -321,8 +368,10 @@ fn expect_medians(found: Timeline, durations: [F64], timed: [Int]) {
 
 fn pick(edit rng: random.Rng, choices: [F64]) -> F64 { choices[rng.below(choices.size)] }
 
+type Sample { outcomes: List<Outcome>, durations: List<F64>, settings: Settings }
+
 // Makes up a history whose failures, skips, durations, noise and spikes change now and then.
-fn expect_history_modeled(seed: Int, size: Size) {
+fn drawn_sample(seed: Int, size: Size) -> Sample {
   var rng = random.new(seed), outcomes = List<Outcome>(), durations = List<F64>()
   settings = Settings {
     min_length: rng.between(1, min(size, 20)),
@@ -354,25 +403,40 @@ fn expect_history_modeled(seed: Int, size: Size) {
     }
   }
 
-  tables = analyze(outcomes, durations, size, settings).tests[0]
-  expect_modeled(tables.failure_rate, :failure_rate, failure_observations(outcomes), settings)
+  Sample { outcomes, durations, settings }
+}
+
+fn expect_modeled(sample: Sample) {
+  Sample { outcomes, durations, settings } = sample
+  tables = analyze(outcomes, durations, outcomes.size, settings).tests[0]
+  expect judge(tables.failure_rate, :failure_rate, failure_observations(outcomes), settings)
+    == :right
   expect_medians(tables.failure_rate, durations, timed_runs(outcomes, durations))
   expect_medians(tables.timing, durations, timed_runs(outcomes, durations))
-  timed = timing_observations(outcomes, durations, settings) catch Tie(_) { return }
-  expect_modeled(tables.timing, :timing, timed, settings)
+  ways = timing_ways(outcomes, durations, settings)
+  expect ways.map(observed => judge(tables.timing, :timing, observed, settings)).has(:right)
 }
 
 type ShortSize = Size where 1 <= it <= 80
 
 test "the tables of any short history match the model" (seed: u32, size: ShortSize) {
-  expect_history_modeled(seed, size)
+  expect_modeled(drawn_sample(seed, size))
 }
 
 // It takes this many to notice a search whose penalty is a few percent too low.
 test "the tables of histories of 100 runs match the model" {
-  expect_history_modeled(each(0..400), 100)
+  expect_modeled(drawn_sample(each(0..400), 100))
 }
 
 test "the tables of histories with several blocks of noise match the model" {
-  expect_history_modeled(each(0..20), 360)
+  expect_modeled(drawn_sample(each(0..20), 360))
+}
+
+// Ties are too rare for the tests above. The library takes the first way in two of these histories,
+// and the second way in the others.
+test "the tables of histories whose outliers can be told apart in two ways match the model" {
+  sample = drawn_sample(each(18999, 47299, 242223, 596547), 80)
+  ways = timing_ways(sample.outcomes, sample.durations, sample.settings)
+  expect ways.size == 2 and ways[0] != ways[1]
+  expect_modeled(sample)
 }
