@@ -231,6 +231,20 @@ test "a slowdown is found where every fifth pass is cached, or very slow" {
   expect found.shifts[0].earliest <= 500 <= found.shifts[0].latest
 }
 
+fn holds_run_500(shifts: [Shift]) -> Bool {
+  shifts is [shift] and shift.earliest <= 500 <= shift.latest
+}
+
+test "a 20% slowdown is found where two runs in five are on a slower machine" {
+  steady = List.filled_by(1000, run => {
+    F64(92 + 7 * run % 17) / 100.0 * if run % 5 < 2 { 4.0 } else { 2.0 }
+  })
+
+  slowed = List.filled_by(1000, run => steady[run] * if run < 500 { 1.0 } else { 1.2 })
+  expect timing_shifts(steady, Settings {}) == []
+  expect holds_run_500(timing_shifts(slowed, Settings {}))
+}
+
 fn mean(values: [F64]) -> F64 { values.sum() / F64(values.size) }
 
 test "a test that turns flaky is grouped with one that slows down at the same run" {
