@@ -1,4 +1,5 @@
-// Far outliers in up to one pass in five neither hide a plain shift in timing nor make one.
+// Far outliers in up to one pass in five neither hide a plain shift in timing nor make one, and
+// nor does a second speed that's too common to be outliers.
 
 import random
 import ./flaky { analyze }
@@ -135,6 +136,79 @@ test "steady outliers make no shift when they're too many, or too near, to be se
   (outlier, rate) = (each(0.01, 2.4, 2.6, 2.8, 3.0), each(0.12, 0.2, 0.28, 0.35, 0.5))
   found = drawn_shifts(1000, Settings {}, (_, edit rng) => pass_or(outlier, rate, 2.0, edit rng))
   expect found.count(shifts => shifts.is_empty()) >= 97
+}
+
+// A kind of history whose passes land at random on two machines. They take 2 s on the fast one, and
+// `slowdown` times as long on both from halfway on.
+data Machines {
+  slow_share: F64,
+  ratio: F64,
+  slowdown: F64,
+  noise: F64 = 0.05,
+  size: Size = 1000,
+  // This share of the passes takes `outlier` seconds instead.
+  outlier_rate: F64 = 0.0,
+  outlier: F64 = 0.01,
+}
+
+fn Machines.duration(self, run: Int, edit rng: random.Rng) -> F64 {
+  usual = if run < @size / 2 { 2.0 } else { 2.0 * @slowdown }
+  seconds = if rng.chance(@outlier_rate) {
+    @outlier
+  } else if rng.chance(@slow_share) {
+    usual * @ratio
+  } else {
+    usual
+  }
+
+  (1000.0 * seconds * (@noise * rng.normal()).exp()).round() / 1000.0
+}
+
+fn Machines.shifts(self) -> List<List<Shift>> {
+  drawn_shifts(@size, Settings {}, (run, edit rng) => @duration(run, edit rng))
+}
+
+fn Machines.percent_right(self) -> Int {
+  @shifts().count(shifts => {
+    if @slowdown == 1.0 { shifts.is_empty() } else { shifts is [shift] and holds(shift, @size / 2) }
+  })
+}
+
+test "two speeds neither hide a shift nor make one" {
+  (slow_share, ratio) = (each(0.3, 0.4, 0.5, 0.6, 0.7), each(1.3, 1.5, 1.8, 2.0))
+  machines = Machines { slow_share, ratio, noise: each(0.02, 0.03, 0.05), slowdown: 1.0 }
+  expect Machines { ..machines, slowdown: 1.2 }.percent_right() >= 90
+  expect Machines { ..machines, slowdown: 1.5 }.percent_right() >= 90
+  expect machines.percent_right() >= 97
+}
+
+test "two speeds neither hide a shift nor make one, whatever the history's length" {
+  (size, slow_share, ratio) = (each(500, 4000), each(0.3, 0.5, 0.7), each(1.5, 2.0))
+  machines = Machines { slow_share, ratio, noise: 0.03, size, slowdown: 1.0 }
+  expect Machines { ..machines, slowdown: 2.0 }.percent_right() >= 90
+  expect machines.percent_right() >= 97
+}
+
+test "two speeds and far outliers together neither hide a shift nor make one" {
+  (outlier, outlier_rate) = (each(0.01, 600.0), each(0.05, 0.2))
+  (slow_share, ratio) = (each(0.4, 0.5, 0.6), each(1.5, 2.0))
+  machines = Machines { slow_share, ratio, outlier, outlier_rate, slowdown: 1.0 }
+  expect Machines { ..machines, slowdown: 1.2 }.percent_right() >= 90
+  expect machines.percent_right() >= 97
+}
+
+test "two speeds in one part of a history don't keep the outliers of another from being set aside" {
+  has_two_speeds_first = each(false, true)
+  var rng = random.new(each(0..5))
+  levels = List.filled_by(2000, run => {
+    rate = if (run < 1000) == has_two_speeds_first { 0.45 } else { 0.15 }
+    pass_or(5.0, rate, 2.0, edit rng).ln()
+  })
+
+  is_outlier = frequent_outliers(levels, -7.0, 9)
+  (mixed, rest) = if has_two_speeds_first { (0, 1100) } else { (1100, 0) }
+  expect not is_outlier[mixed..mixed + 900].has(true)
+  expect is_outlier[rest..rest + 900] == levels[rest..rest + 900].map(level => level > 3.0.ln())
 }
 
 test "some level is always left" (numbers: List<u8>, size: u8) {
