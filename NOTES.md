@@ -10,6 +10,7 @@
 7. Tests are grouped only if all their shifts could have come at the same run, and no shift is in two groups.
 8. Far outliers in up to one pass in five, fast or slow, neither hide a plain shift in timing nor make one, even where they begin or stop. Over 1,000 passes of 2 s with 5% noise, and outliers of 0.01 s or 600 s, a doubling or a 20% slowdown is found once and in its range at least 90% of the time, and at most 3% of steady histories get a shift.
 9. A group's event range contains its overlap, and each of its runs is in the ranges of at least n − k of its n member shifts.
+10. Two speeds that each have at least 30% of the passes neither make a shift nor hide one. Over 1,000 passes with 2% to 5% noise, and one speed 1.3 to 2 times the other, a 20% or 50% slowdown is found once and in its range at least 90% of the time, and at most 3% of steady histories get a shift.
 
 ## Other rules
 - A matrix with fewer runs than the minimum length is refused. A test that merely has too few usable runs, such as a new one, gets a single segment.
@@ -24,7 +25,8 @@
 - A duration more than three standard deviations from the median around it is a spike, and moves no shift. Segment medians still include spikes.
 - The minimum length decides how long a burst of spikes can be. It's shorter than that, and than 16 runs. So at 1 nothing is a spike, and at 2 a pair of timeouts is a period, unless spikes are frequent there.
 - Such a burst moves no shift only if it's well clear of the noise. Those of its runs that fall within three standard deviations aren't spikes, and can add up to a shift. With 5% noise, 9 runs that are 20% slower make one in most histories, and 9 that are 50% slower almost never do.
-- In a spell of frequent spikes, which is one in 25 usable runs or more, far outliers are set aside before anything else is measured. They're spikes too, even in a burst of the minimum length, unless they come too thickly for chance. So a brief period there may need more runs. Far means five standard deviations, by a measure of noise that the outliers raise somewhat. Where they're well over a quarter of the runs, they count as noise.
+- In a spell of frequent spikes, which is one in 25 usable runs or more, far outliers are set aside before anything else is measured. They're spikes too, even in a burst of the minimum length, unless they come too thickly for chance. So a brief period there may need more runs. Far means five standard deviations, by a measure of noise that the outliers raise somewhat.
+- Would-be outliers are a second speed, and count as noise, where they're over 28% of a history's usable runs, or well over a quarter of a long stretch's. Far then means about twice the distance between the speeds, or more, and passes that far out are still set aside.
 - A spike says almost nothing about which side of a shift it's on, so spikes near a shift widen its range. They still count toward the minimum length. In a stretch so noisy that a spike isn't unusual there, it counts as the median around it.
 - A change in how much durations vary isn't a shift.
 - A group needs two different tests, and may mix the two signals. The run with the most tests gets its group first. On a tie, it's the one with the most shifts, and then the latest. A shift that coincides with no other test's is in no group.

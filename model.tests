@@ -104,9 +104,47 @@ fn weighed(runs: [Int], levels: [F64], tick: F64, reach: Int) -> List<Observatio
 // Returns whether each level is one of the scattered outliers of a test that has many.
 fn outliers_in(levels: [F64], tick: F64, reach: Int, edit ties: Ties) -> List<Bool> {
   if levels.is_empty() { return [] }
-  noises = core_noises_in(levels)
+  core = core_noises_in(levels)
+  if not spells_in(levels, core, tick, reach).has(true) { return List.filled(levels.size, false) }
   penalty = 3.0 * F64(levels.size).ln()
+  noises = mixed_noises_in(levels, core, tick, penalty, edit ties)
+  in_spell = spells_in(levels, noises, tick, reach)
+  var found = List<Bool>()
+  while found.size < levels.size {
+    start = found.size
+    end = indexes(start, levels.size).first_where(i => in_spell[i] != in_spell[start])
+      else levels.size
+    found += if in_spell[start] {
+      outliers_in_spell(levels[start..end], noises[start..end], tick, penalty, edit ties)
+    } else {
+      List.filled(end - start, false)
+    }
+  }
 
+  found
+}
+
+// Where more than a few levels stray, far is at least twice the distance that only a few exceed.
+fn mixed_noises_in(
+  levels: [F64],
+  core: [F64],
+  tick: F64,
+  penalty: F64,
+  edit ties: Ties,
+) -> List<F64> {
+  medians = List.filled_by(levels.size, i => median_around(levels, i, 9))
+  strays = List.filled_by(levels.size, i => is_beyond(3.0, levels[i], medians[i], core[i], tick))
+  ties.choose(cheapest_divisions(strays, 32, 3, penalty)).flat_map(((start, end)) => {
+    stretch = indexes(start, end)
+    few = min(stretch.size / 4 + stretch.size.isqrt(), 28 * levels.size / 100)
+    farthest_first = stretch.map(i => (levels[i] - medians[i]).abs()).sorted().reversed()
+    is_mixed = stretch.count(i => strays[i]) > few
+    stretch.map(i => if is_mixed { max(core[i], 2.0 * farthest_first[few] / 5.0) } else { core[i] })
+  })
+}
+
+// Returns whether each level is in a spell of frequent spikes.
+fn spells_in(levels: [F64], noises: [F64], tick: F64, reach: Int) -> List<Bool> {
   // The far steps are paired off from the first, and each pair that's close enough is a spike.
   far_steps = indexes(1, levels.size).filter(i => {
     (a, b) = (levels[i - 1], levels[i])
@@ -129,19 +167,7 @@ fn outliers_in(levels: [F64], tick: F64, reach: Int, edit ties: Ties) -> List<Bo
     }
   }
 
-  var found = List<Bool>()
-  while found.size < levels.size {
-    start = found.size
-    end = indexes(start, levels.size).first_where(i => in_spell[i] != in_spell[start])
-      else levels.size
-    found += if in_spell[start] {
-      outliers_in_spell(levels[start..end], noises[start..end], tick, penalty, edit ties)
-    } else {
-      List.filled(end - start, false)
-    }
-  }
-
-  found
+  in_spell
 }
 
 fn outliers_in_spell(

@@ -4,7 +4,8 @@
 // and here and there would outnumber the rest by chance. So they're found first, by a noise and a
 // median that they can't sway much.
 
-import ./eras { era_bounds }
+import sorted
+import ./eras { era_bounds, rough_bounds }
 import ./failures { Failures, LogTable }
 import ./splits
 import ./timings { max_deviations, min_noise, ranked_step, running_medians, tick_noise }
@@ -24,13 +25,27 @@ const wide_reach = 31
 const short_reach = 4
 const max_lag = 15
 
+// A second speed is measured from a median that's narrow enough to follow brief periods.
+const speed_reach = 9
+
+// It's sought in spans so long that a brief noisy stretch doesn't pass for one.
+const speed_span = 32
+
+// Outliers are at most this much of a history. That leaves room for chance under the 30% at which
+// they're a second speed.
+const max_outlier_percent = 28
+
 // Returns whether each level is an outlier to set aside. Some level isn't, if there are any. A
 // spike lasts for at most `reach` levels.
 pub fn frequent_outliers(levels: [F64], tick_level: F64, reach: Size) -> List<Bool> {
   if levels.is_empty() { return [] }
-  noises = core_noises(levels)
-  penalty = 3.0 * F64(levels.size).ln()
   var is_outlier = List.filled(levels.size, false)
+  core = Scale { noises: core_noises(levels), tick_level }
+  if spells(spike_ends(levels, core, reach), levels.size).is_empty() { return is_outlier }
+
+  // Those spikes may be a second speed, so they're sought again by a noise that allows for one.
+  penalty = 3.0 * F64(levels.size).ln()
+  noises = mixed_noises(levels, core, penalty)
   spikes = spike_ends(levels, Scale { noises, tick_level }, reach)
   for spell in spells(spikes, levels.size) {
     Spell { start, end } = spell
@@ -124,8 +139,35 @@ fn scattered(levels: [F64], scale: Scale, penalty: F64) -> List<Bool> {
   is_outlier
 }
 
+fn are_few(flags: [Bool]) -> Bool { flags.count(it => it) <= few_of(flags.size) }
+
 // The limit is a quarter, and room for chance, so that one in five is safely under it.
-fn are_few(flags: [Bool]) -> Bool { flags.count(it => it) <= flags.size / 4 + flags.size.isqrt() }
+fn few_of(size: Size) -> Size { size / 4 + size.isqrt() }
+
+// Returns the core noises, raised wherever more than a few levels are at a second speed. That's
+// settled over long stretches, since a spell alone may have few of them by chance.
+fn mixed_noises(levels: [F64], core: Scale, penalty: F64) -> List<F64> {
+  medians = running_medians(levels, speed_reach)
+  strays = List.filled_by(levels.size, i => core.exceeds(max_deviations, i, levels[i], medians[i]))
+  bounds = rough_bounds(strays, speed_span, penalty)
+  var noises = List<F64>()
+  for next in 1..bounds.size {
+    (start, end) = (bounds[next - 1], bounds[next])
+    few = min(few_of(end - start), levels.size * max_outlier_percent / 100)
+    if strays[start..end].count(it => it) <= few {
+      noises.extend(core.noises[start..end])
+      continue
+    }
+
+    // Only a few are farther out than the second speed, and it takes twice that distance to be far.
+    var distances = List.filled_by(end - start, i => (levels[start + i] - medians[start + i]).abs())
+    sorted.select_nth(edit distances, few, (a, b) => a > b)
+    least = 2.0 * distances[few] / far_deviations
+    for i in start..end { noises.push(max(core.noises[i], least)) }
+  }
+
+  noises
+}
 
 // Returns the noise of each level's era. If it varied by block, the same outliers could be set
 // aside in one block and kept in the next, and the difference would look like a shift.
