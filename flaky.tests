@@ -245,6 +245,15 @@ test "a 20% slowdown is found where two runs in five are on a slower machine" {
   expect holds_run_500(timing_shifts(slowed, Settings {}))
 }
 
+test "a range holds the run where a test doubled or halved, though its retries take twice as long" {
+  (before, after, retried) = each((2.0, 4.0, 3), (4.0, 2.0, 1))
+  durations = List.filled_by(1000, run => {
+    (if run < 500 { before } else { after }) * if run % 5 == retried { 2.0 } else { 1.0 }
+  })
+
+  expect holds_run_500(timing_shifts(durations, Settings {}))
+}
+
 fn mean(values: [F64]) -> F64 { values.sum() / F64(values.size) }
 
 test "a test that turns flaky is grouped with one that slows down at the same run" {
