@@ -183,7 +183,7 @@ test "two speeds neither hide a shift nor make one" {
 }
 
 test "two speeds neither hide a shift nor make one, whatever the history's length" {
-  (size, slow_share, ratio) = (each(500, 4000), each(0.3, 0.5, 0.7), each(1.5, 2.0))
+  (size, slow_share, ratio) = (each(100, 250, 500, 4000), each(0.3, 0.5, 0.7), each(1.5, 2.0))
   machines = Machines { slow_share, ratio, noise: 0.03, size, slowdown: 1.0 }
   expect Machines { ..machines, slowdown: 2.0 }.percent_right() >= 90
   expect machines.percent_right() >= 97
@@ -209,6 +209,33 @@ test "two speeds in one part of a history don't keep the outliers of another fro
   (mixed, rest) = if has_two_speeds_first { (0, 1100) } else { (1100, 0) }
   expect not is_outlier[mixed..mixed + 900].has(true)
   expect is_outlier[rest..rest + 900] == levels[rest..rest + 900].map(level => level > 3.0.ln())
+}
+
+// Retries are like a slow machine that takes few of the passes.
+test "a range holds a shift to or from the level of retries, and is narrow" {
+  (slow_share, ratio) = (each(0.03, 0.06, 0.12, 0.2), each(0.5, 1.4, 1.5, 2.0, 10.0))
+  (slowdown, noise) = (each(ratio, 1.0 / ratio), each(0.0, 0.02, 0.05))
+  found = Machines { slow_share, ratio, slowdown, noise }.shifts()
+  expect found.count(shifts => shifts is [shift] and holds(shift, 500)) >= 90
+
+  widths = found.flat_map(shifts => shifts.map(shift => shift.latest - shift.earliest + 1))
+  expect widths.sorted()[widths.size / 2] <= 20
+}
+
+test "a range holds a shift to a level that's only near the retries' own" {
+  slowdown = each(0.4, 0.6, 1.5, 1.8, 2.5)
+  expect Machines { slow_share: each(0.12, 0.2), ratio: 2.0, slowdown }.percent_right() >= 90
+}
+
+test "a range holds a shift to or from the outliers' level, wherever they begin and stop" {
+  (kind, slowdown) = each((Kind.cached, 0.005), (Kind.very_slow, 300.0), (Kind.either, 300.0))
+  (extent, is_reversed) = (each((0, 100), (0, 50), (47, 53)), each(false, true))
+  plan = Plan { kind, rate: 0.2, slowdown, extent }
+  found = drawn_shifts(1000, Settings {}, (run, edit rng) => {
+    plan.duration(if is_reversed { 999 - run } else { run }, edit rng)
+  })
+
+  expect found.count(shifts => shifts is [shift] and holds(shift, 500)) >= 90
 }
 
 test "some level is always left" (numbers: List<u8>, size: u8) {
