@@ -11,6 +11,7 @@
 8. Far outliers in up to one pass in five, fast or slow, neither hide a plain shift in timing nor make one, even where they begin or stop. Over 1,000 passes of 2 s with 5% noise, and outliers of 0.01 s or 600 s, a doubling or a 20% slowdown is found once and in its range at least 90% of the time, and at most 3% of steady histories get a shift.
 9. A group's event range contains its overlap, and each of its runs is in the ranges of at least n − k of its n member shifts.
 10. Two speeds that each have at least 30% of the passes neither make a shift nor hide one. Over 1,000 passes with 2% to 5% noise, and one speed 1.3 to 2 times the other, a 20% or 50% slowdown is found once and in its range at least 90% of the time, and at most 3% of steady histories get a shift.
+11. With outliers in up to one pass in five, a plain shift's range holds its true run, even when the shift is to or from their level. Over 1,000 passes with 5% noise, and retries that take twice the usual time, a doubling or a halving is found once and in its range at least 90% of the time, and the median range is at most 20 runs wide.
 
 ## Other rules
 - A matrix with fewer runs than the minimum length is refused. A test that merely has too few usable runs, such as a new one, gets a single segment.
@@ -19,6 +20,7 @@
 - The minimum length counts usable runs, so skipped runs don't help a period to reach it.
 - Skipped runs between two periods belong to the earlier segment.
 - A plausible range runs from the first to the last cut whose improvement is at most -2 ln(1 - √confidence) below the shift's, with the neighboring shifts held fixed. It includes the unusable runs just before a plausible cut, and isn't limited by the minimum length.
+- A range in timing may be wider than that. This is so if, within 64 usable runs of the shift, a far outlier is like the other side: within half the shift's size of that side's median. Each of those runs is then a trial of which side it's more like, and the range also takes in the plausible cuts for a shift in that rate.
 - A run is usable for failure rate if it passed or failed, and for timing if it passed and has a duration. Unusable runs are treated like skipped ones.
 - Timing is compared by ratio, and is taken to vary by at least 1% and by at least half a clock tick. A duration under one tick counts as a tick.
 - Timing is also taken to vary as much as the whole history does, except in a quieter era, which goes by its own noise. An era has at least 48 usable runs, and its noise has to differ by more than chance.

@@ -6,8 +6,8 @@ import ./flaky { analyze }
 import ./history { Outcome }
 import ./timeline { Settings, Signal, Timeline }
 
-// What one usable run says about a signal.
-type Observation { run: Int, value: F64, weight: F64 }
+// What one usable run says about a signal. For timing, `level` is its duration's own logarithm.
+type Observation { run: Int, value: F64, weight: F64, level: F64 = 0.0, is_far: Bool = false }
 
 fn failure_observations(outcomes: [Outcome]) -> List<Observation> {
   var observed = List<Observation>()
@@ -65,12 +65,15 @@ fn timing_observations(
   is_outlier = outliers_in(all, settings.clock_tick, reach, edit ties)
   kept = indexes(0, runs.size).filter(i => not is_outlier[i])
   rest = weighed(kept.map(i => runs[i]), kept.map(i => all[i]), settings.clock_tick, reach)
-  runs.map(run => {
+  List.filled_by(runs.size, i => {
+    run = runs[i]
     like = rest.last_where(one => one.run <= run) else rest[0]
     Observation {
       run,
       value: like.value,
       weight: if like.run == run { like.weight } else { 1.0 / 1024.0 },
+      level: all[i],
+      is_far: is_outlier[i] or like.is_far,
     }
   })
 }
@@ -97,6 +100,7 @@ fn weighed(runs: [Int], levels: [F64], tick: F64, reach: Int) -> List<Observatio
       run: runs[i],
       value: ((level - median_around(levels, 0, reach)) * 1024.0).round() / 1024.0,
       weight: (weight * 1024.0).ceil() / 1024.0,
+      is_far: not levels[i].is_near(median, 5.0 * usual_noise),
     }
   })
 }
@@ -334,6 +338,36 @@ fn least_cost(signal: Signal, observed: [Observation], min_length: Size, penalty
 
 const rounding = 1e-6
 
+// A cut is plausible if its shortfall d has (1 - e^(-d/2))^2 within the confidence.
+fn plausible_in(signal: Signal, both: [Observation], best: F64, confidence: F64) -> List<Int> {
+  indexes(1, both.size).filter(cut => {
+    shortfall = max(best - gain(signal, both, cut), 0.0)
+    (1.0 - (-0.5 * shortfall).exp()).powi(2) <= confidence
+  })
+}
+
+// If a far outlier within 64 runs of a shift is like the other side, returns the cuts that are
+// plausible by which side each of those runs is like.
+fn doubtful_in(before: [Observation], after: [Observation], confidence: F64) -> List<Int> {
+  (left, right) = (before.last_items(64), after.first_items(64))
+  was = median_around(left.map(one => one.level), 0, 64)
+  became = median_around(right.map(one => one.level), 0, 64)
+  halfway = (became - was).abs() / 2.0
+  if not left.any(one => one.is_far and (one.level - became).abs() <= halfway)
+      and not right.any(one => one.is_far and (one.level - was).abs() <= halfway) {
+    return []
+  }
+
+  trials = (left + right).map(one => {
+    is_like_later = (one.level - became).abs() < (one.level - was).abs()
+    Observation { run: one.run, value: F64(Int(is_like_later)), weight: 1.0 }
+  })
+
+  best = indexes(1, trials.size).map(cut => gain(:failure_rate, trials, cut)).max()
+    else panic("each side has a run")
+  plausible_in(:failure_rate, trials, best, confidence).map(cut => before.size - left.size + cut)
+}
+
 // How a table compares with the model. A wrong shift is given by its run.
 type Verdict =
   | right
@@ -365,13 +399,9 @@ fn judge(found: Timeline, signal: Signal, observed: [Observation], settings: Set
     improvement = gain(signal, both, before.size)
     if not shift.improvement.is_near(improvement, rounding) { return :wrong_improvement(shift.run) }
 
-    // A cut is plausible if its shortfall d has (1 - e^(-d/2))^2 within the confidence.
-    plausible = List.filled_by(both.size - 1, at => at + 1).filter(cut => {
-      shortfall = max(improvement - gain(signal, both, cut), 0.0)
-      (1.0 - (-0.5 * shortfall).exp()).powi(2) <= settings.confidence
-    })
-
-    (first, last) = (plausible[0], plausible[plausible.size - 1])
+    cuts = plausible_in(signal, both, improvement, settings.confidence)
+      + doubtful_in(before, after, settings.confidence)
+    (first, last) = (cuts.sorted()[0], cuts.sorted()[cuts.size - 1])
     if shift.earliest != both[first - 1].run + 1 or shift.latest != both[last].run {
       return :wrong_range(shift.run)
     }

@@ -8,10 +8,9 @@ import sorted
 import ./eras { era_bounds, rough_bounds }
 import ./failures { Failures, LogTable }
 import ./splits
-import ./timings { max_deviations, min_noise, ranked_step, running_medians, tick_noise }
-
-// Two levels are far apart if they differ by more standard deviations than this.
-const far_deviations = 5.0
+import ./timings {
+  far_deviations, max_deviations, min_noise, ranked_step, running_medians, tick_noise,
+}
 
 // Spikes are frequent where a window has one for every 25 of its runs.
 const rate_window = 128

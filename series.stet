@@ -18,6 +18,11 @@ pub trait Series {
 
   // The slope of `log_partition`, which is the mean that theta stands for.
   mean_at(self, theta: F64) -> F64
+
+  // The first and last cuts that a split's range has to take in, whatever they cost.
+  doubtful_cuts(self, _start: Int, cut: Int, _end: Int, _confidence: F64) -> (Int, Int) {
+    (cut, cut)
+  }
 }
 
 // Returns how much less `start..end` costs when it's split at `cut`.

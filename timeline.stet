@@ -190,8 +190,11 @@ fn Evidence.shift(
   end: Int,
   confidence: F64,
 ) -> Shift {
+  plausible = splits.plausible_cuts(@series, start, cut, end, confidence)
+  doubtful = @series.doubtful_cuts(start, cut, end, confidence)
+  (first, last) = (min(plausible.0, doubtful.0), max(plausible.1, doubtful.1))
+
   // The change may have come during the unusable runs just before an observation.
-  (first, last) = splits.plausible_cuts(@series, start, cut, end, confidence)
   Shift {
     test_index,
     signal: @signal,

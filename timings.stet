@@ -5,6 +5,7 @@
 
 import sorted
 import ./eras { era_bounds }
+import ./lookalikes
 import ./outliers { frequent_outliers }
 import ./series { Series }
 
@@ -14,6 +15,9 @@ pub const min_noise = 0.01
 // A duration that's more standard deviations than this from the median around it is a spike. If it
 // were only clipped, a burst of spikes would still add up to a shift.
 pub const max_deviations = 3.0
+
+// Two levels are far apart if they differ by more standard deviations than this.
+pub const far_deviations = 5.0
 
 // The most durations on each side of a run that go into that median.
 const max_reach = 15
@@ -32,7 +36,13 @@ const weight_unit = 1.0 / 1024.0
 // The sums of the weights, and of the weighted logarithms, of the durations before a cut.
 type Totals { weight: F64, level: F64 }
 
-pub type Timings { totals: List<Totals> } where totals.size >= 1
+pub type Timings {
+  totals: List<Totals>,
+  // Each duration's own logarithm, whatever it counts as.
+  levels: List<F64>,
+  // Whether each was set aside, or is far from the median around it.
+  is_far: List<Bool>,
+} where totals.size >= 1
 
 // `durations` are finite and not negative. One that's shorter than the clock's `tick` counts as a
 // tick. A burst of fewer than `min_length` durations can't be a period, so it's treated as a spike.
@@ -50,22 +60,24 @@ pub fn Timings.new(durations: [F64], tick: F64, min_length: Size) -> Timings {
 
   readings = weigh(rest, tick_level, reach)
   var totals = List.filled(levels.size + 1, Totals { weight: 0.0, level: 0.0 }), used = 0
+  var is_far = List.filled(levels.size, false)
   for i in 0..levels.size {
     // An outlier repeats the reading before it with the least weight, which only breaks ties.
     used += Int(not is_outlier[i])
     reading = readings[max(used - 1, 0)]
     weight = if is_outlier[i] { weight_unit } else { reading.weight }
+    is_far[i] = is_outlier[i] or reading.is_far
     totals[i + 1] = Totals {
       weight: totals[i].weight + weight,
       level: totals[i].level + weight * reading.level,
     }
   }
 
-  Timings { totals }
+  Timings { totals, levels, is_far }
 }
 
-// What a duration counts as, and how much.
-type Reading { level: F64, weight: F64 }
+// What a duration counts as, how much, and whether it's far from the median around it.
+type Reading { level: F64, weight: F64, is_far: Bool }
 
 // Judges each level against the ones around it. A spike lasts for at most `reach` levels.
 fn weigh(levels: [F64], tick_level: F64, reach: Size) -> List<Reading> {
@@ -94,7 +106,11 @@ fn weigh(levels: [F64], tick_level: F64, reach: Size) -> List<Reading> {
     }
 
     // Measuring from the first median keeps the totals small, and changes no improvement.
-    Reading { level: ((counted - medians[0]) / level_unit).round() * level_unit, weight }
+    Reading {
+      level: ((counted - medians[0]) / level_unit).round() * level_unit,
+      weight,
+      is_far: deviation > far_deviations * usual_noise,
+    }
   })
 }
 
@@ -123,6 +139,10 @@ pub Timings is Series {
 
   fn log_partition(self, theta: F64) -> F64 { 0.25 * theta * theta }
   fn mean_at(self, theta: F64) -> F64 { 0.5 * theta }
+
+  fn doubtful_cuts(self, start: Int, cut: Int, end: Int, confidence: F64) -> (Int, Int) {
+    lookalikes.doubtful_cuts(@levels, @is_far, start, cut, end, confidence)
+  }
 }
 
 // Returns the median of each value and the `reach` values on each side of it. Near an end the
