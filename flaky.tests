@@ -254,6 +254,15 @@ test "a range holds the run where a test doubled or halved, though its retries t
   expect holds_run_500(timing_shifts(durations, Settings {}))
 }
 
+test "a retry between the two levels of a shift makes no period of its own" {
+  retried = each(0..5)
+  durations = List.filled_by(1000, run => {
+    (if run < 500 { 2.0 } else { 8.0 }) * if run % 5 == retried { 2.0 } else { 1.0 }
+  })
+
+  expect holds_run_500(timing_shifts(durations, Settings {}))
+}
+
 fn mean(values: [F64]) -> F64 { values.sum() / F64(values.size) }
 
 test "a test that turns flaky is grouped with one that slows down at the same run" {
