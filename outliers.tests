@@ -238,6 +238,13 @@ test "a range holds a shift to or from the outliers' level, wherever they begin 
   expect found.count(shifts => shifts is [shift] and holds(shift, 500)) >= 90
 }
 
+test "outliers between the two levels of a shift make no other shift" {
+  (slow_share, noise) = (each(0.12, 0.2), each(0.02, 0.05))
+  (ratio, slowdown) =
+    each((2.0, 3.0), (2.0, 4.0), (2.0, 0.25), (0.5, 4.0), (0.5, 0.25), (10.0, 100.0))
+  expect Machines { slow_share, ratio, slowdown, noise }.percent_right() >= 90
+}
+
 test "some level is always left" (numbers: List<u8>, size: u8) {
   levels = numbers.map(n => F64(n % (size % 7 + 1)))
   expect levels.is_empty() or frequent_outliers(levels, -7.0, size % 16).has(false)
