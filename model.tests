@@ -194,7 +194,7 @@ fn outliers_in_spell(
     is_scatter = stretch.count(i => strays[i]) <= few
     stretch.map(i => {
       (is_scatter or (far_from_own.size <= few and far_from_own.has(i)))
-        and [i - 15, i, i + 15].all(at => {
+        and [i - 15, i - 5, i + 5, i + 15].all(at => {
           is_beyond(5.0, levels[i], median_around(short_medians, at, 31), noises[i], tick)
         })
     })

@@ -20,9 +20,13 @@ const runs_per_spike = 25
 const wide_reach = 31
 
 // Outliers make so wide a median change well before or after a shift. Taking it of short medians
-// brings that down to a few runs, which `max_lag` amply covers.
+// brings that down to a few runs.
 const short_reach = 4
-const max_lag = 15
+
+// A level is compared with the wide medians this many runs away. The outer two amply cover that
+// lag, and the inner two are for a short period. The run's own median is left out, because at a
+// shift it passes through any outlier that's between the two levels.
+const median_offsets = [-15, -5, 5, 15]
 
 // A second speed is measured from a median that's narrow enough to follow brief periods.
 const speed_reach = 9
@@ -109,8 +113,8 @@ fn scattered(levels: [F64], scale: Scale, penalty: F64) -> List<Bool> {
   // Beside a shift, an ordinary level is near the median on its own side.
   medians = running_medians(running_medians(levels, short_reach), wide_reach)
   var is_outlier = List.filled_by(levels.size, i => {
-    [i, max(i - max_lag, 0), min(i + max_lag, levels.size - 1)].all(at => {
-      scale.exceeds(far_deviations, i, levels[i], medians[at])
+    median_offsets.all(offset => {
+      scale.exceeds(far_deviations, i, levels[i], medians[(i + offset).clamp(0, levels.size - 1)])
     })
   })
 
