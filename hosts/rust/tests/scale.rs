@@ -38,6 +38,31 @@ fn histories_of_two_million_runs_with_one_in_five_cached() {
 }
 
 #[test]
+fn histories_of_two_million_runs_on_two_kinds_of_machine() {
+    let mut matrix = Matrix::simulated(3, 2_000_000);
+    for runs in matrix.durations.chunks_mut(5) {
+        runs[..2].iter_mut().for_each(|seconds| *seconds *= 3.0);
+    }
+    let analysis = matrix.analyze(&Settings::with_defaults()).unwrap();
+    let shifts = analysis.tests.iter().map(|tables| tables.timing.shifts.len());
+    assert_eq!(shifts.collect::<Vec<_>>(), [0, 0, 1]);
+    let Shift { earliest, latest, .. } = analysis.tests[2].timing.shifts[0];
+    assert!((earliest..=latest).contains(&1_400_000));
+}
+
+#[test]
+fn a_history_of_two_million_runs_that_doubles_among_retries() {
+    let mut matrix = Matrix::simulated(1, 2_000_000);
+    matrix.durations[1_000_000..].iter_mut().for_each(|seconds| *seconds *= 2.0);
+    matrix.durations.iter_mut().skip(3).step_by(5).for_each(|seconds| *seconds *= 2.0);
+    let analysis = matrix.analyze(&Settings::with_defaults()).unwrap();
+    let shifts = &analysis.tests[0].timing.shifts;
+    assert_eq!(shifts.len(), 1);
+    assert!((shifts[0].earliest..=shifts[0].latest).contains(&1_000_000));
+    assert!(shifts[0].latest - shifts[0].earliest < 20);
+}
+
+#[test]
 fn a_hundred_thousand_equal_groups() {
     let shifts: Vec<_> = (0..200_000)
         .map(|i| Shift {
