@@ -10,7 +10,7 @@
 7. Tests are grouped only if all their shifts could have come at the same run, and no shift is in two groups.
 8. Far outliers in up to one pass in five, fast or slow, neither hide a plain shift in timing nor make one, even where they begin or stop. Over 1,000 passes of 2 s with 5% noise, and outliers of 0.01 s or 600 s, a doubling or a 20% slowdown is found once and in its range at least 90% of the time, and at most 3% of steady histories get a shift.
 9. A group's event range contains its overlap, and each of its runs is in the ranges of at least n − k of its n member shifts.
-10. Two speeds that each have at least 30% of the passes neither make a shift nor hide one. Over 1,000 passes with 2% to 5% noise, and one speed 1.3 to 2 times the other, a 20% or 50% slowdown is found once and in its range at least 90% of the time, and at most 3% of steady histories get a shift.
+10. Two speeds that each have at least 30% of a history's passes neither make a shift nor hide one. Over 1,000 passes with 2% to 5% noise, and one speed 1.3 to 2 times the other, a 20% or 50% slowdown is found once and in its range at least 90% of the time, and at most 3% of steady histories get a shift.
 11. With outliers in up to one pass in five, a plain shift's range holds its true run, even when the shift is to or from their level. Over 1,000 passes with 5% noise, and retries that take twice the usual time, a doubling or a halving is found once and in its range at least 90% of the time, and the median range is at most 20 runs wide.
 
 ## Other rules
