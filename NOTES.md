@@ -12,6 +12,9 @@
 9. A group's event range contains its overlap, and each of its runs is in the ranges of at least n − k of its n member shifts.
 10. Two speeds that each have at least 30% of a history's passes neither make a shift nor hide one. Over 1,000 passes with 2% to 5% noise, and one speed 1.3 to 2 times the other, a 20% or 50% slowdown is found once and in its range at least 90% of the time, and at most 3% of steady histories get a shift.
 11. With outliers in up to one pass in five, a plain shift's range holds its true run, even when the shift is to or from their level. Over 1,000 passes with 5% noise, and retries that take twice the usual time, a doubling or a halving is found once and in its range at least 90% of the time, and the median range is at most 20 runs wide.
+12. With `allow_for_pace`, a change in speed that a whole run shares is reported for the suite, and not as any test's shift. A change in up to 30% of the tests that count stays theirs. Over 100 tests by 1,000 runs with 5% noise, a 20% slowdown is found once and in its range at least 90% of the time, at most 3% of steady tests get a shift, and a steady suite gets one at most 10% of the time.
+13. Rules 1 to 3 hold for the suite's table and for adjusted tables too.
+14. Every pace is finite and above zero.
 
 ## Other rules
 - A matrix with fewer runs than the minimum length is refused. A test that merely has too few usable runs, such as a new one, gets a single segment.
@@ -35,3 +38,14 @@
 - A group's `earliest` and `latest` are its members' overlap. Its event range runs from the first to the last run that's in at least n − k of its n member shifts' ranges. If each range misses on its own with a chance of 1 − confidence, k is the least number such that the chance of k misses or fewer is at least the confidence. An exact tie may round either way.
 - `group_shifts` takes the confidence that its shifts were found with, and refuses the values that the setting refuses.
 - `group_shifts` tells tests apart by their index alone, so two matrices' tests need numbers of their own.
+
+## Rules of `allow_for_pace`
+- It's off by default. There's then no pace and no suite table, and no test is adjusted. Failure-rate tables, and which matrices are refused, don't depend on it.
+- A run's pace is how many times their usual duration its tests took, by their timed passes. The known paces have a median of 1.
+- A test whose median duration is under 20 clock ticks is too brief to count. A run has a pace just when at least ten tests that count have a timed pass in it.
+- Tests that join, leave, fail or are skipped don't distort the pace. Nor do far outliers in up to one pass in five, or tests that slow down one by one.
+- An adjusted test's timing shifts are found from its durations divided by the pace, and a run with no pace is unusable for that. Its segments keep their counts and median as measured, and also give the median at pace 1 of their timed passes that have a pace.
+- A test isn't adjusted if it's too brief, has no timed pass with a pace, or doesn't follow the pace. Its timing table is then as with the setting off, with no median at pace 1.
+- A test that partly follows the pace is adjusted in full or not at all. It's adjusted unless it clearly follows less than half of the pace's moves.
+- Where over 30% of the tests change at one run, but not all, the pace goes with the majority.
+- The suite's table divides the paces as a timing table divides durations, under the same settings, except that a pace has no clock tick. A run with no pace is like a skipped one. The suite's shifts belong to no test, and join no group.
