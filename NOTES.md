@@ -43,6 +43,7 @@
 - It's off by default. There's then no pace and no suite table, and no test is adjusted. Failure-rate tables, and which matrices are refused, don't depend on it.
 - A run's pace is how many times their usual duration its tests took, by their timed passes. The known paces have a median of 1.
 - A test whose median duration is under 20 clock ticks is too brief to count. A run has a pace just when at least ten tests that count have a timed pass in it.
+- A matrix with no tests gives an empty list of paces, since nothing then limits its number of runs.
 - Tests that join, leave, fail or are skipped don't distort the pace. Nor do far outliers in up to one pass in five, or tests that slow down one by one.
 - An adjusted test's timing shifts are found from its durations divided by the pace, and a run with no pace is unusable for that. Its segments keep their counts and median as measured, and also give the median at pace 1 of their timed passes that have a pace.
 - A test isn't adjusted if it's too brief, has no timed pass with a pace, or doesn't follow the pace. Its timing table is then as with the setting off, with no median at pace 1.

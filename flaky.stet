@@ -5,6 +5,7 @@ import ./events
 import ./failures { LogTable }
 import ./groups { Group, group_shifts }
 import ./history { History, Outcome }
+import ./paces
 import ./rules
 import ./timeline { Settings, Shift, Timeline }
 
@@ -16,6 +17,9 @@ pub data Analysis {
   tests: List<TestTables>,
   // The shifts that coincide, of either signal, in order of time.
   groups: List<Group>,
+  // For each run that has a pace, how many times their usual duration its tests took. The list is
+  // empty without `allow_for_pace`, or if the matrix has no rows.
+  paces: List<F64?>,
 }
 
 // Why a matrix was refused.
@@ -86,14 +90,21 @@ export fn analyze(
     }
   }
 
+  histories = List.filled_by(outcomes.size / run_count, index => History {
+    outcomes: outcomes.chunk(index, run_count),
+    durations: durations.chunk(index, run_count),
+  })
+
+  run_paces = if settings.allow_for_pace {
+    paces.measure(histories, settings.clock_tick)
+  } else {
+    []
+  }
+
   // With no rows, nothing bounds `run_count`, so it mustn't size the table.
   logs = LogTable(min(run_count, outcomes.size))
-  tests = parallel.filled_by(outcomes.size / run_count, index => {
-    history = History {
-      outcomes: outcomes.chunk(index, run_count),
-      durations: durations.chunk(index, run_count),
-    }
-
+  tests = parallel.filled_by(histories.size, index => {
+    history = histories[index]
     TestTables {
       failure_rate: timeline.by_failure_rate(index, history, logs, settings),
       timing: timeline.by_timing(index, history, settings),
@@ -101,5 +112,5 @@ export fn analyze(
   })
 
   shifts = tests.flat_map(tables => tables.failure_rate.shifts + tables.timing.shifts)
-  Analysis { tests, groups: group_shifts(shifts, settings.confidence) }
+  Analysis { tests, groups: group_shifts(shifts, settings.confidence), paces: run_paces }
 }

@@ -23,6 +23,8 @@ pub data Settings {
   // The step that durations were rounded to, in their own unit. The default suits seconds that
   // were measured to the millisecond.
   clock_tick: Tick = 0.001,
+  // Whether to measure each run's pace, and to tell a change in it from a change in a test.
+  allow_for_pace: Bool = false,
 }
 
 // What shifted.

@@ -1,0 +1,62 @@
+// Makes up the matrices for the tests of `allow_for_pace`.
+
+import ./flaky { Analysis, analyze }
+import ./history { Outcome }
+import ./timeline { Settings }
+
+pub const paced = Settings { allow_for_pace: true }
+
+pub data Matrix { outcomes: List<Outcome>, durations: List<F64>, run_count: Size }
+
+// Makes a matrix of passes. `duration` is given the test and the run.
+pub fn Matrix.new(test_count: Size, run_count: Size, duration: fn(Int, Int) -> F64) -> Matrix {
+  Matrix {
+    outcomes: List.filled(test_count * run_count, :passed),
+    durations: List.filled_by(
+      test_count * run_count,
+      at => duration(at / run_count, at % run_count),
+    ),
+    run_count,
+  }
+}
+
+// Gives the outcome to each test and run that `applies` to.
+pub fn Matrix.mark(edit self, outcome: Outcome, applies: fn(Int, Int) -> Bool) {
+  for at in 0..@outcomes.size {
+    if applies(at / @run_count, at % @run_count) { @outcomes[at] = outcome }
+  }
+}
+
+pub fn Matrix.analyzed(self, settings: Settings = paced) -> Analysis {
+  analyze(@outcomes, @durations, @run_count, settings) catch _ { panic("the matrix is valid") }
+}
+
+// This is `ratio` from the run `start` on, and 1 before it.
+pub fn step(run: Int, start: Int, ratio: F64) -> F64 {
+  if run < start { 1.0 } else { ratio }
+}
+
+// Test t takes t + 1 seconds, until the machine slows down at run 120.
+pub fn slowed_machine(test_count: Size) -> Matrix {
+  Matrix(test_count, 200, (t, run) => F64(t + 1) * step(run, 120, 1.5))
+}
+
+// The same, but four tests also double, four join late, one breaks, and 15 runs have few tests.
+pub fn eventful_suite() -> Matrix {
+  var matrix = Matrix(20, 200, (t, run) => {
+    doubling = if t < 4 { step(run, 60, 2.0) } else { 1.0 }
+    F64(t + 1) * step(run, 120, 1.5) * doubling * if 30 <= run < 45 { 3.0 } else { 1.0 }
+  })
+
+  matrix.mark(:skipped, (t, run) => (t >= 16 and run < 20) or (t >= 9 and 30 <= run < 45))
+  matrix.mark(:failed, (t, run) => t == 5 and run >= 150)
+  matrix
+}
+
+// Returns whether both are missing, or they're equal up to rounding.
+pub fn is_about(found: F64?, expected: F64?) -> Bool {
+  match (found, expected) {
+    (some(a), some(b)) => a.is_near(b, 1e-9 * b)
+    else => found == expected
+  }
+}

@@ -1,0 +1,51 @@
+import ./flaky { analyze }
+import ./history { Outcome }
+import ./matrices { Matrix, eventful_suite, is_about, paced, slowed_machine, step }
+import ./timeline { Settings }
+
+fn expect_paces(matrix: Matrix, expected: fn(Int) -> F64?) {
+  found = matrix.analyzed().paces
+  expect found.size == matrix.run_count
+  for run, pace in found { expect is_about(pace, expected(run)) }
+}
+
+expect slowed_machine(20).analyzed(Settings {}).paces.is_empty()
+expect analyze([], [], 1 << 50, paced).paces.is_empty()
+
+test "a run's pace is how many times their usual duration its tests took" {
+  expect_paces(slowed_machine(each(10, 20)), run => step(run, 120, 1.5))
+}
+
+test "tests that double, join or fail don't move the pace" {
+  expect_paces(eventful_suite(), run => if 30 <= run < 45 { none } else { step(run, 120, 1.5) })
+}
+
+test "the median of an even number of paces is the mean of the middle two" {
+  expect_paces(Matrix(10, 20, (_, run) => step(run, 10, 3.0)), run => 0.5 * step(run, 10, 3.0))
+}
+
+test "nine tests give no run a pace" { expect_paces(slowed_machine(9), _ => none) }
+
+test "only timed passes count toward a run's ten tests" {
+  var matrix = Matrix(10, 20, (t, run) => if t == 0 and run == 3 { F64.nan() } else { 1.0 })
+  matrix.mark(each(Outcome.failed, :skipped), (t, run) => t == 1 and run == 5)
+  expect_paces(matrix, run => if run == 3 or run == 5 { none } else { 1.0 })
+}
+
+test "a test counts if its median duration is at least 20 clock ticks" {
+  (clock_tick, ticks) = (each(1e-9, 0.001, 15.0), each(19.9, 20.0))
+  matrix = Matrix(10, 21, (t, run) => {
+    clock_tick * if t > 0 or run < 10 { 100.0 } else { ticks }
+  })
+
+  found = matrix.analyzed(Settings { ..paced, clock_tick }).paces
+  expect found.all(pace => (pace is none) == (ticks < 20.0))
+}
+
+test "a pace is finite and above zero, however far apart the durations are" {
+  (usual, odd) = each((1e-300, F64.max_value()), (F64.max_value(), 0.0))
+  matrix = Matrix(10, 40, (_, run) => if run < 25 { usual } else { odd })
+  found = matrix.analyzed(Settings { ..paced, clock_tick: 1e-320 }).paces
+  expect found.all(pace => pace is some(ratio) and ratio.is_finite() and ratio > 0.0)
+  expect is_about(found[0], 1.0)
+}
