@@ -7,6 +7,7 @@ import ./groups { Group, group_shifts }
 import ./history { History, Outcome }
 import ./paces
 import ./rules
+import ./suite { Suite, by_pace }
 import ./timeline { Settings, Shift, Timeline }
 
 // One test's history, divided once by each signal.
@@ -20,6 +21,8 @@ pub data Analysis {
   // For each run that has a pace, how many times their usual duration its tests took. The list is
   // empty without `allow_for_pace`, or if the matrix has no rows.
   paces: List<F64?>,
+  // The steady periods of those paces, with `allow_for_pace`.
+  suite: Suite?,
 }
 
 // Why a matrix was refused.
@@ -112,5 +115,10 @@ export fn analyze(
   })
 
   shifts = tests.flat_map(tables => tables.failure_rate.shifts + tables.timing.shifts)
-  Analysis { tests, groups: group_shifts(shifts, settings.confidence), paces: run_paces }
+  Analysis {
+    tests,
+    groups: group_shifts(shifts, settings.confidence),
+    paces: run_paces,
+    suite: if settings.allow_for_pace { by_pace(run_paces, run_count, settings) } else { none },
+  }
 }

@@ -1,5 +1,6 @@
 // Makes up the matrices for the tests of `allow_for_pace`.
 
+import random
 import ./flaky { Analysis, analyze }
 import ./history { Outcome }
 import ./timeline { Settings }
@@ -59,4 +60,26 @@ pub fn is_about(found: F64?, expected: F64?) -> Bool {
     (some(a), some(b)) => a.is_near(b, 1e-9 * b)
     else => found == expected
   }
+}
+
+// How to draw a matrix, in which test t usually takes 1 + t / 10 seconds, with 5% noise.
+pub data Draw { seed: Int, has_load: Bool, test_count: Size = 100, run_count: Size = 1000 }
+
+// Returns what the load multiplies each run's durations by.
+pub fn Draw.loads(self) -> List<F64> {
+  var rng = random.new(-1 - @seed), x = 0.0
+  List.filled_by(@run_count, _ => {
+    if @has_load { x = 0.9 * x + 0.04 * rng.normal() }
+    x.exp()
+  })
+}
+
+// `change` gives what else a test's duration in a run is multiplied by.
+pub fn Draw.matrix(self, change: fn(Int, Int) -> F64) -> Matrix {
+  var rng = random.new(@seed)
+  loads = @loads()
+  Matrix(@test_count, @run_count, (t, run) => {
+    seconds = (1.0 + F64(t) / 10.0) * loads[run] * change(t, run) * (0.05 * rng.normal()).exp()
+    (1000.0 * seconds).round() / 1000.0
+  })
 }

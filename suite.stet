@@ -1,0 +1,63 @@
+// Divides the runs' paces into steady periods, as if they were the durations of one more test.
+
+import ./history { History, Outcome }
+import ./timeline { Settings }
+
+// A steady period of the pace.
+pub data SuiteSegment {
+  // The segment's first run.
+  start: Size,
+  // The run just after its last.
+  end: Size,
+  // How many of its runs have a pace.
+  paced_runs: Size,
+  // The median of those paces, if there are any.
+  median_pace: F64?,
+}
+
+// A change in the pace. It's like a test's `Shift`, but belongs to no test.
+pub data SuiteShift { run: Size, earliest: Size, latest: Size, improvement: F64 }
+
+// The suite's history, divided by its pace.
+pub data Suite {
+  // The steady periods, in order.
+  segments: List<SuiteSegment>,
+  // `shifts[i]` is between `segments[i]` and `segments[i + 1]`.
+  shifts: List<SuiteShift>,
+  // The penalty that the shifts had to exceed.
+  penalty: F64,
+}
+
+// `paces` has an item for each run, or is empty if no test was given.
+pub fn by_pace(paces: [F64?], run_count: Size, settings: Settings) -> Suite {
+  if paces.is_empty() {
+    whole = SuiteSegment { start: 0, end: run_count, paced_runs: 0, median_pace: none }
+    return Suite { segments: [whole], shifts: [], penalty: settings.penalty else 0.0 }
+  }
+
+  outcomes = List.filled(paces.size, Outcome.passed)
+  durations = paces.map(pace => pace else F64.nan())
+
+  // A pace is a ratio, which no clock has rounded.
+  found = timeline.by_timing(
+    0,
+    History { outcomes, durations },
+    Settings { ..settings, clock_tick: F64.smallest_normal() },
+  )
+
+  Suite {
+    segments: found.segments.map(segment => SuiteSegment {
+      start: segment.start,
+      end: segment.end,
+      paced_runs: segment.timed_passes,
+      median_pace: segment.median_duration,
+    }),
+    shifts: found.shifts.map(shift => SuiteShift {
+      run: shift.run,
+      earliest: shift.earliest,
+      latest: shift.latest,
+      improvement: shift.improvement,
+    }),
+    penalty: found.penalty,
+  }
+}
