@@ -5,13 +5,18 @@ import ./events
 import ./failures { LogTable }
 import ./groups { Group, group_shifts }
 import ./history { History, Outcome }
-import ./paces
+import ./paces { Pacing }
 import ./rules
 import ./suite { Suite, by_pace }
 import ./timeline { Settings, Shift, Timeline }
 
 // One test's history, divided once by each signal.
-pub data TestTables { failure_rate: Timeline, timing: Timeline }
+pub data TestTables {
+  failure_rate: Timeline,
+  timing: Timeline,
+  // Whether the shifts in timing were found from the durations divided by the pace.
+  is_adjusted: Bool,
+}
 
 pub data Analysis {
   // The tables for each row of the matrix.
@@ -98,19 +103,24 @@ export fn analyze(
     durations: durations.chunk(index, run_count),
   })
 
-  run_paces = if settings.allow_for_pace {
+  pacing = if settings.allow_for_pace {
     paces.measure(histories, settings.clock_tick)
   } else {
-    []
+    Pacing { paces: [], is_followed_by: List.filled(histories.size, false) }
   }
 
   // With no rows, nothing bounds `run_count`, so it mustn't size the table.
   logs = LogTable(min(run_count, outcomes.size))
   tests = parallel.filled_by(histories.size, index => {
-    history = histories[index]
+    (history, is_adjusted) = (histories[index], pacing.is_followed_by[index])
     TestTables {
       failure_rate: timeline.by_failure_rate(index, history, logs, settings),
-      timing: timeline.by_timing(index, history, settings),
+      timing: if is_adjusted {
+        timeline.by_adjusted_timing(index, history, pacing.paces, settings)
+      } else {
+        timeline.by_timing(index, history, settings)
+      },
+      is_adjusted,
     }
   })
 
@@ -118,7 +128,7 @@ export fn analyze(
   Analysis {
     tests,
     groups: group_shifts(shifts, settings.confidence),
-    paces: run_paces,
-    suite: if settings.allow_for_pace { by_pace(run_paces, run_count, settings) } else { none },
+    paces: pacing.paces,
+    suite: if settings.allow_for_pace { by_pace(pacing.paces, run_count, settings) } else { none },
   }
 }

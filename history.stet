@@ -21,6 +21,9 @@ pub data Segment {
   timed_passes: Size,
   // The median of those durations, if there are any.
   median_duration: F64?,
+  // In the timing table of a test that was adjusted, the median of those durations that have a
+  // pace, each divided by it.
+  median_at_pace_1: F64? = none,
 }
 
 // A duration is NaN if it wasn't measured.

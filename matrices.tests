@@ -83,3 +83,8 @@ pub fn Draw.matrix(self, change: fn(Int, Int) -> F64) -> Matrix {
     (1000.0 * seconds).round() / 1000.0
   })
 }
+
+// Returns how many of the tests from `first` up to `end` have a shift in timing.
+pub fn shifted(found: Analysis, first: Int, end: Int) -> Int {
+  found.tests[first..end].count(tables => not tables.timing.shifts.is_empty())
+}

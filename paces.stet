@@ -16,8 +16,14 @@ const min_tests = 10
 // The matrix has a row for each test, so it's read this many runs at a time.
 const strip_size = 64
 
-// Returns the pace of each of the histories' runs, if it has one.
-pub fn measure(histories: [History], tick: F64) -> List<F64?> {
+pub data Pacing {
+  // Each run's pace, if it has one.
+  paces: List<F64?>,
+  // For each test, whether its durations follow the pace, and so should be divided by it.
+  is_followed_by: List<Bool>,
+}
+
+pub fn measure(histories: [History], tick: F64) -> Pacing {
   run_count = histories.first()?.outcomes.size else 0
   counts = parallel.map(histories, history => is_long_enough(history, tick))
   var tests = List<History>()
@@ -27,13 +33,17 @@ pub fn measure(histories: [History], tick: F64) -> List<F64?> {
 
   panel = Panel { tests, runs: paced_runs(tests, run_count), tick }
   var paces = List<F64?>.filled(run_count, none)
-  if panel.runs.is_empty() { return paces }
+  is_followed_by = List.filled_by(histories.size, index => {
+    counts[index] and panel.runs.any(run => histories[index].is_timed(run))
+  })
+
+  if panel.runs.is_empty() { return Pacing { paces, is_followed_by } }
   for at, level in centered(panel.rough_levels()) {
     // Durations can be so far apart that no float holds their ratio.
     paces[panel.runs[at]] = level.exp().clamp(F64.smallest_normal(), F64.max_value())
   }
 
-  paces
+  Pacing { paces, is_followed_by }
 }
 
 fn is_long_enough(history: History, tick: F64) -> Bool {

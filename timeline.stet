@@ -113,6 +113,32 @@ pub fn by_timing(test_index: Size, history: History, settings: Settings) -> Time
   divide(test_index, history, Evidence { signal: :timing, runs, series }, settings)
 }
 
+// Finds the shifts in the durations divided by the pace. The segments are still as measured.
+pub fn by_adjusted_timing(
+  test_index: Size,
+  history: History,
+  paces: [F64?],
+  settings: Settings,
+) -> Timeline {
+  require history.outcomes.size >= settings.min_length and paces.size == history.outcomes.size
+
+  durations = List.filled_by(paces.size, run => at_pace_1(history.durations[run], paces[run]))
+  found = by_timing(test_index, History { outcomes: history.outcomes, durations }, settings)
+  measured = segments_between(found.shifts, history)
+  segments = List.filled_by(measured.size, i => Segment {
+    ..measured[i],
+    median_at_pace_1: found.segments[i].median_duration,
+  })
+
+  Timeline { ..found, segments }
+}
+
+// With no pace, a duration is like one that wasn't measured. A quotient that overflows counts as
+// the largest float, since a series can't hold an infinite one.
+fn at_pace_1(duration: F64, pace: F64?) -> F64 {
+  if pace is some(ratio) { min(duration / ratio, F64.max_value()) } else { F64.nan() }
+}
+
 fn divide<S: Series>(
   test_index: Size,
   history: History,
