@@ -88,3 +88,8 @@ pub fn Draw.matrix(self, change: fn(Int, Int) -> F64) -> Matrix {
 pub fn shifted(found: Analysis, first: Int, end: Int) -> Int {
   found.tests[first..end].count(tables => not tables.timing.shifts.is_empty())
 }
+
+// Returns whether the test has just one shift in timing, whose range holds the run.
+pub fn is_right(found: Analysis, test_index: Int, run: Int) -> Bool {
+  found.tests[test_index].timing.shifts is [shift] and shift.earliest <= run <= shift.latest
+}

@@ -1,20 +1,14 @@
 // Measures each run's pace: how many times their usual duration its tests took.
-//
-// The work is done in logarithms, where a duration is its test's level plus its run's. Runs with no
-// pace are left out, so `at` is a position among the others.
 
 import parallel
-import sorted
 import ./history { History }
+import ./panel { Panel }
 
 // A test whose median duration is under this many clock ticks is too brief to count.
 const min_ticks = 20.0
 
 // A run with timed passes from fewer tests that count has no pace.
 const min_tests = 10
-
-// The matrix has a row for each test, so it's read this many runs at a time.
-const strip_size = 64
 
 pub data Pacing {
   // Each run's pace, if it has one.
@@ -26,24 +20,29 @@ pub data Pacing {
 pub fn measure(histories: [History], tick: F64) -> Pacing {
   run_count = histories.first()?.outcomes.size else 0
   counts = parallel.map(histories, history => is_long_enough(history, tick))
-  var tests = List<History>()
-  for index, history in histories {
-    if counts[index] { tests.push(history) }
-  }
-
-  panel = Panel { tests, runs: paced_runs(tests, run_count), tick }
+  runs = paced_runs(chosen(histories, counts), run_count)
   var paces = List<F64?>.filled(run_count, none)
   is_followed_by = List.filled_by(histories.size, index => {
-    counts[index] and panel.runs.any(run => histories[index].is_timed(run))
+    counts[index] and runs.any(run => histories[index].is_timed(run))
   })
 
-  if panel.runs.is_empty() { return Pacing { paces, is_followed_by } }
-  for at, level in centered(panel.rough_levels()) {
+  if runs.is_empty() { return Pacing { paces, is_followed_by } }
+  panel = Panel { tests: chosen(histories, is_followed_by), runs, tick }
+  for at, level in centered(panel.run_levels()) {
     // Durations can be so far apart that no float holds their ratio.
-    paces[panel.runs[at]] = level.exp().clamp(F64.smallest_normal(), F64.max_value())
+    paces[runs[at]] = level.exp().clamp(F64.smallest_normal(), F64.max_value())
   }
 
   Pacing { paces, is_followed_by }
+}
+
+fn chosen(histories: [History], is_chosen: [Bool]) -> List<History> {
+  var tests = List<History>()
+  for index, history in histories {
+    if is_chosen[index] { tests.push(history) }
+  }
+
+  tests
 }
 
 fn is_long_enough(history: History, tick: F64) -> Bool {
@@ -73,37 +72,3 @@ fn centered(levels: [F64]) -> List<F64> {
   middle = high + (0.5 + 0.5 * (low - high).exp()).ln()
   levels.map(level => level - middle)
 }
-
-// The tests that count, and the runs that have a pace.
-type Panel { tests: [History], runs: List<Int>, tick: F64 }
-
-// Returns the logarithm of a timed pass's duration.
-fn Panel.level(self, test_index: Int, at: Int) -> F64? {
-  (history, run) = (@tests[test_index], @runs[at])
-  if history.is_timed(run) { max(history.durations[run], @tick).ln() } else { none }
-}
-
-// Returns the runs' levels, as if no test had ever changed.
-fn Panel.rough_levels(self) -> List<F64> {
-  usual = parallel.filled_by(@tests.size, test_index => {
-    median(List.filled_by(@runs.size, at => @level(test_index, at)).filter_map(level => level))
-  })
-
-  strips = parallel.filled_by(@runs.size.ceil_div(strip_size), strip => {
-    (start, end) = (strip * strip_size, min((strip + 1) * strip_size, @runs.size))
-    var excesses = List.filled(end - start, List<F64>())
-    for test_index, own in usual {
-      for at in start..end {
-        if @level(test_index, at) is some(level) and own is some(expected) {
-          excesses[at - start].push(level - expected)
-        }
-      }
-    }
-
-    excesses.map(levels => median(levels) else panic("a run with a pace has timed passes"))
-  })
-
-  strips.flat_map(levels => levels)
-}
-
-fn median(values: [F64]) -> F64? { sorted.quantiles(values, [0.5]).map(medians => medians[0]) }

@@ -205,7 +205,7 @@ proof fn counts_between(segments: [Segment], i: Int, signal: Signal, history: Hi
 
 // BIC would charge 2 ln n, for a split's place and its new level. Across thousands of tests, that
 // lets through too many false shifts.
-fn default_penalty(usable_runs: Size) -> F64 {
+pub fn default_penalty(usable_runs: Size) -> F64 {
   if usable_runs == 0 { 0.0 } else { 3.0 * F64(usable_runs).ln() }
 }
 

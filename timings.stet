@@ -50,8 +50,15 @@ pub fn Timings.new(durations: [F64], tick: F64, min_length: Size) -> Timings {
   require min_length >= 1
   claim result.totals.size == durations.size + 1
 
-  levels = durations.map(duration => max(duration, tick).ln())
-  (tick_level, reach) = (tick.ln(), min(min_length - 1, max_reach))
+  Timings.of_levels(durations.map(duration => max(duration, tick).ln()), tick.ln(), min_length)
+}
+
+// The same, from the durations' logarithms. None is under the tick's.
+pub fn Timings.of_levels(take levels: List<F64>, tick_level: F64, min_length: Size) -> Timings {
+  require min_length >= 1
+  claim result.totals.size == (old levels).size + 1
+
+  reach = min(min_length - 1, max_reach)
   is_outlier = frequent_outliers(levels, tick_level, reach)
   var rest = List<F64>()
   for i, level in levels {
