@@ -28,7 +28,7 @@ pub fn measure(histories: [History], tick: F64) -> Pacing {
 
   if runs.is_empty() { return Pacing { paces, is_followed_by } }
   panel = Panel { tests: chosen(histories, is_followed_by), runs, tick }
-  for at, level in centered(panel.run_levels()) {
+  for at, level in panel.run_levels() {
     // Durations can be so far apart that no float holds their ratio.
     paces[runs[at]] = level.exp().clamp(F64.smallest_normal(), F64.max_value())
   }
@@ -62,13 +62,4 @@ fn paced_runs(tests: [History], run_count: Size) -> List<Int> {
   }
 
   runs
-}
-
-// Moves the runs' levels so that their paces have a median of 1. Of an even number, that's the mean
-// of the middle two paces, and not of their logarithms.
-fn centered(levels: [F64]) -> List<F64> {
-  ranked = levels.sorted()
-  (low, high) = (ranked[(ranked.size - 1) / 2], ranked[ranked.size / 2])
-  middle = high + (0.5 + 0.5 * (low - high).exp()).ln()
-  levels.map(level => level - middle)
 }

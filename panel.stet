@@ -6,6 +6,7 @@
 import parallel
 import sorted
 import ./consensus { Estimate, Poll, consensus }
+import ./drift
 import ./history { History }
 import ./splits
 import ./timeline { Settings, default_penalty }
@@ -14,6 +15,9 @@ import ./timings { Timings, min_noise }
 // The matrix has a row for each test, so it's read this many runs at a time.
 const strip_size = 64
 
+// Drift is measured in blocks of this many runs, which tell a test's own change from its noise.
+const block_size = 16
+
 // The caller's minimum length and penalty say which shifts to report, and mustn't change the pace.
 const min_length = Settings {}.min_length
 
@@ -21,7 +25,11 @@ const min_length = Settings {}.min_length
 pub data Panel { tests: [History], runs: [Int], tick: F64 }
 
 // Returns the level of each run.
-pub fn Panel.run_levels(self) -> List<F64> { @refined(@rough()) }
+pub fn Panel.run_levels(self) -> List<F64> {
+  // Where tests have moved far from their medians, the rough levels jump about with which of them
+  // ran. One round by blocks leaves enough of that to make shifts in quiet tests.
+  centered(@by_periods(@by_blocks(@by_blocks(@rough()))))
+}
 
 // Returns the logarithm of a timed pass's duration.
 fn Panel.level(self, test_index: Int, at: Int) -> F64? {
@@ -40,14 +48,52 @@ fn Panel.rough(self) -> List<F64> {
   @beyond((test_index, _) => usual[test_index])
 }
 
-// Measures the runs again, against each test's own steady periods.
-fn Panel.refined(self, run_levels: [F64]) -> List<F64> {
-  periods = parallel.filled_by(@tests.size, test_index => @own(test_index, run_levels).periods())
+// Measures the runs again, against each test's level in each block. What those levels share belongs
+// to the runs too.
+fn Panel.by_blocks(self, run_levels: [F64]) -> List<F64> {
+  blocks = parallel.filled_by(@tests.size, test_index => {
+    own = @own(test_index, run_levels)
+    own.blocks(@block_count(), [0, own.levels.size])
+  })
+
+  shared = drift.shared_levels(blocks, @block_count())
+  levels = @beyond((test_index, at) => {
+    blocks[test_index][at / block_size] else panic("the block has this pass")
+  })
+
+  centered(List.filled_by(levels.size, at => levels[at] + shared[at / block_size]))
+}
+
+// Measures the runs again, against each test's steady periods. Those can only be told once most of
+// the drift is gone, and knowing where they end then shows the rest of it.
+fn Panel.by_periods(self, run_levels: [F64]) -> List<F64> {
+  fits = parallel.filled_by(@tests.size, test_index => {
+    own = @own(test_index, run_levels)
+    bounds = splits.steady_bounds(own.series, min_length, default_penalty(own.levels.size))
+    (own.periods(bounds), own.blocks(@block_count(), bounds))
+  })
+
+  var periods = List<List<Period>>(), blocks = List<List<Estimate?>>()
+  for (own_periods, own_blocks) in take fits {
+    periods.push(own_periods)
+    blocks.push(own_blocks)
+  }
+
+  shared = drift.shared_levels(blocks, @block_count())
+  for edit own in periods {
+    for edit period in own {
+      inside = shared[period.first / block_size..period.last / block_size + 1]
+      period.usual.level -= inside.sum() / F64(inside.size)
+    }
+  }
+
   @beyond((test_index, at) => {
     own = periods[test_index]
-    own[own.partition_point(period => period.start <= at) - 1].usual
+    own[own.partition_point(period => period.last < at)].usual
   })
 }
+
+fn Panel.block_count(self) -> Size { @runs.size.ceil_div(block_size) }
 
 // Returns how far each run's passes are beyond what's `usual` for their tests at that position.
 fn Panel.beyond(self, usual: pure fn(Int, Int) -> Estimate) -> List<F64> {
@@ -87,13 +133,35 @@ fn Own.usual(self, start: Int, end: Int) -> Estimate {
   consensus(@levels[start..end], @series.weight(start, end))
 }
 
-// What's usual for a test from one position on.
-type Period { start: Int, usual: Estimate }
+// Returns the test's level in each block. Where one of `bounds` divides a block, only the longer
+// side counts, since a level between the two could pass for noise.
+fn Own.blocks(self, block_count: Size, bounds: [Int]) -> List<Estimate?> {
+  var end = 0
+  List.filled_by(block_count, block => {
+    start = end
+    while end < @positions.size and @positions[end] / block_size == block { end += 1 }
+    if start == end { return none }
+    next = bounds.partition_point(bound => bound <= (start + end) / 2)
+    @usual(max(start, bounds[next - 1]), min(end, bounds[next]))
+  })
+}
 
-fn Own.periods(self) -> List<Period> {
-  bounds = splits.steady_bounds(@series, min_length, default_penalty(@levels.size))
+// What's usual for a test between two of its passes, which are both included.
+type Period { first: Int, last: Int, usual: Estimate }
+
+fn Own.periods(self, bounds: [Int]) -> List<Period> {
   List.filled_by(bounds.size - 1, i => Period {
-    start: @positions[bounds[i]],
+    first: @positions[bounds[i]],
+    last: @positions[bounds[i + 1] - 1],
     usual: @usual(bounds[i], bounds[i + 1]),
   })
+}
+
+// Moves the runs' levels so that their paces have a median of 1. Of an even number, that's the mean
+// of the middle two paces, and not of their logarithms.
+fn centered(levels: [F64]) -> List<F64> {
+  ranked = levels.sorted()
+  (low, high) = (ranked[(ranked.size - 1) / 2], ranked[ranked.size / 2])
+  middle = high + (0.5 + 0.5 * (low - high).exp()).ln()
+  levels.map(level => level - middle)
 }

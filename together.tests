@@ -1,7 +1,7 @@
 // With `allow_for_pace`, a change in up to 30% of the tests is theirs, and so are changes that come
 // one by one.
 
-import ./matrices { Draw, is_right, shifted, step }
+import ./matrices { Draw, Matrix, is_right, shifted, step }
 
 // How many of 20 matrices, and what percentage of their tests, get each answer.
 type Answers { right: F64, others_shifted: F64, events_placed: Int, suites_shifted: Int }
@@ -27,8 +27,57 @@ fn answers(has_load: Bool, start: Int, ratio: F64) -> Answers {
 }
 
 test "a change in 30% of the tests is theirs alone" {
-  has_load = each(false, true)
-  found = answers(has_load, 500, 2.0)
+  set_time_limit(120s)
+
+  // Run 512 begins a block, and 520 is in the middle of one.
+  (has_load, start, ratio) = each(
+    (true, 500, 1.2),
+    (false, 500, 1.2),
+    (false, 500, 2.0),
+    (false, 512, 0.8),
+    (false, 520, 1.2),
+    (false, 850, 1.05),
+  )
+  found = answers(has_load, start, ratio)
   expect found.right >= 90.0 and found.others_shifted <= 3.0 and found.events_placed >= 18
   expect has_load or found.suites_shifted <= 2
+}
+
+test "tests that slow down one by one keep their shifts, and don't move the pace" {
+  draw = Draw { seed: each(0..5), has_load: each(true, false) }
+  found = draw.matrix((t, run) => step(run, 100 + 8 * t, 1.2)).analyzed()
+  expect List.filled_by(100, t => is_right(found, t, 100 + 8 * t)).count(it => it) >= 90
+  expect draw.has_load or found.suite?.shifts.size == 0
+
+  loads = draw.loads()
+  errors = List.filled_by(1000, run => (found.paces[run] else panic("no pace")) / loads[run])
+  expect (errors[900..].sum() / errors[..100].sum()).is_near(1.0, 0.005)
+}
+
+// Durations are taken to vary by 1%, so even with no noise, smaller errors are averaged and not
+// rejected. They mustn't make a shift in the suite.
+fn expect_paces(matrix: Matrix, expected: fn(Int) -> F64) {
+  found = matrix.analyzed()
+  for run, pace in found.paces {
+    expect pace is some(ratio) and (ratio / expected(run)).is_near(1.0, 0.01)
+  }
+
+  changes = List.filled_by(matrix.run_count - 1, run => Int(expected(run) != expected(run + 1)))
+  expect found.suite?.shifts.size == changes.sum()
+}
+
+test "the pace is kept while tests slow down one by one among outliers" {
+  (ratio, outlier) = (each(1.2, 3.0), each(0.01, 600.0))
+  matrix = Matrix(20, 400, (t, run) => {
+    if (t + run) % 5 == 0 { return outlier }
+    F64(t + 1) * step(run, 30 + 17 * t, ratio) * step(run, 250, 1.5)
+  })
+
+  expect_paces(matrix, run => step(run, 250, 1.5))
+}
+
+test "the pace is kept while every test is replaced, twice over" {
+  var matrix = Matrix(60, 400, (t, run) => F64(t + 1) * step(run, 130, 1.5) * step(run, 310, 2.0))
+  matrix.mark(:skipped, (t, run) => not 10 * t - 200 <= run < 10 * t)
+  expect_paces(matrix, run => step(run, 130, 1.5) * step(run, 310, 2.0) / 1.5)
 }
