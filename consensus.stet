@@ -12,6 +12,8 @@ pub data Estimate { level: F64, noise: F64, count: Size }
 // Returns the inverse of the level's variance.
 pub fn Estimate.weight(self) -> F64 { F64(@count) / (@noise * @noise) }
 
+pub fn Estimate.moved(self, by: F64) -> Estimate { Estimate { ..self, level: @level + by } }
+
 // Returns the mean of the levels that are near the closest majority of them. `weight` is the sum of
 // their inverse variances. If that majority is more spread out, its spread is taken as the noise.
 pub fn consensus(take levels: List<F64>, weight: F64) -> Estimate {
@@ -38,4 +40,8 @@ pub data Poll { levels: List<F64> = [], weight: F64 = 0.0 }
 pub fn Poll.add(edit self, level: F64, weight: F64) {
   @levels.push(level)
   @weight += weight
+}
+
+pub fn Poll.outcome(self) -> Estimate? {
+  if @levels.is_empty() { none } else { consensus(@levels, @weight) }
 }

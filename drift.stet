@@ -5,12 +5,14 @@
 // lined up by the step that most tests agree on. Short spans go first and are joined into longer
 // ones, since lining up one after another would add up all their errors.
 
-import ./consensus { Estimate, Poll, consensus }
+import ./consensus { Estimate, Poll }
 import ./timings { max_deviations }
 
-// `tests` has each test's level in each block of runs, if it ran there. Returns the part of each
-// block's levels that the tests share, measured from the first block's.
-pub fn shared_levels(tests: [List<Estimate?>], block_count: Size) -> List<F64> {
+// A test's level in each block of runs, if it ran there.
+pub type Blocks = List<Estimate?>
+
+// Returns the part of each block's levels that the tests share, measured from the first block's.
+pub fn shared_levels(tests: [Blocks], block_count: Size) -> List<F64> {
   require block_count >= 1
 
   var levels = List.filled(block_count, 0.0)
@@ -59,7 +61,7 @@ fn Ends.joined(self, next: Ends) -> Ends {
 
 // Fills in the shared levels of the span that begins at the block `start`. Returns each test's ends
 // there, with those levels taken out.
-fn line_up(edit levels: [F64], start: Int, tests: [List<Estimate?>]) -> List<Ends?> {
+fn line_up(edit levels: [F64], start: Int, tests: [Blocks]) -> List<Ends?> {
   if levels.size == 1 {
     return tests.map(blocks => {
       blocks[start].map(usual => Ends.steady(Stretch {
@@ -89,5 +91,5 @@ fn shared_step(earlier: [Ends?], later: [Ends?]) -> F64 {
     }
   }
 
-  if poll.levels.is_empty() { 0.0 } else { consensus(poll.levels, poll.weight).level }
+  poll.outcome()?.level else 0.0
 }

@@ -197,4 +197,4 @@ fn core_noises(levels: [F64]) -> List<F64> {
 
 // Measures noise by the smallest steps, which outliers don't reach. In normal noise, one step in
 // three is under 0.609 standard deviations.
-fn core_noise(levels: [F64]) -> F64 { max(ranked_step(levels, 1, 3) / 0.609, min_noise) }
+pub fn core_noise(levels: [F64]) -> F64 { max(ranked_step(levels, 1, 3) / 0.609, min_noise) }

@@ -19,30 +19,24 @@ pub data Pacing {
 
 pub fn measure(histories: [History], tick: F64) -> Pacing {
   run_count = histories.first()?.outcomes.size else 0
-  counts = parallel.map(histories, history => is_long_enough(history, tick))
-  runs = paced_runs(chosen(histories, counts), run_count)
-  var paces = List<F64?>.filled(run_count, none)
-  is_followed_by = List.filled_by(histories.size, index => {
-    counts[index] and runs.any(run => histories[index].is_timed(run))
+  counted = parallel.filter(List.filled_by(histories.size, index => index), index => {
+    is_long_enough(histories[index], tick)
   })
 
+  runs = paced_runs(counted.map(index => histories[index]), run_count)
+  var paces = List<F64?>.filled(run_count, none)
+  var is_followed_by = List.filled(histories.size, false)
   if runs.is_empty() { return Pacing { paces, is_followed_by } }
-  panel = Panel { tests: chosen(histories, is_followed_by), runs, tick }
-  for at, level in panel.run_levels() {
+
+  members = counted.filter(index => runs.any(run => histories[index].is_timed(run)))
+  (levels, follows) = Panel { tests: members.map(index => histories[index]), runs, tick }.measure()
+  for i, index in members { is_followed_by[index] = follows[i] }
+  for at, level in levels {
     // Durations can be so far apart that no float holds their ratio.
     paces[runs[at]] = level.exp().clamp(F64.smallest_normal(), F64.max_value())
   }
 
   Pacing { paces, is_followed_by }
-}
-
-fn chosen(histories: [History], is_chosen: [Bool]) -> List<History> {
-  var tests = List<History>()
-  for index, history in histories {
-    if is_chosen[index] { tests.push(history) }
-  }
-
-  tests
 }
 
 fn is_long_enough(history: History, tick: F64) -> Bool {

@@ -6,8 +6,9 @@
 import parallel
 import sorted
 import ./consensus { Estimate, Poll, consensus }
-import ./drift
+import ./drift { Blocks }
 import ./history { History }
+import ./sleepers { Sample }
 import ./splits
 import ./timeline { Settings, default_penalty }
 import ./timings { Timings, min_noise }
@@ -18,17 +19,69 @@ const strip_size = 64
 // Drift is measured in blocks of this many runs, which tell a test's own change from its noise.
 const block_size = 16
 
+// This many tests measure a run well enough to tell the sleepers, which saves time in a large
+// suite.
+const enough_scouts = 100
+
 // The caller's minimum length and penalty say which shifts to report, and mustn't change the pace.
 const min_length = Settings {}.min_length
 
-// The tests that count, and the runs that have a pace. Each has a timed pass with one of the other.
-pub data Panel { tests: [History], runs: [Int], tick: F64 }
+// The runs that have a pace, and tests that each have a timed pass in one of them.
+pub data Panel { tests: List<History>, runs: [Int], tick: F64 }
 
-// Returns the level of each run.
-pub fn Panel.run_levels(self) -> List<F64> {
-  // Where tests have moved far from their medians, the rough levels jump about with which of them
-  // ran. One round by blocks leaves enough of that to make shifts in quiet tests.
-  centered(@by_periods(@by_blocks(@by_blocks(@rough()))))
+// Returns the logarithm of each run's pace, and whether each test follows it.
+pub fn Panel.measure(self) -> (List<F64>, List<Bool>) {
+  // Tests that sleep damp the pace, so it's measured again without them. Telling which those are
+  // takes as much care, since a follower doesn't follow the pace's errors either.
+  scouts = @only(@scouts())
+  first = scouts.refined(scouts.rough())
+  follows = @followers(first)
+  (centered(@only(follows).refined(first).map(run => run.level)), follows)
+}
+
+// Picks tests until each run has enough, or all of its own. Rows that are near each other are often
+// alike, so they're tried in the order of a hash.
+fn Panel.scouts(self) -> List<Bool> {
+  var is_picked = List.filled(@tests.size, false), passes = List.filled(@runs.size, 0)
+  order = List.filled_by(@tests.size, i => i).sorted_by(i => u32.wrap(i) *% 0x9e3779b9)
+  for test_index in order {
+    is_timed = @runs.map(run => @tests[test_index].is_timed(run))
+    for at in 0..@runs.size {
+      if is_timed[at] and passes[at] < enough_scouts { is_picked[test_index] = true }
+    }
+
+    if not is_picked[test_index] { continue }
+    for at in 0..@runs.size { passes[at] += Int(is_timed[at]) }
+  }
+
+  is_picked
+}
+
+fn Panel.only(self, is_kept: [Bool]) -> Panel {
+  var tests = List<History>()
+  for test_index, history in @tests {
+    if is_kept[test_index] { tests.push(history) }
+  }
+
+  Panel { tests, runs: @runs, tick: @tick }
+}
+
+fn Panel.followers(self, estimates: [Estimate]) -> List<Bool> {
+  errors = estimates.map(run => 1.0 / run.weight().sqrt())
+  parallel.filled_by(@tests.size, test_index => {
+    var samples = List<Sample>()
+    for at, run in estimates {
+      measured = @level(test_index, at) else continue
+      samples.push(Sample {
+        measured,
+        adjusted: measured - run.level,
+        pace: run.level,
+        pace_error: errors[at],
+      })
+    }
+
+    sleepers.follows_pace(samples)
+  })
 }
 
 // Returns the logarithm of a timed pass's duration.
@@ -38,42 +91,47 @@ fn Panel.level(self, test_index: Int, at: Int) -> F64? {
 }
 
 // Measures the runs as if no test had ever changed.
-fn Panel.rough(self) -> List<F64> {
+fn Panel.rough(self) -> List<Estimate> {
   usual = parallel.filled_by(@tests.size, test_index => {
     levels = List.filled_by(@runs.size, at => @level(test_index, at)).filter_map(level => level)
     medians = sorted.quantiles(levels, [0.5]) else panic("a test has a timed pass")
     Estimate { level: medians[0], noise: min_noise, count: levels.size }
   })
 
-  @beyond((test_index, _) => usual[test_index])
+  @beyond((test_index, _) => usual[test_index]).map(run => run else panic("a run has timed passes"))
+}
+
+// A run that has none of these tests keeps its estimate, apart from the drift.
+fn Panel.refined(self, estimates: [Estimate]) -> List<Estimate> {
+  @by_periods(@by_blocks(estimates))
 }
 
 // Measures the runs again, against each test's level in each block. What those levels share belongs
 // to the runs too.
-fn Panel.by_blocks(self, run_levels: [F64]) -> List<F64> {
+fn Panel.by_blocks(self, estimates: [Estimate]) -> List<Estimate> {
   blocks = parallel.filled_by(@tests.size, test_index => {
-    own = @own(test_index, run_levels)
+    own = @own(test_index, estimates)
     own.blocks(@block_count(), [0, own.levels.size])
   })
 
   shared = drift.shared_levels(blocks, @block_count())
-  levels = @beyond((test_index, at) => {
+  found = @beyond((test_index, at) => {
     blocks[test_index][at / block_size] else panic("the block has this pass")
   })
 
-  centered(List.filled_by(levels.size, at => levels[at] + shared[at / block_size]))
+  List.filled_by(found.size, at => (found[at] else estimates[at]).moved(shared[at / block_size]))
 }
 
 // Measures the runs again, against each test's steady periods. Those can only be told once most of
 // the drift is gone, and knowing where they end then shows the rest of it.
-fn Panel.by_periods(self, run_levels: [F64]) -> List<F64> {
+fn Panel.by_periods(self, estimates: [Estimate]) -> List<Estimate> {
   fits = parallel.filled_by(@tests.size, test_index => {
-    own = @own(test_index, run_levels)
+    own = @own(test_index, estimates)
     bounds = splits.steady_bounds(own.series, min_length, default_penalty(own.levels.size))
     (own.periods(bounds), own.blocks(@block_count(), bounds))
   })
 
-  var periods = List<List<Period>>(), blocks = List<List<Estimate?>>()
+  var periods = List<List<Period>>(), blocks = List<Blocks>()
   for (own_periods, own_blocks) in take fits {
     periods.push(own_periods)
     blocks.push(own_blocks)
@@ -87,16 +145,18 @@ fn Panel.by_periods(self, run_levels: [F64]) -> List<F64> {
     }
   }
 
-  @beyond((test_index, at) => {
+  found = @beyond((test_index, at) => {
     own = periods[test_index]
     own[own.partition_point(period => period.last < at)].usual
   })
+
+  List.filled_by(found.size, at => found[at] else estimates[at].moved(shared[at / block_size]))
 }
 
 fn Panel.block_count(self) -> Size { @runs.size.ceil_div(block_size) }
 
 // Returns how far each run's passes are beyond what's `usual` for their tests at that position.
-fn Panel.beyond(self, usual: pure fn(Int, Int) -> Estimate) -> List<F64> {
+fn Panel.beyond(self, usual: pure fn(Int, Int) -> Estimate) -> List<Estimate?> {
   strips = parallel.filled_by(@runs.size.ceil_div(strip_size), strip => {
     (start, end) = (strip * strip_size, min((strip + 1) * strip_size, @runs.size))
     var polls = List.filled(end - start, Poll {})
@@ -108,22 +168,22 @@ fn Panel.beyond(self, usual: pure fn(Int, Int) -> Estimate) -> List<F64> {
       }
     }
 
-    polls.map(poll => consensus(poll.levels, poll.weight).level)
+    polls.map(poll => poll.outcome())
   })
 
-  strips.flat_map(levels => levels)
+  strips.flat_map(estimates => estimates)
 }
 
 // One test's timed passes, with the runs' levels taken out. The series says how noisy they are.
 type Own { positions: List<Int>, levels: List<F64>, series: Timings }
 
-fn Panel.own(self, test_index: Int, run_levels: [F64]) -> Own {
+fn Panel.own(self, test_index: Int, estimates: [Estimate]) -> Own {
   tick_level = @tick.ln()
   var positions = List<Int>(), levels = List<F64>()
-  for at, run_level in run_levels {
+  for at, run in estimates {
     level = @level(test_index, at) else continue
     positions.push(at)
-    levels.push(max(level - run_level, tick_level))
+    levels.push(max(level - run.level, tick_level))
   }
 
   Own { positions, levels, series: Timings.of_levels(levels, tick_level, min_length) }
@@ -135,7 +195,7 @@ fn Own.usual(self, start: Int, end: Int) -> Estimate {
 
 // Returns the test's level in each block. Where one of `bounds` divides a block, only the longer
 // side counts, since a level between the two could pass for noise.
-fn Own.blocks(self, block_count: Size, bounds: [Int]) -> List<Estimate?> {
+fn Own.blocks(self, block_count: Size, bounds: [Int]) -> Blocks {
   var end = 0
   List.filled_by(block_count, block => {
     start = end
