@@ -4,7 +4,7 @@
 // noise, which is a plain shift in a long history.
 
 import sorted/numbers
-import ./timings { max_deviations }
+import ./timings { far_deviations, max_deviations }
 
 // The mean of `count` measurements, each with a standard deviation of `noise`.
 pub data Estimate { level: F64, noise: F64, count: Size }
@@ -44,4 +44,22 @@ pub fn Poll.add(edit self, level: F64, weight: F64) {
 
 pub fn Poll.outcome(self) -> Estimate? {
   if @levels.is_empty() { none } else { consensus(@levels, @weight) }
+}
+
+// Among fewer levels than this, outliers at one in five are sometimes the majority.
+const small_poll = 30
+
+// Like `outcome`, but if a small poll's majority doesn't agree, and the half that's nearest to 0
+// agrees on something far from it, then the rest were outliers.
+pub fn Poll.outcome_despite_outliers(self) -> Estimate? {
+  found = try @outcome()
+  stated = (F64(@levels.size) / @weight).sqrt()
+  if @levels.size >= small_poll or found.noise <= 2.0 * stated { return found }
+
+  half = @levels.size.ceil_div(2)
+  nearest = @levels.sorted_by(level => level.abs())
+  usual = consensus(nearest[..half], @weight * F64(half) / F64(@levels.size))
+  is_plain =
+    usual.noise <= 2.0 * stated and not usual.level.is_near(found.level, far_deviations * stated)
+  if is_plain { usual } else { found }
 }

@@ -49,3 +49,16 @@ test "a pace is finite and above zero, however far apart the durations are" {
   expect found.all(pace => pace is some(ratio) and ratio.is_finite() and ratio > 0.0)
   expect is_about(found[0], 1.0)
 }
+
+test "outliers don't set a small suite's pace where they happen to be half of a run, or more" {
+  (outlier, in_run_50) = (each(0.01, 600.0), each(5, 6, 7))
+  matrix = Matrix(10, 200, (t, run) => {
+    is_outlier = if run == 50 { t < in_run_50 } else { (t + run) % 5 == 0 }
+    if is_outlier { outlier } else { F64(t + 1) * step(run, 120, 1.5) }
+  })
+
+  // The first round takes the outliers for that run's pace, which leaves a trace in the others.
+  for run, pace in matrix.analyzed().paces {
+    expect pace is some(ratio) and ratio.is_near(step(run, 120, 1.5), 1e-4)
+  }
+}

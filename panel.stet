@@ -27,7 +27,7 @@ const enough_scouts = 100
 const min_length = Settings {}.min_length
 
 // The runs that have a pace, and tests that each have a timed pass in one of them.
-pub data Panel { tests: List<History>, runs: [Int], tick: F64 }
+pub data Panel { tests: List<History>, runs: [Int], tick: F64, all_follow: Bool = false }
 
 // Returns the logarithm of each run's pace, and whether each test follows it.
 pub fn Panel.measure(self) -> (List<F64>, List<Bool>) {
@@ -36,7 +36,8 @@ pub fn Panel.measure(self) -> (List<F64>, List<Bool>) {
   scouts = @only(@scouts())
   first = scouts.refined(scouts.rough())
   follows = @followers(first)
-  (centered(@only(follows).refined(first).map(run => run.level)), follows)
+  followers = Panel { ..@only(follows), all_follow: true }
+  (centered(followers.refined(first).map(run => run.level)), follows)
 }
 
 // Picks tests until each run has enough, or all of its own. Rows that are near each other are often
@@ -168,7 +169,8 @@ fn Panel.beyond(self, usual: pure fn(Int, Int) -> Estimate) -> List<Estimate?> {
       }
     }
 
-    polls.map(poll => poll.outcome())
+    // Sleepers also agree on a level near 0, so until they're left out, that can't settle anything.
+    polls.map(poll => if @all_follow { poll.outcome_despite_outliers() } else { poll.outcome() })
   })
 
   strips.flat_map(estimates => estimates)
