@@ -5,7 +5,8 @@ import ./events
 import ./failures { LogTable }
 import ./groups { Group, group_shifts }
 import ./history { History, Outcome }
-import ./paces { Pacing }
+import ./pace_rules
+import ./paces { Pace, Pacing }
 import ./rules
 import ./suite { Suite, by_pace }
 import ./timeline { Settings, Shift, Timeline }
@@ -25,7 +26,7 @@ pub data Analysis {
   groups: List<Group>,
   // For each run that has a pace, how many times their usual duration its tests took. The list is
   // empty without `allow_for_pace`, or if the matrix has no rows.
-  paces: List<F64?>,
+  paces: List<Pace?>,
   // The steady periods of those paces, with `allow_for_pace`.
   suite: Suite?,
 }
@@ -87,6 +88,32 @@ export fn analyze(
       and every group in result.groups {
         groups.places_its_event(group, events.likely_misses(group.shifts.size, settings.confidence))
       }
+  }
+
+  claim if succeeds and not settings.allow_for_pace {
+    result.paces.is_empty()
+      and result.suite is none
+      and every tables in result.tests { not tables.is_adjusted }
+  }
+
+  claim if succeeds and settings.allow_for_pace {
+    result.paces.size == min(run_count, outcomes.size)
+      and (every pace in result.paces {
+        if pace is some(ratio) { ratio.is_finite() and ratio > 0.0 }
+      })
+      and result.suite is some(found)
+      and pace_rules.suite_keeps_them(found, result.paces, run_count, settings)
+  }
+
+  claim if succeeds {
+    every index, tables in result.tests {
+      (row, times) = (outcomes.chunk(index, run_count), durations.chunk(index, run_count))
+      if tables.is_adjusted {
+        pace_rules.have_enough_paced_passes(
+          tables.timing.segments, row, times, result.paces, settings.min_length,
+        )
+      }
+    }
   }
 
   if run_count < settings.min_length { fail :too_few_runs }

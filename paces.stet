@@ -10,21 +10,26 @@ const min_ticks = 20.0
 // A run with timed passes from fewer tests that count has no pace.
 const min_tests = 10
 
+pub type Pace = F64 where it.is_finite() and it > 0.0
+
 pub data Pacing {
   // Each run's pace, if it has one.
-  paces: List<F64?>,
+  paces: List<Pace?>,
   // For each test, whether its durations follow the pace, and so should be divided by it.
   is_followed_by: List<Bool>,
 }
 
 pub fn measure(histories: [History], tick: F64) -> Pacing {
+  claim result.paces.size == (histories.first()?.outcomes.size else 0)
+  claim result.is_followed_by.size == histories.size
+
   run_count = histories.first()?.outcomes.size else 0
   counted = parallel.filter(List.filled_by(histories.size, index => index), index => {
     is_long_enough(histories[index], tick)
   })
 
   runs = paced_runs(counted.map(index => histories[index]), run_count)
-  var paces = List<F64?>.filled(run_count, none)
+  var paces = List<Pace?>.filled(run_count, none)
   var is_followed_by = List.filled(histories.size, false)
   if runs.is_empty() { return Pacing { paces, is_followed_by } }
 

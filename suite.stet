@@ -1,6 +1,9 @@
 // Divides the runs' paces into steady periods, as if they were the durations of one more test.
 
 import ./history { History, Outcome }
+import ./pace_rules
+import ./paces { Pace }
+import ./rules
 import ./timeline { Settings }
 
 // A steady period of the pace.
@@ -29,7 +32,10 @@ pub data Suite {
 }
 
 // `paces` has an item for each run, or is empty if no test was given.
-pub fn by_pace(paces: [F64?], run_count: Size, settings: Settings) -> Suite {
+pub fn by_pace(paces: [Pace?], run_count: Size, settings: Settings) -> Suite {
+  require run_count >= settings.min_length and (paces.is_empty() or paces.size == run_count)
+  claim pace_rules.suite_keeps_them(result, paces, run_count, settings)
+
   if paces.is_empty() {
     whole = SuiteSegment { start: 0, end: run_count, paced_runs: 0, median_pace: none }
     return Suite { segments: [whole], shifts: [], penalty: settings.penalty else 0.0 }
@@ -45,6 +51,12 @@ pub fn by_pace(paces: [F64?], run_count: Size, settings: Settings) -> Suite {
     Settings { ..settings, clock_tick: F64.smallest_normal() },
   )
 
+  prove every segment in found.segments {
+    segment.timed_passes == pace_rules.paced_runs(segment.start, segment.end, paces)
+  } by {
+    paced_runs_are_timed(segment.start, segment.end, outcomes, durations, paces)
+  }
+
   Suite {
     segments: found.segments.map(segment => SuiteSegment {
       start: segment.start,
@@ -59,5 +71,27 @@ pub fn by_pace(paces: [F64?], run_count: Size, settings: Settings) -> Suite {
       improvement: shift.improvement,
     }),
     penalty: found.penalty,
+  }
+}
+
+proof fn paced_runs_are_timed(
+  start: Int,
+  end: Int,
+  outcomes: [Outcome],
+  durations: [F64],
+  paces: [Pace?],
+) {
+  require 0 <= start <= end <= paces.size
+    and outcomes.size == paces.size
+    and durations.size == paces.size
+  require every run, pace in paces {
+    outcomes[run] == :passed and durations[run].is_nan() == (pace is none)
+  }
+
+  claim pace_rules.paced_runs(start, end, paces)
+    == rules.timed_before(end, outcomes, durations) - rules.timed_before(start, outcomes, durations)
+
+  if start < end {
+    paced_runs_are_timed(start, end - 1, outcomes, durations, paces)
   }
 }

@@ -2,6 +2,8 @@
 
 import ./failures { Failures, LogTable }
 import ./history { History, Segment, are_in_order }
+import ./pace_rules
+import ./paces { Pace }
 import ./rules
 import ./series { Series }
 import ./splits
@@ -117,12 +119,20 @@ pub fn by_timing(test_index: Size, history: History, settings: Settings) -> Time
 pub fn by_adjusted_timing(
   test_index: Size,
   history: History,
-  paces: [F64?],
+  paces: [Pace?],
   settings: Settings,
 ) -> Timeline {
   require history.outcomes.size >= settings.min_length and paces.size == history.outcomes.size
+  claim rules.are_kept(result, test_index, :timing, history.outcomes, history.durations, settings)
+  claim pace_rules.have_enough_paced_passes(
+    result.segments, history.outcomes, history.durations, paces, settings.min_length,
+  )
 
   durations = List.filled_by(paces.size, run => at_pace_1(history.durations[run], paces[run]))
+  prove every run, duration in durations {
+    duration.is_nan() or (paces[run] is not none and not history.durations[run].is_nan())
+  }
+
   found = by_timing(test_index, History { outcomes: history.outcomes, durations }, settings)
   measured = segments_between(found.shifts, history)
   segments = List.filled_by(measured.size, i => Segment {
@@ -130,12 +140,53 @@ pub fn by_adjusted_timing(
     median_at_pace_1: found.segments[i].median_duration,
   })
 
+  prove every segment in segments { segment.start <= segment.end <= paces.size }
+  prove every i, segment in segments {
+    segment.start == found.segments[i].start and segment.end == found.segments[i].end
+  }
+
+  prove every i, segment in segments {
+    paced = pace_rules.paced_passes(
+      segment.start, segment.end, history.outcomes, history.durations, paces,
+    )
+    found.segments[i].timed_passes <= paced <= segment.timed_passes
+  } by {
+    paced_passes_are_timed(segment.start, segment.end, history, durations, paces)
+  }
+
   Timeline { ..found, segments }
+}
+
+// A pass that's timed at pace 1 has a pace, and is timed as measured.
+proof fn paced_passes_are_timed(
+  start: Int,
+  end: Int,
+  history: History,
+  adjusted: [F64],
+  paces: [Pace?],
+) {
+  require 0 <= start <= end <= paces.size
+    and paces.size == history.outcomes.size
+    and adjusted.size == paces.size
+  require every run, duration in adjusted {
+    duration.is_nan() or (paces[run] is not none and not history.durations[run].is_nan())
+  }
+
+  claim rules.timed_before(end, history.outcomes, adjusted)
+      - rules.timed_before(start, history.outcomes, adjusted)
+    <= pace_rules.paced_passes(start, end, history.outcomes, history.durations, paces)
+    <= history.timed_before(end) - history.timed_before(start)
+
+  if start < end {
+    paced_passes_are_timed(start, end - 1, history, adjusted, paces)
+  }
 }
 
 // With no pace, a duration is like one that wasn't measured. A quotient that overflows counts as
 // the largest float, since a series can't hold an infinite one.
-fn at_pace_1(duration: F64, pace: F64?) -> F64 {
+fn at_pace_1(duration: F64, pace: Pace?) -> F64 {
+  claim if pace is none or duration.is_nan() { result.is_nan() }
+
   if pace is some(ratio) { min(duration / ratio, F64.max_value()) } else { F64.nan() }
 }
 
