@@ -3,8 +3,9 @@
 
 import random
 import ./flaky { analyze }
-import ./history { Outcome }
-import ./timeline { Settings, Signal, Timeline }
+import ./history { Outcome, Segment }
+import ./suite { Suite }
+import ./timeline { Settings, Shift, Signal, Timeline }
 
 // What one usable run says about a signal. For timing, `level` is its duration's own logarithm.
 type Observation { run: Int, value: F64, weight: F64, level: F64 = 0.0, is_far: Bool = false }
@@ -495,4 +496,107 @@ test "the tables of histories whose outliers can be told apart in two ways match
   ways = timing_ways(sample.outcomes, sample.durations, sample.settings)
   expect ways.size == 2 and ways[0] != ways[1]
   expect_modeled(sample)
+}
+
+// Returns the mean of the middle one or two values.
+fn middle_of(values: [F64]) -> F64? {
+  ranked = values.sorted()
+  if ranked.is_empty() { return none }
+  (ranked[(ranked.size - 1) / 2] + ranked[ranked.size / 2]) / 2.0
+}
+
+fn is_about(found: F64?, expected: F64?) -> Bool {
+  if found is some(a) and expected is some(b) { a.is_near(b, 1e-9 * b) } else { found == expected }
+}
+
+// The suite's table, as if its paces were the durations of a test that always passed.
+fn as_timeline(found: Suite) -> Timeline {
+  Timeline {
+    segments: found.segments.map(segment => Segment {
+      start: segment.start,
+      end: segment.end,
+      passes: segment.end - segment.start,
+      failures: 0,
+      skips: 0,
+      failure_rate: 0.0,
+      timed_passes: segment.paced_runs,
+      median_duration: segment.median_pace,
+    }),
+    shifts: found.shifts.map(shift => Shift {
+      test_index: 0,
+      signal: :timing,
+      run: shift.run,
+      earliest: shift.earliest,
+      latest: shift.latest,
+      improvement: shift.improvement,
+    }),
+    penalty: found.penalty,
+  }
+}
+
+fn expect_modeled_timing(
+  found: Timeline,
+  outcomes: [Outcome],
+  durations: [F64],
+  settings: Settings,
+) {
+  ways = timing_ways(outcomes, durations, settings)
+  expect ways.map(observed => judge(found, :timing, observed, settings)).has(:right)
+}
+
+// The model doesn't say what the paces are. It checks which runs have one, their median, and all
+// that's worked out from them.
+test "the adjusted tables and the suite's table match the model, given the paces" {
+  (seed, size) = (each(0..40), 60)
+  var rng = random.new(seed), load = 1.0
+  loads = List.filled_by(size, _ => {
+    if rng.chance(0.1) { load = pick(edit rng, [0.5, 1.0, 1.1, 3.0]) }
+    load
+  })
+
+  rows = List.filled_by(28, t => {
+    row = drawn_sample(100 * seed + t, size)
+    Sample { ..row, durations: List.filled_by(size, run => row.durations[run] * loads[run]) }
+  })
+
+  settings = Settings { ..rows[0].settings, allow_for_pace: true }
+  (outcomes, durations) = (rows.flat_map(row => row.outcomes), rows.flat_map(row => row.durations))
+  found = analyze(outcomes, durations, size, settings)
+  plain = analyze(outcomes, durations, size, Settings { ..settings, allow_for_pace: false })
+
+  timed = rows.map(row => timed_runs(row.outcomes, row.durations))
+  counting = indexes(0, rows.size).filter(t => {
+    middle_of(timed[t].map(run => rows[t].durations[run])) is some(median)
+      and median >= 20.0 * settings.clock_tick
+  })
+
+  for run, pace in found.paces {
+    expect (pace is not none) == (counting.count(t => timed[t].has(run)) >= 10)
+  }
+
+  paces = found.paces.map(pace => pace else F64.nan())
+  expect is_about(middle_of(paces.filter(pace => not pace.is_nan())) else 1.0, 1.0)
+
+  (whole, passes) =
+    (as_timeline(found.suite else panic("no suite")), List.filled(size, Outcome.passed))
+  expect_modeled_timing(whole, passes, paces, Settings { ..settings, clock_tick: 1e-300 })
+  expect_medians(whole, paces, timed_runs(passes, paces))
+
+  for t, tables in found.tests {
+    expect tables.failure_rate == plain.tests[t].failure_rate
+    if not tables.is_adjusted {
+      expect tables.timing == plain.tests[t].timing
+      continue
+    }
+
+    adjusted = List.filled_by(size, run => rows[t].durations[run] / paces[run])
+    usable = timed_runs(rows[t].outcomes, adjusted)
+    expect counting.has(t) and not usable.is_empty()
+    expect_modeled_timing(tables.timing, rows[t].outcomes, adjusted, settings)
+    expect_medians(tables.timing, rows[t].durations, timed[t])
+    for segment in tables.timing.segments {
+      inside = usable.filter(run => segment.start <= run < segment.end)
+      expect is_about(segment.median_at_pace_1, middle_of(inside.map(run => adjusted[run])))
+    }
+  }
 }

@@ -1,3 +1,4 @@
+import random
 import ./flaky { analyze }
 import ./history { Outcome }
 import ./matrices { Matrix, eventful_suite, is_about, paced, slowed_machine, step }
@@ -60,5 +61,38 @@ test "outliers don't set a small suite's pace where they happen to be half of a 
   // The first round takes the outliers for that run's pace, which leaves a trace in the others.
   for run, pace in matrix.analyzed().paces {
     expect pace is some(ratio) and ratio.is_near(step(run, 120, 1.5), 1e-4)
+  }
+}
+
+type Seconds = F64 where not it < 0.0 and it != F64.infinity()
+
+test "any durations get paces and tables, under any settings" (
+  seed: u32,
+  durations: [Seconds],
+  given: Settings,
+) {
+  // Each duration is kept for a while, by a test or by a whole run, so that there are periods.
+  choices = durations + [0.0, 1.0, 1e-300, F64.max_value()]
+  var rng = random.new(seed), duration = 1.0
+  (test_count, run_count, is_by_run) = (rng.between(10, 16), rng.between(6, 70), rng.chance(0.5))
+  cells = List.filled_by(test_count * run_count, _ => {
+    if rng.chance(0.08) { duration = choices[rng.below(choices.size)] }
+    duration
+  })
+
+  var matrix = Matrix(test_count, run_count, (t, run) => {
+    cells[if is_by_run { run * test_count + t } else { t * run_count + run }]
+  })
+
+  matrix.mark(:skipped, (_, _) => rng.chance(0.05))
+  clock_tick = each(1e-320, 0.001, given.clock_tick)
+  min_length = (given.min_length - 1) % 6 + 1
+  found = matrix.analyzed(Settings { ..given, min_length, clock_tick, allow_for_pace: true })
+  expect found.paces.all(pace => (pace else 1.0) > 0.0 and (pace else 1.0).is_finite())
+  for tables in found.tests {
+    expect tables.timing.shifts.all(shift => shift.improvement.is_finite())
+    for segment in tables.timing.segments {
+      expect (segment.median_at_pace_1 is some(median) and median.is_finite()) == tables.is_adjusted
+    }
   }
 }
