@@ -16,7 +16,10 @@ pub fn shared_levels(tests: [Blocks], block_count: Size) -> List<F64> {
   require block_count >= 1
 
   var levels = List.filled(block_count, 0.0)
-  _ = line_up(edit levels, 0, tests)
+
+  // Steps that are large by chance would cut a long history into stretches whose errors add up.
+  limit = max(max_deviations, (2.0 * F64(block_count).ln()).sqrt())
+  _ = line_up(edit levels, 0, tests, limit)
   levels
 }
 
@@ -44,10 +47,11 @@ fn Ends.moved(self, by: F64) -> Ends {
   Ends { ..self, first: @first.moved(by), last: @last.moved(by) }
 }
 
-// The stretches that meet become one, unless the step between them is too large for chance.
-fn Ends.joined(self, next: Ends) -> Ends {
+// The stretches that meet become one, unless the step between them is over `limit` standard
+// deviations.
+fn Ends.joined(self, next: Ends, limit: F64) -> Ends {
   deviations = (next.first.level - @last.level).abs() * step_weight(@last, next.first).sqrt()
-  if deviations > max_deviations {
+  if deviations > limit {
     return Ends { first: @first, last: next.last, is_steady: false }
   }
 
@@ -61,7 +65,7 @@ fn Ends.joined(self, next: Ends) -> Ends {
 
 // Fills in the shared levels of the span that begins at the block `start`. Returns each test's ends
 // there, with those levels taken out.
-fn line_up(edit levels: [F64], start: Int, tests: [Blocks]) -> List<Ends?> {
+fn line_up(edit levels: [F64], start: Int, tests: [Blocks], limit: F64) -> List<Ends?> {
   if levels.size == 1 {
     return tests.map(blocks => {
       blocks[start].map(usual => Ends.steady(Stretch {
@@ -72,13 +76,13 @@ fn line_up(edit levels: [F64], start: Int, tests: [Blocks]) -> List<Ends?> {
   }
 
   half = levels.size / 2
-  earlier = line_up(edit levels[..half], start, tests)
-  later = line_up(edit levels[half..], start + half, tests)
+  earlier = line_up(edit levels[..half], start, tests, limit)
+  later = line_up(edit levels[half..], start + half, tests, limit)
   step = shared_step(earlier, later)
   for edit level in levels[half..] { level += step }
   List.filled_by(tests.size, i => {
     after = later[i].map(ends => ends.moved(-step)) else return earlier[i]
-    if earlier[i] is some(before) { before.joined(after) } else { after }
+    if earlier[i] is some(before) { before.joined(after, limit) } else { after }
   })
 }
 

@@ -5,3 +5,4 @@ set -eu
 stet build --lib rust flaky.stet -o dist/rust
 cargo test --offline --quiet --release --manifest-path hosts/rust/Cargo.toml
 cargo run --offline --quiet --release --manifest-path hosts/rust/Cargo.toml
+cargo run --offline --quiet --release --manifest-path hosts/rust/Cargo.toml -- --pace

@@ -38,6 +38,25 @@ impl Matrix {
         matrix
     }
 
+    /// Moves the suite to a machine whose load comes and goes, and which is replaced at 85% of the
+    /// history by one that takes half the time. Every tenth test, from test 3, sleeps, and so feels
+    /// neither.
+    pub fn on_a_shared_machine(mut self) -> Matrix {
+        let (mut random, mut load) = (Random(2), 0.0);
+        let paces: Vec<f64> = (0..self.run_count)
+            .map(|run| {
+                load = 0.9 * load + 0.1 * (random.unit() - random.unit());
+                f64::exp(load) * if run < self.run_count * 85 / 100 { 1.0 } else { 0.5 }
+            })
+            .collect();
+        for (test, row) in self.durations.chunks_mut(self.run_count).enumerate() {
+            if test % 10 != 3 {
+                row.iter_mut().zip(&paces).for_each(|(seconds, pace)| *seconds *= pace);
+            }
+        }
+        self
+    }
+
     pub fn analyze(&self, settings: &Settings) -> Result<Analysis, stet::Error<BadMatrix>> {
         stet_flaky::analyze(&self.outcomes, &self.durations, self.run_count, settings)
     }

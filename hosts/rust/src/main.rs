@@ -1,18 +1,24 @@
-//! Analyzes a made-up test suite, and prints what changed. Usage: job [TESTS RUNS]
+//! Analyzes a made-up test suite, and prints what changed. Usage: job [--pace] [TESTS RUNS]
+//! With `--pace`, the suite runs on a shared machine, and the analysis allows for that.
 use job::Matrix;
 use std::{env, error::Error, time::Instant};
-use stet_flaky::{Segment, Settings, Signal, Timeline};
+use stet_flaky::{Analysis, Segment, Settings, Signal, Timeline};
 
 fn main() -> Result<(), Box<dyn Error>> {
-    let (test_count, run_count) = match &env::args().collect::<Vec<_>>()[1..] {
+    let mut args = env::args().skip(1).peekable();
+    let allow_for_pace = args.next_if_eq("--pace").is_some();
+    let (test_count, run_count) = match &args.collect::<Vec<_>>()[..] {
         [] => (20, 2000),
         [tests, runs] => (tests.parse()?, runs.parse()?),
-        _ => return Err("usage: job [TESTS RUNS]".into()),
+        _ => return Err("usage: job [--pace] [TESTS RUNS]".into()),
     };
-    let matrix = Matrix::simulated(test_count, run_count);
+    let mut matrix = Matrix::simulated(test_count, run_count);
+    if allow_for_pace {
+        matrix = matrix.on_a_shared_machine();
+    }
 
     let started = Instant::now();
-    let analysis = matrix.analyze(&Settings::with_defaults())?;
+    let analysis = matrix.analyze(&Settings { allow_for_pace, ..Settings::with_defaults() })?;
     eprintln!("analyzed {test_count} tests over {run_count} runs in {:.2?}", started.elapsed());
 
     for tables in &analysis.tests {
@@ -25,7 +31,19 @@ fn main() -> Result<(), Box<dyn Error>> {
             group.event_earliest, group.event_latest, group.tests
         );
     }
+    print_suite(&analysis);
     Ok(())
+}
+
+fn print_suite(analysis: &Analysis) {
+    let Some(suite) = &analysis.suite else { return };
+    for segment in &suite.segments {
+        let pace = segment.median_pace.map_or("unknown".into(), |pace| format!("{pace:.2}"));
+        println!("runs {} to {}: the suite's pace was {pace}", segment.start, segment.end - 1);
+    }
+    let tests = 0..analysis.tests.len();
+    let unadjusted: Vec<_> = tests.filter(|&test| !analysis.tests[test].is_adjusted).collect();
+    println!("tests {unadjusted:?} weren't adjusted for the pace");
 }
 
 fn print_shifts(timeline: &Timeline) {
@@ -39,8 +57,9 @@ fn print_shifts(timeline: &Timeline) {
 }
 
 fn describe(segment: &Segment, signal: &Signal) -> String {
-    match (signal, segment.median_duration) {
-        (Signal::Timing, Some(seconds)) => format!("{seconds:.2} s"),
+    match (signal, segment.median_at_pace_1, segment.median_duration) {
+        (Signal::Timing, Some(seconds), _) => format!("{seconds:.2} s at pace 1"),
+        (Signal::Timing, None, Some(seconds)) => format!("{seconds:.2} s"),
         _ => format!("{} of {} failed", segment.failures, segment.passes + segment.failures),
     }
 }
