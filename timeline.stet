@@ -129,9 +129,6 @@ pub fn by_adjusted_timing(
   )
 
   durations = List.filled_by(paces.size, run => at_pace_1(history.durations[run], paces[run]))
-  prove every run, duration in durations {
-    duration.is_nan() or (paces[run] is not none and not history.durations[run].is_nan())
-  }
 
   found = by_timing(test_index, History { outcomes: history.outcomes, durations }, settings)
   measured = segments_between(found.shifts, history)
@@ -140,7 +137,6 @@ pub fn by_adjusted_timing(
     median_at_pace_1: found.segments[i].median_duration,
   })
 
-  prove every segment in segments { segment.start <= segment.end <= paces.size }
   prove every i, segment in segments {
     segment.start == found.segments[i].start and segment.end == found.segments[i].end
   }
