@@ -51,14 +51,13 @@ fn is_long_enough(history: History, tick: F64) -> Bool {
 
 // Returns the runs in which enough of the tests have a timed pass, in order.
 fn paced_runs(tests: [History], run_count: Size) -> List<Int> {
-  var passes = List.filled(run_count, 0), runs = List<Int>()
-  for history in tests {
-    for run in 0..run_count { passes[run] += Int(history.is_timed(run)) }
-  }
+  parallel.filter(List.filled_by(run_count, run => run), run => {
+    var passes = 0
+    for history in tests {
+      passes += Int(history.is_timed(run))
+      if passes == min_tests { return true }
+    }
 
-  for run, count in passes {
-    if count >= min_tests { runs.push(run) }
-  }
-
-  runs
+    false
+  })
 }

@@ -45,14 +45,13 @@ pub fn Panel.measure(self) -> (List<F64>, List<Bool>) {
 fn Panel.scouts(self) -> List<Bool> {
   var is_picked = List.filled(@tests.size, false), passes = List.filled(@runs.size, 0)
   order = List.filled_by(@tests.size, i => i).sorted_by(i => u32.wrap(i) *% 0x9e3779b9)
+  var short = List.filled_by(@runs.size, at => at)
   for test_index in order {
-    is_timed = @runs.map(run => @tests[test_index].is_timed(run))
-    for at in 0..@runs.size {
-      if is_timed[at] and passes[at] < enough_scouts { is_picked[test_index] = true }
-    }
-
-    if not is_picked[test_index] { continue }
-    for at in 0..@runs.size { passes[at] += Int(is_timed[at]) }
+    history = @tests[test_index]
+    if not short.any(at => history.is_timed(@runs[at])) { continue }
+    is_picked[test_index] = true
+    for at in short { passes[at] += Int(history.is_timed(@runs[at])) }
+    short.retain(at => passes[at] < enough_scouts)
   }
 
   is_picked
