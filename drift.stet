@@ -5,6 +5,7 @@
 // lined up by the step that most tests agree on. Short spans go first and are joined into longer
 // ones, since lining up one after another would add up all their errors.
 
+import parallel
 import ./consensus { Estimate, Poll }
 import ./timings { max_deviations }
 
@@ -76,8 +77,12 @@ fn line_up(edit levels: [F64], start: Int, tests: [Blocks], limit: F64) -> List<
   }
 
   half = levels.size / 2
-  earlier = line_up(edit levels[..half], start, tests, limit)
-  later = line_up(edit levels[half..], start + half, tests, limit)
+  halves = parallel.map_parts(edit levels, [0, half, levels.size], (part, edit span) => {
+    // allow(may-not-terminate): each span is half as long, down to one block.
+    line_up(edit span, start + part * half, tests, limit)
+  })
+
+  (earlier, later) = (halves[0], halves[1])
   step = shared_step(earlier, later)
   for edit level in levels[half..] { level += step }
   List.filled_by(tests.size, i => {

@@ -3,6 +3,7 @@
 import parallel
 import ./history { History }
 import ./panel { Panel }
+import ./rows { Row }
 
 // A test whose median duration is under this many clock ticks is too brief to count.
 const min_ticks = 20.0
@@ -33,9 +34,16 @@ pub fn measure(histories: [History], tick: F64) -> Pacing {
   var is_followed_by = List.filled(histories.size, false)
   if runs.is_empty() { return Pacing { paces, is_followed_by } }
 
-  members = counted.filter(index => runs.any(run => histories[index].is_timed(run)))
-  (levels, follows) = Panel { tests: members.map(index => histories[index]), runs, tick }.measure()
-  for i, index in members { is_followed_by[index] = follows[i] }
+  rows = parallel.map(counted, index => Row(histories[index], runs, tick))
+  var tests = List<read Row>(), indexes = List<Int>()
+  for i, row in rows {
+    if not row.has_passes() { continue }
+    tests.push(row)
+    indexes.push(counted[i])
+  }
+
+  (levels, follows) = Panel { tests, run_count: runs.size, tick }.measure()
+  for i, index in indexes { is_followed_by[index] = follows[i] }
   for at, level in levels {
     // Durations can be so far apart that no float holds their ratio.
     paces[runs[at]] = level.exp().clamp(F64.smallest_normal(), F64.max_value())

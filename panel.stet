@@ -7,14 +7,11 @@ import parallel
 import sorted
 import ./consensus { Estimate, Poll, consensus }
 import ./drift { Blocks }
-import ./history { History }
+import ./rows { Row, strip_size }
 import ./sleepers { Sample }
 import ./splits
 import ./timeline { Settings, default_penalty }
 import ./timings { Timings, min_noise }
-
-// The matrix has a row for each test, so it's read this many runs at a time.
-const strip_size = 64
 
 // Drift is measured in blocks of this many runs, which tell a test's own change from its noise.
 const block_size = 16
@@ -26,8 +23,9 @@ const enough_scouts = 100
 // The caller's minimum length and penalty say which shifts to report, and mustn't change the pace.
 const min_length = Settings {}.min_length
 
-// The runs that have a pace, and tests that each have a timed pass in one of them.
-pub data Panel { tests: List<History>, runs: [Int], tick: F64, all_follow: Bool = false }
+// Tests that each have a timed pass in one of the `run_count` runs that have a pace. `all_follow`
+// says that the sleepers have been left out.
+pub data Panel { tests: List<read Row>, run_count: Size, tick: F64, all_follow: Bool = false }
 
 // Returns the logarithm of each run's pace, and whether each test follows it.
 pub fn Panel.measure(self) -> (List<F64>, List<Bool>) {
@@ -43,57 +41,51 @@ pub fn Panel.measure(self) -> (List<F64>, List<Bool>) {
 // Picks tests until each run has enough, or all of its own. Rows that are near each other are often
 // alike, so they're tried in the order of a hash.
 fn Panel.scouts(self) -> List<Bool> {
-  var is_picked = List.filled(@tests.size, false), passes = List.filled(@runs.size, 0)
+  var is_picked = List.filled(@tests.size, false), passes = List.filled(@run_count, 0)
   order = List.filled_by(@tests.size, i => i).sorted_by(i => u32.wrap(i) *% 0x9e3779b9)
-  var short = List.filled_by(@runs.size, at => at)
   for test_index in order {
-    history = @tests[test_index]
-    if not short.any(at => history.is_timed(@runs[at])) { continue }
-    is_picked[test_index] = true
-    for at in short { passes[at] += Int(history.is_timed(@runs[at])) }
-    short.retain(at => passes[at] < enough_scouts)
+    row = @tests[test_index]
+    row.each_pass(at => {
+      if passes[at] < enough_scouts { is_picked[test_index] = true }
+    })
+
+    if is_picked[test_index] {
+      row.each_pass(at => { passes[at] += 1 })
+    }
   }
 
   is_picked
 }
 
 fn Panel.only(self, is_kept: [Bool]) -> Panel {
-  var tests = List<History>()
-  for test_index, history in @tests {
-    if is_kept[test_index] { tests.push(history) }
+  var tests = List<read Row>()
+  for test_index, row in @tests {
+    if is_kept[test_index] { tests.push(row) }
   }
 
-  Panel { tests, runs: @runs, tick: @tick }
+  Panel { tests, run_count: @run_count, tick: @tick }
 }
 
 fn Panel.followers(self, estimates: [Estimate]) -> List<Bool> {
   errors = estimates.map(run => 1.0 / run.weight().sqrt())
   parallel.filled_by(@tests.size, test_index => {
+    row = @tests[test_index]
     var samples = List<Sample>()
-    for at, run in estimates {
-      measured = @level(test_index, at) else continue
-      samples.push(Sample {
-        measured,
-        adjusted: measured - run.level,
-        pace: run.level,
-        pace_error: errors[at],
-      })
-    }
+    row.each_pass(at => {
+      (measured, pace) = (row.level(at), estimates[at].level)
+      samples.push(Sample { measured, adjusted: measured - pace, pace, pace_error: errors[at] })
+    })
 
     sleepers.follows_pace(samples)
   })
 }
 
-// Returns the logarithm of a timed pass's duration.
-fn Panel.level(self, test_index: Int, at: Int) -> F64? {
-  (history, run) = (@tests[test_index], @runs[at])
-  if history.is_timed(run) { max(history.durations[run], @tick).ln() } else { none }
-}
-
 // Measures the runs as if no test had ever changed.
 fn Panel.rough(self) -> List<Estimate> {
   usual = parallel.filled_by(@tests.size, test_index => {
-    levels = List.filled_by(@runs.size, at => @level(test_index, at)).filter_map(level => level)
+    row = @tests[test_index]
+    var levels = List<F64>()
+    row.each_pass(at => levels.push(row.level(at)))
     medians = sorted.quantiles(levels, [0.5]) else panic("a test has a timed pass")
     Estimate { level: medians[0], noise: min_noise, count: levels.size }
   })
@@ -153,19 +145,22 @@ fn Panel.by_periods(self, estimates: [Estimate]) -> List<Estimate> {
   List.filled_by(found.size, at => found[at] else estimates[at].moved(shared[at / block_size]))
 }
 
-fn Panel.block_count(self) -> Size { @runs.size.ceil_div(block_size) }
+fn Panel.block_count(self) -> Size { @run_count.ceil_div(block_size) }
 
 // Returns how far each run's passes are beyond what's `usual` for their tests at that position.
 fn Panel.beyond(self, usual: pure fn(Int, Int) -> Estimate) -> List<Estimate?> {
-  strips = parallel.filled_by(@runs.size.ceil_div(strip_size), strip => {
-    (start, end) = (strip * strip_size, min((strip + 1) * strip_size, @runs.size))
+  // The matrix has a row for each test, so it's read a strip of runs at a time.
+  strips = parallel.filled_by(@run_count.ceil_div(strip_size), strip => {
+    (start, end) = (strip * strip_size, min((strip + 1) * strip_size, @run_count))
     var polls = List.filled(end - start, Poll {})
-    for test_index in 0..@tests.size {
-      for at in start..end {
-        level = @level(test_index, at) else continue
+    for test_index, row in @tests {
+      row.each_pass_in(strip, at => {
         expected = usual(test_index, at)
-        polls[at - start].add(level - expected.level, 1.0 / (expected.noise * expected.noise))
-      }
+        polls[at - start].add(
+          row.level(at) - expected.level,
+          1.0 / (expected.noise * expected.noise),
+        )
+      })
     }
 
     // Sleepers also agree on a level near 0, so until they're left out, that can't settle anything.
@@ -181,11 +176,11 @@ type Own { positions: List<Int>, levels: List<F64>, series: Timings }
 fn Panel.own(self, test_index: Int, estimates: [Estimate]) -> Own {
   tick_level = @tick.ln()
   var positions = List<Int>(), levels = List<F64>()
-  for at, run in estimates {
-    level = @level(test_index, at) else continue
+  row = @tests[test_index]
+  row.each_pass(at => {
     positions.push(at)
-    levels.push(max(level - run.level, tick_level))
-  }
+    levels.push(max(row.level(at) - estimates[at].level, tick_level))
+  })
 
   Own { positions, levels, series: Timings.of_levels(levels, tick_level, min_length) }
 }
