@@ -48,7 +48,8 @@
 - Tests that join, leave, fail or are skipped don't distort the pace. Nor do far outliers in up to one pass in five, or tests that slow down one by one.
 - An adjusted test's timing shifts are found from its durations divided by the pace, and a run with no pace is unusable for that. Its segments keep their counts and median as measured, and also give the median at pace 1 of their timed passes that have a pace.
 - A test isn't adjusted if it's too brief, has no timed pass with a pace, or doesn't follow the pace. Its timing table is then as with the setting off, with no median at pace 1.
-- A test that partly follows the pace is adjusted in full or not at all. It's adjusted unless it clearly follows less than half of the pace's moves.
+- A test that partly follows the pace is adjusted in full or not at all. It's adjusted unless it clearly follows less than half of the pace's moves, so where the pace never moves, it's adjusted.
 - Tests that don't follow the pace still count toward a run's ten, but its pace goes by them only if it has no others.
 - Where over 30% of the tests change at one run, but not all, the pace goes with the majority.
+- A pace, or a duration at pace 1, that no float can hold counts as the nearest that one can.
 - The suite's table divides the paces as a timing table divides durations, under the same settings, except that a pace has no clock tick. A run with no pace is like a skipped one. The suite's shifts belong to no test, and join no group.
