@@ -1,5 +1,8 @@
 # Notes
 
+## Open question
+- With `allow_for_pace`, are two changes a few runs apart, each in up to 30% of the tests, one change or two? For now, if together they're a majority and come within about 16 runs, they may count as one, which is then the suite's.
+
 ## Rules that must always hold
 1. Every run of a test's history is in exactly one segment of each table.
 2. No segment is shorter than the minimum length.
