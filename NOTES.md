@@ -1,7 +1,7 @@
 # Notes
 
-## Open question
-- With `allow_for_pace`, are two changes a few runs apart, each in up to 30% of the tests, one change or two? For now, if together they're a majority and come within about 16 runs, they may count as one, which is then the suite's.
+## Open questions
+None.
 
 ## Rules that must always hold
 1. Every run of a test's history is in exactly one segment of each table.
@@ -15,9 +15,11 @@
 9. A group's event range contains its overlap, and each of its runs is in the ranges of at least n − k of its n member shifts.
 10. Two speeds that each have at least 30% of a history's passes neither make a shift nor hide one. Over 1,000 passes with 2% to 5% noise, and one speed 1.3 to 2 times the other, a 20% or 50% slowdown is found once and in its range at least 90% of the time, and at most 3% of steady histories get a shift.
 11. With outliers in up to one pass in five, a plain shift's range holds its true run, even when the shift is to or from their level. Over 1,000 passes with 5% noise, and retries that take twice the usual time, a doubling or a halving is found once and in its range at least 90% of the time, and the median range is at most 20 runs wide.
-12. With `allow_for_pace`, a change in speed that a whole run shares is reported for the suite, and not as any test's shift. A change in up to 30% of the tests that count stays theirs. Over 100 tests by 1,000 runs with 5% noise, a 20% slowdown is found once and in its range at least 90% of the time, at most 3% of steady tests get a shift, and a steady suite gets one at most 10% of the time.
+12. With `allow_for_pace`, a change in speed that a whole run shares is reported for the suite, and not as any test's shift. A change in up to 30% of the tests that count stays theirs, though two large changes close together may count as one, which is then the suite's. Over 100 tests by 1,000 runs with 5% noise, a 20% slowdown is found once and in its range at least 90% of the time, at most 3% of steady tests get a shift, and a steady suite gets one at most 10% of the time.
 13. Rules 1 to 3 hold for the suite's table and for adjusted tables too.
 14. Every pace is finite and above zero.
+15. Shifts, ranges, failure rates, medians, paces and groups are what they'd be if every test had been skipped in the runs that `left_out_runs` lists.
+16. That list's order and repeats change no table.
 
 ## Other rules
 - A matrix with fewer runs than the minimum length is refused. A test that merely has too few usable runs, such as a new one, gets a single segment.
@@ -41,6 +43,14 @@
 - A group's `earliest` and `latest` are its members' overlap. Its event range runs from the first to the last run that's in at least n − k of its n member shifts' ranges. If each range misses on its own with a chance of 1 − confidence, k is the least number such that the chance of k misses or fewer is at least the confidence. An exact tie may round either way.
 - `group_shifts` takes the confidence that its shifts were found with, and refuses the values that the setting refuses.
 - `group_shifts` tells tests apart by their index alone, so two matrices' tests need numbers of their own.
+
+## Rules of `left_out_runs`
+- It's empty by default. It may be in any order, repeat a run, or hold every run.
+- Runs keep their numbers, and a listed run counts among a segment's skips, whatever its outcome was.
+- A listed run has no pace, and no say in which tests count or are adjusted.
+- A negative or infinite duration in a listed run isn't refused.
+- A number past the last run is refused, even if the matrix has no tests, and the error gives the first such number in the list. The matrix's shape is checked before the list, and its durations after.
+- Listed runs still count toward the runs that a matrix needs, so leaving out too many gives single segments, and no error.
 
 ## Rules of `allow_for_pace`
 - It's off by default. There's then no pace and no suite table, and no test is adjusted. Failure-rate tables, and which matrices are refused, don't depend on it.
