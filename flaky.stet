@@ -37,6 +37,7 @@ pub type BadMatrix =
   | partial_row
   | sizes_differ
   | bad_duration(test_index: Size, run: Size)
+  | no_such_run(run: Size)
 
 BadMatrix is Shown {
   fn text(self) -> Text {
@@ -47,6 +48,7 @@ BadMatrix is Shown {
       :bad_duration(test_index, run) => {
         "test {test_index} passed run {run} with a negative or infinite duration"
       }
+      :no_such_run(run) => "run {run} can't be left out, since it's past the last run"
     }
   }
 }
@@ -58,7 +60,7 @@ spec fn shifts_in(tests: [TestTables]) -> [Shift] {
 
 // Divides each test's history into steady periods. Both slices have a row of `run_count` runs for
 // each test, oldest first, so a test's run is at `test_index * run_count + run`. Only a pass's
-// duration is read, and it's NaN if it wasn't measured.
+// duration is read, and not in a run that's left out. It's NaN if it wasn't measured.
 export fn analyze(
   outcomes: [Outcome],
   durations: [F64],
@@ -69,13 +71,18 @@ export fn analyze(
     == (run_count >= settings.min_length
       and outcomes.size % run_count == 0
       and durations.size == outcomes.size
+      and (every run in settings.left_out_runs { run < run_count })
       and every at, duration in durations {
-        outcomes[at] != :passed or duration.is_nan() or (duration.is_finite() and duration >= 0.0)
+        outcomes[at] != :passed
+          or settings.left_out_runs.has(at % run_count)
+          or duration.is_nan()
+          or (duration.is_finite() and duration >= 0.0)
       })
 
   claim if succeeds {
     result.tests.size * run_count == outcomes.size and every index, tables in result.tests {
-      (row, times) = (outcomes.chunk(index, run_count), durations.chunk(index, run_count))
+      row = rules.as_skipped(outcomes.chunk(index, run_count), settings.left_out_runs)
+      times = durations.chunk(index, run_count)
       rules.are_kept(tables.failure_rate, index, :failure_rate, row, times, settings)
         and rules.counts_justify_shifts(tables.failure_rate)
         and rules.are_kept(tables.timing, index, :timing, row, times, settings)
@@ -107,7 +114,8 @@ export fn analyze(
 
   claim if succeeds {
     every index, tables in result.tests {
-      (row, times) = (outcomes.chunk(index, run_count), durations.chunk(index, run_count))
+      row = rules.as_skipped(outcomes.chunk(index, run_count), settings.left_out_runs)
+      times = durations.chunk(index, run_count)
       if tables.is_adjusted {
         pace_rules.have_enough_paced_passes(
           tables.timing.segments, row, times, result.paces, settings.min_length,
@@ -119,8 +127,16 @@ export fn analyze(
   if run_count < settings.min_length { fail :too_few_runs }
   if outcomes.size % run_count != 0 { fail :partial_row }
   if durations.size != outcomes.size { fail :sizes_differ }
+  if settings.left_out_runs.first_where(run => run >= run_count) is some(run) {
+    fail :no_such_run(run)
+  }
+
+  // With no rows, nothing bounds `run_count`, so it mustn't size a list.
+  row_size = min(run_count, outcomes.size)
+  is_left_out = flags(settings.left_out_runs, row_size)
   for at, duration in durations {
-    if outcomes[at] == :passed and (duration < 0.0 or duration == F64.infinity()) {
+    is_bad = outcomes[at] == :passed and (duration < 0.0 or duration == F64.infinity())
+    if is_bad and not is_left_out[at % run_count] {
       fail :bad_duration(test_index: at / run_count, run: at % run_count)
     }
   }
@@ -131,15 +147,17 @@ export fn analyze(
   })
 
   pacing = if settings.allow_for_pace {
-    paces.measure(histories, settings.clock_tick)
+    paces.measure(histories, is_left_out, settings.clock_tick)
   } else {
     Pacing { paces: [], is_followed_by: List.filled(histories.size, false) }
   }
 
-  // With no rows, nothing bounds `run_count`, so it mustn't size the table.
-  logs = LogTable(min(run_count, outcomes.size))
+  logs = LogTable(row_size)
   tests = parallel.filled_by(histories.size, index => {
-    (history, is_adjusted) = (histories[index], pacing.is_followed_by[index])
+    // Runs are left out of one row at a time, so that the matrix is never copied.
+    kept = histories[index].outcomes_without(is_left_out)
+    history = History { outcomes: kept, durations: histories[index].durations }
+    is_adjusted = pacing.is_followed_by[index]
     TestTables {
       failure_rate: timeline.by_failure_rate(index, history, logs, settings),
       timing: if is_adjusted {
@@ -158,4 +176,16 @@ export fn analyze(
     paces: pacing.paces,
     suite: if settings.allow_for_pace { by_pace(pacing.paces, run_count, settings) } else { none },
   }
+}
+
+// Returns whether each of the first `size` runs is one of `runs`.
+fn flags(runs: [Size], size: Size) -> List<Bool> {
+  claim result.size == size and every run, is_listed in result { is_listed == runs.has(run) }
+
+  var is_listed = List.filled(size, false)
+  for run in runs {
+    if run < size { is_listed[run] = true }
+  }
+
+  is_listed
 }

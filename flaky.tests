@@ -357,7 +357,12 @@ test "each shift has enough usable runs on each side, and the improvement that i
 ) {
   runs = stretched(drawn)
   if runs.is_empty() { return }
-  settings = Settings { ..given, min_length: (given.min_length - 1) % min(runs.size, 6) + 1 }
+  settings = Settings {
+    ..given,
+    min_length: (given.min_length - 1) % min(runs.size, 6) + 1,
+    left_out_runs: given.left_out_runs.map(run => run % runs.size),
+  }
+
   tables = tables_of(runs, settings)
   for i, shift in tables.failure_rate.shifts {
     (a, b) = (tables.failure_rate.segments[i], tables.failure_rate.segments[i + 1])

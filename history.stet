@@ -61,6 +61,13 @@ pub spec fn History.has_failures_before(self, end: Int, runs: [Int]) -> Bool {
     and runs[..decided].count(run => @outcomes.get(run) == :failed) == @count_before(end, :failed)
 }
 
+// Returns the outcomes as they'd be if the test had been skipped in the runs that are left out.
+pub fn History.outcomes_without(self, is_left_out: [Bool]) -> List<Outcome> {
+  require is_left_out.size == @outcomes.size
+
+  List.filled_by(@outcomes.size, run => if is_left_out[run] { :skipped } else { @outcomes[run] })
+}
+
 // Returns the passes in `start..end` that have a duration, in order.
 pub fn History.timed_runs(self, start: Size, end: Size) -> List<Int> {
   claim are_in_order(result, end)

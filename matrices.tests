@@ -1,4 +1,4 @@
-// Makes up the matrices for the tests of `allow_for_pace`.
+// Makes up the matrices for the tests of `allow_for_pace` and `left_out_runs`.
 
 import random
 import ./flaky { Analysis, analyze }

@@ -20,16 +20,19 @@ pub data Pacing {
   is_followed_by: List<Bool>,
 }
 
-pub fn measure(histories: [History], tick: F64) -> Pacing {
+// A run that's left out has no pace, and no say in which tests count or follow the pace.
+pub fn measure(histories: [History], is_left_out: [Bool], tick: F64) -> Pacing {
   claim result.paces.size == (histories.first()?.outcomes.size else 0)
   claim result.is_followed_by.size == histories.size
 
   run_count = histories.first()?.outcomes.size else 0
   counted = parallel.filter(List.filled_by(histories.size, index => index), index => {
-    is_long_enough(histories[index], tick)
+    kept = histories[index].outcomes_without(is_left_out)
+    is_long_enough(History { outcomes: kept, durations: histories[index].durations }, tick)
   })
 
-  runs = paced_runs(counted.map(index => histories[index]), run_count)
+  // From here on, only these runs are read.
+  runs = paced_runs(counted.map(index => histories[index]), is_left_out)
   var paces = List<Pace?>.filled(run_count, none)
   var is_followed_by = List.filled(histories.size, false)
   if runs.is_empty() { return Pacing { paces, is_followed_by } }
@@ -57,9 +60,11 @@ fn is_long_enough(history: History, tick: F64) -> Bool {
     and duration >= min_ticks * tick
 }
 
-// Returns the runs in which enough of the tests have a timed pass, in order.
-fn paced_runs(tests: [History], run_count: Size) -> List<Int> {
-  parallel.filter(List.filled_by(run_count, run => run), run => {
+// Returns the runs that aren't left out, and in which enough of the tests have a timed pass, in
+// order.
+fn paced_runs(tests: [History], is_left_out: [Bool]) -> List<Int> {
+  parallel.filter(List.filled_by(is_left_out.size, run => run), run => {
+    if is_left_out[run] { return false }
     var passes = 0
     for history in tests {
       passes += Int(history.is_timed(run))

@@ -87,7 +87,15 @@ test "any durations get paces and tables, under any settings" (
   matrix.mark(:skipped, (_, _) => rng.chance(0.05))
   clock_tick = each(1e-320, 0.001, given.clock_tick)
   min_length = (given.min_length - 1) % 6 + 1
-  found = matrix.analyzed(Settings { ..given, min_length, clock_tick, allow_for_pace: true })
+  left_out_runs: List<Size> = given.left_out_runs.map(run => run % run_count)
+  found = matrix.analyzed(Settings {
+    ..given,
+    min_length,
+    clock_tick,
+    allow_for_pace: true,
+    left_out_runs,
+  })
+
   expect found.paces.all(pace => (pace else 1.0) > 0.0 and (pace else 1.0).is_finite())
   for tables in found.tests {
     expect tables.timing.shifts.all(shift => shift.improvement.is_finite())

@@ -3,6 +3,13 @@
 import ./history { Outcome, Segment }
 import ./timeline { Settings, Signal, Timeline }
 
+// The row that a test's tables describe. A run that's left out was skipped, whatever it says.
+pub spec fn as_skipped(outcomes: [Outcome], left_out_runs: [Size]) -> [Outcome] {
+  range_list(0, outcomes.size).map(run => {
+    if left_out_runs.has(run) { Outcome.skipped } else { outcomes.get(run) else :skipped }
+  })
+}
+
 pub spec fn are_kept(
   found: Timeline,
   test_index: Int,

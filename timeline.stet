@@ -27,6 +27,9 @@ pub data Settings {
   clock_tick: Tick = 0.001,
   // Whether to measure each run's pace, and to tell a change in it from a change in a test.
   allow_for_pace: Bool = false,
+  // The runs to treat as skipped in every test, by their numbers from 0. They may be in any order,
+  // and may repeat.
+  left_out_runs: List<Size> = [],
 }
 
 // What shifted.

@@ -1,0 +1,141 @@
+// What `left_out_runs` does.
+
+import ./flaky { Analysis, analyze }
+import ./history { Segment }
+import ./matrices { Matrix, is_about, paced, step }
+import ./timeline { Settings, Shift }
+
+fn leaving_out(left_out_runs: [Size]) -> Settings { Settings { left_out_runs } }
+
+fn runs_between(start: Size, end: Size) -> List<Size> {
+  List.filled_by(end - start, i => start + i)
+}
+
+fn try_analyze(matrix: Matrix, left_out_runs: [Size]) -> Analysis {
+  analyze(matrix.outcomes, matrix.durations, matrix.run_count, leaving_out(left_out_runs))
+}
+
+fn counts(segment: Segment) -> (Int, Int, Int) { (segment.passes, segment.failures, segment.skips) }
+
+fn place(shift: Shift) -> (Int, Int, Int) { (shift.earliest, shift.run, shift.latest) }
+
+// Test t takes t + 1 seconds, and three times that in runs 80 to 109.
+fn slow_spell() -> Matrix {
+  Matrix(20, 200, (t, run) => F64(t + 1) * if 80 <= run < 110 { 3.0 } else { 1.0 })
+}
+
+test "slow runs make shifts and groups if they aren't left out" {
+  found = try_analyze(slow_spell(), [])
+  expect found.groups.size == 2
+  expect found.tests.all(tables => tables.timing.shifts.map(shift => shift.run) == [80, 110])
+}
+
+test "slow runs that are left out make no shift or group, and count as skips" {
+  found = try_analyze(slow_spell(), runs_between(80, 110))
+  expect found.groups == [] and found.tests.size == 20
+  for t, tables in found.tests {
+    for timeline in [tables.failure_rate, tables.timing] {
+      [only] = timeline.segments else panic("expected one segment")
+      expect (only.start, only.end) == (0, 200) and counts(only) == (170, 0, 30)
+      expect only.median_duration == F64(t + 1)
+      expect timeline.penalty == 3.0 * 170.0.ln()
+    }
+  }
+}
+
+test "a shift's range takes in the runs that are left out around it, which keep their numbers" {
+  found = try_analyze(Matrix(2, 200, (_, run) => 2.0 * step(run, 100, 1.5)), runs_between(95, 105))
+  for tables in found.tests {
+    expect tables.timing.shifts.map(place) == [(95, 105, 105)]
+    expect tables.timing.segments.map(counts) == [(95, 0, 10), (95, 0, 0)]
+  }
+
+  [group] = found.groups else panic("expected one group")
+  expect group.tests == [0, 1]
+  expect (group.earliest, group.latest) == (95, 105)
+  expect (group.event_earliest, group.event_latest) == (95, 105)
+}
+
+test "runs that are left out don't count toward the minimum length, and a repeat is one run" {
+  matrix = Matrix(1, 200, (_, run) => 2.0 * step(run, 188, 2.0))
+  found = try_analyze(matrix, [199, 190, 190]).tests[0].timing
+  expect found.shifts.map(shift => shift.run) == [188]
+  expect counts(found.segments[1]) == (10, 0, 2)
+  expect try_analyze(matrix, [199, 190, 195]).tests[0].timing.shifts == []
+}
+
+test "runs that are left out have no say in a failure rate" {
+  var matrix = Matrix(1, 200, (_, _) => 2.0)
+  matrix.mark(:failed, (_, run) => run >= 100 and run % 2 == 0)
+  found = try_analyze(matrix, List.filled_by(25, i => 101 + 4 * i)).tests[0].failure_rate
+  expect found.shifts.map(place) == [(97, 100, 100)]
+  expect counts(found.segments[1]) == (25, 50, 25)
+  expect found.segments[1].failure_rate == 2.0 / 3.0
+}
+
+test "an impossible duration is refused, unless its run is left out" {
+  (bad, test_count) = (each(-1.0, F64.infinity()), each(1, 3))
+  matrix = Matrix(test_count, 200, (_, run) => if run == 7 { bad } else { 2.0 })
+  expect try_analyze(matrix, []) fails :bad_duration(test_index: 0, run: 7)
+  expect try_analyze(matrix, [8]) fails :bad_duration(test_index: 0, run: 7)
+  for tables in try_analyze(matrix, [7]).tests {
+    expect tables.failure_rate.segments.map(counts) == [(199, 0, 1)]
+    expect tables.timing.segments.map(counts) == [(199, 0, 1)]
+  }
+}
+
+test "the first number in the list that's past the last run is refused" {
+  expect try_analyze(slow_spell(), [5, 300, 200]) fails :no_such_run(300)
+  expect try_analyze(slow_spell(), [200, 300]) fails :no_such_run(200)
+  expect try_analyze(slow_spell(), [200]) fails :no_such_run(200)
+  expect try_analyze(slow_spell(), [199]).tests.size == 20
+}
+
+test "the list is checked after the matrix's shape, and before its durations" {
+  expect try_analyze(Matrix(1, 9, (_, _) => 1.0), [200]) fails :too_few_runs
+  expect try_analyze(Matrix(1, 200, (_, _) => -1.0), [200]) fails :no_such_run(200)
+}
+
+test "a matrix with no tests has its list checked too, however many runs it has" {
+  expect analyze([], [], 1_000_000_000_000, leaving_out([999_999_999_999])).tests.is_empty()
+  expect analyze([], [], 200, leaving_out([200])) fails :no_such_run(200)
+}
+
+test "a run that's left out has no pace" {
+  found = slow_spell().analyzed(Settings { ..paced, left_out_runs: runs_between(80, 110) })
+  expect found.paces.size == 200
+  for run, pace in found.paces {
+    expect is_about(pace, if 80 <= run < 110 { none } else { 1.0 })
+  }
+
+  expect found.suite is some(suite) and suite.segments.map(segment => segment.paced_runs) == [170]
+}
+
+test "every run may be left out" {
+  found = slow_spell().analyzed(Settings { ..paced, left_out_runs: runs_between(0, 200) })
+  expect found.paces.count(pace => pace is none) == 200
+  for tables in found.tests {
+    expect not tables.is_adjusted
+    for timeline in [tables.failure_rate, tables.timing] {
+      [only] = timeline.segments else panic("expected one segment")
+      expect counts(only) == (0, 0, 200)
+      expect only.failure_rate is none and only.median_duration is none
+    }
+  }
+}
+
+test "runs that are left out have no say in which tests count toward the pace" {
+  (early, late) = each((1.0, 0.01), (0.01, 1.0))
+  matrix = Matrix(11, 200, (t, run) => if t > 0 { 1.0 } else if run < 120 { early } else { late })
+  found = matrix.analyzed(Settings { ..paced, left_out_runs: runs_between(0, 120) })
+  expect matrix.analyzed().tests[0].is_adjusted == (early == 1.0)
+  expect found.tests[0].is_adjusted == (late == 1.0)
+}
+
+test "runs that are left out have no say in which tests follow the pace" {
+  // Test 0 sleeps through the only runs in which the pace moves.
+  matrix = Matrix(20, 200, (t, run) => if t > 0 and run < 100 and run % 2 == 0 { 2.0 } else { 1.0 })
+  found = matrix.analyzed(Settings { ..paced, left_out_runs: runs_between(0, 100) })
+  expect not matrix.analyzed().tests[0].is_adjusted
+  expect found.tests[0].is_adjusted
+}
