@@ -1,8 +1,9 @@
 // What `left_out_runs` does.
 
+import random
 import ./flaky { Analysis, analyze }
 import ./history { Segment }
-import ./matrices { Matrix, is_about, paced, step }
+import ./matrices { Draw, Matrix, is_about, paced, step }
 import ./timeline { Settings, Shift }
 
 fn leaving_out(left_out_runs: [Size]) -> Settings { Settings { left_out_runs } }
@@ -138,4 +139,56 @@ test "runs that are left out have no say in which tests follow the pace" {
   found = matrix.analyzed(Settings { ..paced, left_out_runs: runs_between(0, 100) })
   expect not matrix.analyzed().tests[0].is_adjusted
   expect found.tests[0].is_adjusted
+}
+
+// Makes a suite under load, with tests that slow down, turn flaky, sleep, or are brief for a while.
+fn varied_suite(seed: Int) -> Matrix {
+  draw = Draw { seed, has_load: true, test_count: 16, run_count: 120 }
+  var rng = random.new(1000 + seed)
+  loads = draw.loads()
+  var matrix = draw.matrix((t, run) => match t {
+    0..=2 => step(run, 60, 2.0)
+    3 => 1.0 / loads[run]
+    4 => step(run, 60, 0.005)
+    5 => if rng.chance(0.2) { F64.nan() } else { 1.0 }
+    else => 1.0
+  })
+
+  matrix.mark(:failed, (t, run) => rng.chance(if t % 8 == 0 and run >= 40 { 0.5 } else { 0.03 }))
+  matrix.mark(:skipped, (_, _) => rng.chance(0.1))
+  matrix
+}
+
+// Picks a stretch of runs and a share of the others, in order.
+fn drawn_runs(seed: Int, share: F64) -> List<Size> {
+  var rng = random.new(2000 + seed)
+  (start, length) = (rng.below(120), rng.below(50))
+  runs_between(0, 120).filter(run => start <= run < start + length or rng.chance(share))
+}
+
+test "the analysis is as if every test had been skipped in the listed runs, whatever they hold" {
+  (seed, share, allow_for_pace) = (each(0..12), each(0.0, 0.1, 0.5, 0.9), each(false, true))
+  left_out_runs = drawn_runs(seed, share)
+  var skipped = varied_suite(seed), spoiled = varied_suite(seed), rng = random.new(seed)
+  skipped.mark(:skipped, (_, run) => left_out_runs.has(run))
+  expected = skipped.analyzed(Settings { allow_for_pace })
+  expect spoiled.analyzed(Settings { allow_for_pace, left_out_runs }) == expected
+
+  odd = [-1.0, 0.0, 600.0, F64.infinity(), -F64.infinity(), F64.nan()]
+  spoiled.mark(:failed, (_, run) => left_out_runs.has(run) and rng.chance(0.3))
+  for at in 0..spoiled.durations.size {
+    if left_out_runs.has(at % 120) { spoiled.durations[at] = odd[rng.below(odd.size)] }
+  }
+
+  expect spoiled.analyzed(Settings { allow_for_pace, left_out_runs }) == expected
+}
+
+test "the list's order and repeats change nothing" {
+  (seed, allow_for_pace) = (each(0..8), each(false, true))
+  (matrix, in_order) = (varied_suite(seed), drawn_runs(seed, 0.1))
+  var rng = random.new(seed)
+  var jumbled = in_order.flat_map(run => List<Size>.filled(rng.between(1, 3), run))
+  rng.shuffle(edit jumbled)
+  expect matrix.analyzed(Settings { allow_for_pace, left_out_runs: jumbled })
+    == matrix.analyzed(Settings { allow_for_pace, left_out_runs: in_order })
 }

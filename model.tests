@@ -464,8 +464,10 @@ fn drawn_sample(seed: Int, size: Size) -> Sample {
 }
 
 fn expect_modeled(sample: Sample) {
-  Sample { outcomes, durations, settings } = sample
-  tables = analyze(outcomes, durations, outcomes.size, settings).tests[0]
+  Sample { durations, settings, .. } = sample
+  tables = analyze(sample.outcomes, durations, durations.size, settings).tests[0]
+  var outcomes = copy sample.outcomes
+  for run in settings.left_out_runs { outcomes[run] = :skipped }
   expect judge(tables.failure_rate, :failure_rate, failure_observations(outcomes), settings)
     == :right
   expect_medians(tables.failure_rate, durations, timed_runs(outcomes, durations))
@@ -487,6 +489,16 @@ test "the tables of histories of 100 runs match the model" {
 
 test "the tables of histories with several blocks of noise match the model" {
   expect_modeled(drawn_sample(each(0..20), 360))
+}
+
+test "the tables of any short history match the model, with any runs left out" (
+  seed: u32,
+  size: ShortSize,
+  listed: [u8],
+) {
+  var sample = drawn_sample(seed, size)
+  sample.settings.left_out_runs = listed.map(run => Int(run) % size)
+  expect_modeled(sample)
 }
 
 // Ties are too rare for the tests above. The library takes the first way in two of these histories,
