@@ -113,6 +113,10 @@ export fn analyze(
   }
 
   claim if succeeds {
+    every run, pace in result.paces { pace is none or not settings.left_out_runs.has(run) }
+  }
+
+  claim if succeeds {
     every index, tables in result.tests {
       row = rules.as_skipped(outcomes.chunk(index, run_count), settings.left_out_runs)
       times = durations.chunk(index, run_count)

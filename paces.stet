@@ -24,6 +24,7 @@ pub data Pacing {
 pub fn measure(histories: [History], is_left_out: [Bool], tick: F64) -> Pacing {
   claim result.paces.size == (histories.first()?.outcomes.size else 0)
   claim result.is_followed_by.size == histories.size
+  claim every run, pace in result.paces { pace is none or is_left_out.get(run) != true }
 
   run_count = histories.first()?.outcomes.size else 0
   counted = parallel.filter(List.filled_by(histories.size, index => index), index => {
@@ -48,6 +49,8 @@ pub fn measure(histories: [History], is_left_out: [Bool], tick: F64) -> Pacing {
   (levels, follows) = Panel { tests, run_count: runs.size, tick }.measure()
   for i, index in indexes { is_followed_by[index] = follows[i] }
   for at, level in levels {
+    invariant every run, pace in paces { pace is none or is_left_out.get(run) != true }
+
     // Durations can be so far apart that no float holds their ratio.
     paces[runs[at]] = level.exp().clamp(F64.smallest_normal(), F64.max_value())
   }
@@ -63,8 +66,10 @@ fn is_long_enough(history: History, tick: F64) -> Bool {
 // Returns the runs that aren't left out, and in which enough of the tests have a timed pass, in
 // order.
 fn paced_runs(tests: [History], is_left_out: [Bool]) -> List<Int> {
-  parallel.filter(List.filled_by(is_left_out.size, run => run), run => {
-    if is_left_out[run] { return false }
+  claim every run in result { is_left_out.get(run) == false }
+
+  kept = List.filled_by(is_left_out.size, run => run).filter(run => not is_left_out[run])
+  parallel.filter(kept, run => {
     var passes = 0
     for history in tests {
       passes += Int(history.is_timed(run))
