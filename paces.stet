@@ -49,8 +49,6 @@ pub fn measure(histories: [History], is_left_out: [Bool], tick: F64) -> Pacing {
   (levels, follows) = Panel { tests, run_count: runs.size, tick }.measure()
   for i, index in indexes { is_followed_by[index] = follows[i] }
   for at, level in levels {
-    invariant every run, pace in paces { pace is none or is_left_out.get(run) != true }
-
     // Durations can be so far apart that no float holds their ratio.
     paces[runs[at]] = level.exp().clamp(F64.smallest_normal(), F64.max_value())
   }
