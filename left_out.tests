@@ -74,6 +74,34 @@ test "runs that are left out have no say in a failure rate" {
   expect found.segments[1].failure_rate == 2.0 / 3.0
 }
 
+test "failures in runs that are left out still count among a segment's failures" {
+  var matrix = Matrix(1, 200, (_, _) => 2.0)
+  matrix.mark(:failed, (_, run) => [20, 85, 90, 150].has(run))
+  (listed, expected, rate) = each<(List<Size>, (Int, Int, Int), F64?)>(
+    (runs_between(80, 110), (168, 4, 28), 2.0 / 170.0),
+    (runs_between(0, 200), (0, 4, 196), none),
+  )
+
+  tables = try_analyze(matrix, listed).tests[0]
+  for timeline in [tables.failure_rate, tables.timing] {
+    [only] = timeline.segments else panic("expected one segment")
+    expect counts(only) == expected
+    expect only.failure_rate == rate
+  }
+}
+
+test "failures in runs that are left out have no say in a shift or a rate" {
+  var matrix = Matrix(1, 200, (_, _) => 2.0)
+  matrix.mark(:failed, (_, run) => 40 <= run < 50 or run >= 100)
+  tables = try_analyze(matrix, runs_between(40, 50)).tests[0]
+  found = tables.failure_rate
+  expect found.shifts.map(place) == [(100, 100, 100)]
+  expect found.shifts[0].improvement.is_near(262.87, 0.005) and found.penalty == 3.0 * 190.0.ln()
+  expect found.segments.map(segment => segment.failure_rate) == [0.0, 1.0]
+  expect found.segments.map(counts) == [(90, 10, 0), (0, 100, 0)]
+  expect tables.timing.segments.map(counts) == [(90, 110, 0)]
+}
+
 test "an impossible duration is refused, unless its run is left out" {
   (bad, test_count) = (each(-1.0, F64.infinity()), each(1, 3))
   matrix = Matrix(test_count, 200, (_, run) => if run == 7 { bad } else { 2.0 })
