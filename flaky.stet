@@ -89,6 +89,14 @@ export fn analyze(
     }
   }
 
+  // No setting loses a failure, or makes one up.
+  claim if succeeds {
+    every index, tables in result.tests {
+      rules.keep_every_failure(tables.failure_rate.segments, outcomes.chunk(index, run_count))
+        and rules.keep_every_failure(tables.timing.segments, outcomes.chunk(index, run_count))
+    }
+  }
+
   claim if succeeds {
     groups.are_sound(result.groups, shifts_in(result.tests))
       and groups.are_complete(result.groups, shifts_in(result.tests))
