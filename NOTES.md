@@ -7,7 +7,7 @@ None.
 1. Every run of a test's history is in exactly one segment of each table.
 2. No segment is shorter than the minimum length.
 3. A split is kept only when its improvement exceeds the penalty.
-4. A skipped run is neither a pass nor a failure, and a table's failures add up to the history's.
+4. A skipped run is neither a pass nor a failure, and a table's failures add up to those in the matrix's row, whatever runs are left out.
 5. Pruning only saves time: no other way to divide the history has a lower penalized cost.
 6. A shift lies inside its own plausible range.
 7. Tests are grouped only if all their shifts could have come at the same run, and no shift is in two groups.
@@ -46,7 +46,7 @@ None.
 
 ## Rules of `left_out_runs`
 - It's empty by default. It may be in any order, repeat a run, or hold every run.
-- Runs keep their numbers, and a listed run counts among a segment's skips, whatever its outcome was.
+- Runs keep their numbers. A failure in a listed run counts among a segment's `failures` and its `left_out_failures`, in both tables, and doesn't help it to reach the minimum length. Any other listed run is a skip.
 - A listed run has no pace, and no say in which tests count or are adjusted.
 - A negative or infinite duration in a listed run isn't refused.
 - A number past the last run is refused, even if the matrix has no tests, and the error gives the first such number in the list. The matrix's shape is checked before the list, and its durations after.

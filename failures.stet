@@ -33,10 +33,10 @@ pub fn Failures.new(failed: [Bool], logs: LogTable) -> Failures {
 
 pub spec fn Failures.failures_before(self, cut: Int) -> Int { @totals.get(cut) else 0 }
 
-// The observations `start..end` are the segment's passes and failures.
+// The observations `start..end` are the segment's passes and usable failures.
 pub spec fn Failures.holds(self, start: Int, end: Int, segment: Segment) -> Bool {
-  end - start == segment.passes + segment.failures
-    and @failures_before(end) - @failures_before(start) == segment.failures
+  end - start == segment.passes + rules.usable_failures(segment)
+    and @failures_before(end) - @failures_before(start) == rules.usable_failures(segment)
 }
 
 pub proof fn Failures.improves_by_counts(

@@ -81,11 +81,12 @@ export fn analyze(
 
   claim if succeeds {
     result.tests.size * run_count == outcomes.size and every index, tables in result.tests {
-      row = rules.as_skipped(outcomes.chunk(index, run_count), settings.left_out_runs)
+      recorded = outcomes.chunk(index, run_count)
+      row = rules.as_skipped(recorded, settings.left_out_runs)
       times = durations.chunk(index, run_count)
-      rules.are_kept(tables.failure_rate, index, :failure_rate, row, times, settings)
+      rules.are_kept(tables.failure_rate, index, :failure_rate, recorded, row, times, settings)
         and rules.counts_justify_shifts(tables.failure_rate)
-        and rules.are_kept(tables.timing, index, :timing, row, times, settings)
+        and rules.are_kept(tables.timing, index, :timing, recorded, row, times, settings)
     }
   }
 
@@ -153,9 +154,8 @@ export fn analyze(
     }
   }
 
-  histories = List.filled_by(outcomes.size / run_count, index => History {
-    outcomes: outcomes.chunk(index, run_count),
-    durations: durations.chunk(index, run_count),
+  histories = List.filled_by(outcomes.size / run_count, index => {
+    History(outcomes.chunk(index, run_count), durations.chunk(index, run_count))
   })
 
   pacing = if settings.allow_for_pace {
@@ -168,7 +168,7 @@ export fn analyze(
   tests = parallel.filled_by(histories.size, index => {
     // Runs are left out of one row at a time, so that the matrix is never copied.
     kept = histories[index].outcomes_without(is_left_out)
-    history = History { outcomes: kept, durations: histories[index].durations }
+    history = History { ..histories[index], outcomes: kept }
     is_adjusted = pacing.is_followed_by[index]
     TestTables {
       failure_rate: timeline.by_failure_rate(index, history, logs, settings),

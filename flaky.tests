@@ -60,6 +60,7 @@ test "a test that never ran has one segment, with no rate" {
       end: 4,
       passes: 0,
       failures: 0,
+      left_out_failures: 0,
       skips: 4,
       failure_rate: none,
       timed_passes: 0,
@@ -366,9 +367,10 @@ test "each shift has enough usable runs on each side, and the improvement that i
   tables = tables_of(runs, settings)
   for i, shift in tables.failure_rate.shifts {
     (a, b) = (tables.failure_rate.segments[i], tables.failure_rate.segments[i + 1])
-    expect min(a.passes + a.failures, b.passes + b.failures) >= settings.min_length
-    apart = log_likelihood(a.passes, a.failures) + log_likelihood(b.passes, b.failures)
-    joined = log_likelihood(a.passes + b.passes, a.failures + b.failures)
+    (a_failures, b_failures) = (a.failures - a.left_out_failures, b.failures - b.left_out_failures)
+    expect min(a.passes + a_failures, b.passes + b_failures) >= settings.min_length
+    apart = log_likelihood(a.passes, a_failures) + log_likelihood(b.passes, b_failures)
+    joined = log_likelihood(a.passes + b.passes, a_failures + b_failures)
     expect shift.improvement.is_near(2.0 * (apart - joined), 1e-8)
     expect a.start < shift.earliest and shift.latest < b.end
   }

@@ -13,9 +13,14 @@ pub data Segment {
   // The run just after its last.
   end: Size,
   passes: Size,
+  // All of its failures, including those in runs that are left out.
   failures: Size,
+  // How many of those failures are in runs that are left out.
+  left_out_failures: Size,
+  // Its other runs, including the passes that are left out.
   skips: Size,
-  // The share of its passes and failures that are failures, unless it has neither.
+  // The share of its passes and failures that are failures, in the runs that aren't left out,
+  // unless those have neither.
   failure_rate: F64?,
   // How many of its passes have a duration.
   timed_passes: Size,
@@ -26,8 +31,15 @@ pub data Segment {
   median_at_pace_1: F64? = none,
 }
 
-// A duration is NaN if it wasn't measured.
-pub data History { outcomes: [Outcome], durations: [F64] } where outcomes.size == durations.size
+// `recorded` is the row as the caller gave it, and is only for counting failures. `outcomes` is the
+// same, but skipped in the runs that are left out. A duration is NaN if it wasn't measured.
+pub data History { recorded: [Outcome], outcomes: [Outcome], durations: [F64] }
+  where recorded.size == outcomes.size and outcomes.size == durations.size
+
+// Makes a history with no run left out.
+pub fn History.new(outcomes: [Outcome], durations: [F64]) -> History {
+  History { recorded: outcomes, outcomes, durations }
+}
 
 // These are different runs before `end`, in order. So runs that are n places apart in the list are
 // at least n apart in the history.
@@ -103,20 +115,25 @@ pub fn History.decided_runs(self) -> List<Int> {
 pub fn History.segment(self, start: Size, end: Size) -> Segment {
   require start <= end <= @outcomes.size
   claim result.passes == @count_before(end, :passed) - @count_before(start, :passed)
-  claim result.failures == @count_before(end, :failed) - @count_before(start, :failed)
+  claim result.failures - result.left_out_failures
+    == @count_before(end, :failed) - @count_before(start, :failed)
   claim result.timed_passes == @timed_before(end) - @timed_before(start)
 
   outcomes = @outcomes[start..end]
   passes = outcomes.count(outcome => outcome == :passed)
-  failures = outcomes.count(outcome => outcome == :failed)
-  skips = outcomes.count(outcome => outcome == :skipped)
-  failure_rate = if passes + failures > 0 { F64(failures) / F64(passes + failures) } else { none }
+  failures = @recorded[start..end].count(outcome => outcome == :failed)
+  usable_failures = outcomes.count(outcome => outcome == :failed)
+  left_out_failures = failures - usable_failures
+  skips = outcomes.count(outcome => outcome == :skipped) - left_out_failures
+  decided = passes + usable_failures
+  failure_rate = if decided > 0 { F64(usable_failures) / F64(decided) } else { none }
   durations = @timed_runs(start, end).map(run => @durations[run])
   Segment {
     start,
     end,
     passes,
     failures,
+    left_out_failures,
     skips,
     failure_rate,
     timed_passes: durations.size,

@@ -86,6 +86,7 @@ test "failures in runs that are left out still count among a segment's failures"
   for timeline in [tables.failure_rate, tables.timing] {
     [only] = timeline.segments else panic("expected one segment")
     expect counts(only) == expected
+    expect only.left_out_failures == if listed.size == 200 { 4 } else { 2 }
     expect only.failure_rate == rate
   }
 }
@@ -99,6 +100,7 @@ test "failures in runs that are left out have no say in a shift or a rate" {
   expect found.shifts[0].improvement.is_near(262.87, 0.005) and found.penalty == 3.0 * 190.0.ln()
   expect found.segments.map(segment => segment.failure_rate) == [0.0, 1.0]
   expect found.segments.map(counts) == [(90, 10, 0), (0, 100, 0)]
+  expect found.segments.map(segment => segment.left_out_failures) == [10, 0]
   expect tables.timing.segments.map(counts) == [(90, 110, 0)]
 }
 
@@ -194,13 +196,29 @@ fn drawn_runs(seed: Int, share: F64) -> List<Size> {
   runs_between(0, 120).filter(run => start <= run < start + length or rng.chance(share))
 }
 
-test "the analysis is as if every test had been skipped in the listed runs, whatever they hold" {
+// Moves the failures in runs that are left out to each segment's skips.
+fn as_if_skipped(take found: Analysis) -> Analysis {
+  for edit tables in found.tests {
+    for edit segment in tables.failure_rate.segments { skip_left_out(edit segment) }
+    for edit segment in tables.timing.segments { skip_left_out(edit segment) }
+  }
+
+  found
+}
+
+fn skip_left_out(edit segment: Segment) {
+  segment.failures -= segment.left_out_failures
+  segment.skips += segment.left_out_failures
+  segment.left_out_failures = 0
+}
+
+test "apart from their failures' counts, listed runs are like skipped ones, whatever they hold" {
   (seed, share, allow_for_pace) = (each(0..12), each(0.0, 0.1, 0.5, 0.9), each(false, true))
   left_out_runs = drawn_runs(seed, share)
   var skipped = varied_suite(seed), spoiled = varied_suite(seed), rng = random.new(seed)
   skipped.mark(:skipped, (_, run) => left_out_runs.has(run))
   expected = skipped.analyzed(Settings { allow_for_pace })
-  expect spoiled.analyzed(Settings { allow_for_pace, left_out_runs }) == expected
+  expect as_if_skipped(spoiled.analyzed(Settings { allow_for_pace, left_out_runs })) == expected
 
   odd = [-1.0, 0.0, 600.0, F64.infinity(), -F64.infinity(), F64.nan()]
   spoiled.mark(:failed, (_, run) => left_out_runs.has(run) and rng.chance(0.3))
@@ -208,7 +226,7 @@ test "the analysis is as if every test had been skipped in the listed runs, what
     if left_out_runs.has(at % 120) { spoiled.durations[at] = odd[rng.below(odd.size)] }
   }
 
-  expect spoiled.analyzed(Settings { allow_for_pace, left_out_runs }) == expected
+  expect as_if_skipped(spoiled.analyzed(Settings { allow_for_pace, left_out_runs })) == expected
 }
 
 test "the list's order and repeats change nothing" {

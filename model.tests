@@ -423,6 +423,21 @@ fn expect_medians(found: Timeline, durations: [F64], timed: [Int]) {
   }
 }
 
+fn expect_counts(found: Timeline, outcomes: [Outcome], left_out_runs: [Size]) {
+  for segment in found.segments {
+    runs = indexes(segment.start, segment.end)
+    passes = runs.count(run => outcomes[run] == :passed and not left_out_runs.has(run))
+    failed = runs.filter(run => outcomes[run] == :failed)
+    expect (segment.passes, segment.failures) == (passes, failed.size)
+    expect segment.left_out_failures == failed.count(run => left_out_runs.has(run))
+    expect segment.skips == runs.size - passes - failed.size
+
+    unlisted = failed.count(run => not left_out_runs.has(run))
+    expect segment.failure_rate
+      == if passes + unlisted == 0 { none } else { F64(unlisted) / F64(passes + unlisted) }
+  }
+}
+
 fn pick(edit rng: random.Rng, choices: [F64]) -> F64 { choices[rng.below(choices.size)] }
 
 type Sample { outcomes: List<Outcome>, durations: List<F64>, settings: Settings }
@@ -466,6 +481,9 @@ fn drawn_sample(seed: Int, size: Size) -> Sample {
 fn expect_modeled(sample: Sample) {
   Sample { durations, settings, .. } = sample
   tables = analyze(sample.outcomes, durations, durations.size, settings).tests[0]
+  expect_counts(tables.failure_rate, sample.outcomes, settings.left_out_runs)
+  expect_counts(tables.timing, sample.outcomes, settings.left_out_runs)
+
   var outcomes = copy sample.outcomes
   for run in settings.left_out_runs { outcomes[run] = :skipped }
   expect judge(tables.failure_rate, :failure_rate, failure_observations(outcomes), settings)
@@ -529,6 +547,7 @@ fn as_timeline(found: Suite) -> Timeline {
       end: segment.end,
       passes: segment.end - segment.start,
       failures: 0,
+      left_out_failures: 0,
       skips: 0,
       failure_rate: 0.0,
       timed_passes: segment.paced_runs,

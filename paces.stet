@@ -29,7 +29,7 @@ pub fn measure(histories: [History], is_left_out: [Bool], tick: F64) -> Pacing {
   run_count = histories.first()?.outcomes.size else 0
   counted = parallel.filter(List.filled_by(histories.size, index => index), index => {
     kept = histories[index].outcomes_without(is_left_out)
-    is_long_enough(History { outcomes: kept, durations: histories[index].durations }, tick)
+    is_long_enough(History { ..histories[index], outcomes: kept }, tick)
   })
 
   // From here on, only these runs are read.

@@ -3,17 +3,19 @@
 import ./history { Outcome, Segment }
 import ./timeline { Settings, Signal, Timeline }
 
-// The row that a test's tables describe. A run that's left out was skipped, whatever it says.
+// The row that a test's shifts are found from. A run that's left out was skipped, whatever it says.
 pub spec fn as_skipped(outcomes: [Outcome], left_out_runs: [Size]) -> [Outcome] {
   range_list(0, outcomes.size).map(run => {
     if left_out_runs.has(run) { Outcome.skipped } else { outcomes.get(run) else :skipped }
   })
 }
 
+// `recorded` is the caller's row, and `outcomes` is that row `as_skipped`.
 pub spec fn are_kept(
   found: Timeline,
   test_index: Int,
   signal: Signal,
+  recorded: [Outcome],
   outcomes: [Outcome],
   durations: [F64],
   settings: Settings,
@@ -21,9 +23,9 @@ pub spec fn are_kept(
   cover_once(found.segments, outcomes.size)
     and are_long_enough(found.segments, settings.min_length)
     and have_enough_usable_runs(found.segments, signal, settings.min_length)
-    and count_their_runs(found.segments, outcomes)
+    and count_their_runs(found.segments, recorded, outcomes)
     and count_their_timed_passes(found.segments, outcomes, durations)
-    and keep_every_failure(found.segments, outcomes)
+    and keep_every_failure(found.segments, recorded)
     and shifts_divide_segments(found)
     and shifts_exceed_penalty(found, settings)
     and every shift in found.shifts { shift.test_index == test_index and shift.signal == signal }
@@ -48,18 +50,29 @@ pub spec fn have_enough_usable_runs(segments: [Segment], signal: Signal, min_len
 
 pub spec fn usable_runs(segment: Segment, signal: Signal) -> Int {
   match signal {
-    :failure_rate => segment.passes + segment.failures
+    :failure_rate => segment.passes + usable_failures(segment)
     :timing => segment.timed_passes
   }
 }
 
-// Each run is counted once, as what it was.
-pub spec fn count_their_runs(segments: [Segment], outcomes: [Outcome]) -> Bool {
-  every segment in segments {
+pub spec fn usable_failures(segment: Segment) -> Int {
+  segment.failures - segment.left_out_failures
+}
+
+// Each run is counted once, as what it was, except that a pass that's left out is a skip.
+pub spec fn count_their_runs(
+  segments: [Segment],
+  recorded: [Outcome],
+  outcomes: [Outcome],
+) -> Bool {
+  recorded.size == outcomes.size and every segment in segments {
     segment.start <= segment.end <= outcomes.size
       and segment.passes == outcomes[segment.start..segment.end].count(it => it == :passed)
-      and segment.failures == outcomes[segment.start..segment.end].count(it => it == :failed)
-      and segment.skips == outcomes[segment.start..segment.end].count(it => it == :skipped)
+      and segment.failures == recorded[segment.start..segment.end].count(it => it == :failed)
+      and usable_failures(segment)
+        == outcomes[segment.start..segment.end].count(it => it == :failed)
+      and segment.skips + segment.left_out_failures
+        == outcomes[segment.start..segment.end].count(it => it == :skipped)
   }
 }
 
@@ -111,13 +124,13 @@ pub spec fn counts_justify_shifts(found: Timeline) -> Bool {
 
 pub spec fn gain_from_counts(before: Segment, after: Segment) -> F64 {
   if failure_share(before) == failure_share(after) { return 0.0 }
-  deviance(before.passes + after.passes, before.failures + after.failures)
-    - deviance(before.passes, before.failures)
-    - deviance(after.passes, after.failures)
+  deviance(before.passes + after.passes, usable_failures(before) + usable_failures(after))
+    - deviance(before.passes, usable_failures(before))
+    - deviance(after.passes, usable_failures(after))
 }
 
 pub spec fn failure_share(segment: Segment) -> F64 {
-  F64(segment.failures) / F64(segment.passes + segment.failures)
+  F64(usable_failures(segment)) / F64(segment.passes + usable_failures(segment))
 }
 
 // This is -2 times the log-likelihood of so many passes and failures, at their own failure rate.

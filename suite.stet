@@ -45,11 +45,10 @@ pub fn by_pace(paces: [Pace?], run_count: Size, settings: Settings) -> Suite {
   durations = paces.map(pace => pace else F64.nan())
 
   // A pace is a ratio, which no clock has rounded.
-  found = timeline.by_timing(
-    0,
-    History { outcomes, durations },
-    Settings { ..settings, clock_tick: F64.smallest_normal() },
-  )
+  found = timeline.by_timing(0, History(outcomes, durations), Settings {
+    ..settings,
+    clock_tick: F64.smallest_normal(),
+  })
 
   prove every segment in found.segments {
     segment.timed_passes == pace_rules.paced_runs(segment.start, segment.end, paces)

@@ -27,8 +27,8 @@ pub data Settings {
   clock_tick: Tick = 0.001,
   // Whether to measure each run's pace, and to tell a change in it from a change in a test.
   allow_for_pace: Bool = false,
-  // The runs to treat as skipped in every test, by their numbers from 0. They may be in any order,
-  // and may repeat.
+  // The runs to treat as skipped in every test, by their numbers from 0, though their failures are
+  // still counted. They may be in any order, and may repeat.
   left_out_runs: List<Size> = [],
 }
 
@@ -79,7 +79,8 @@ pub fn by_failure_rate(
 ) -> Timeline {
   require history.outcomes.size >= settings.min_length
   claim rules.are_kept(
-    result, test_index, :failure_rate, history.outcomes, history.durations, settings,
+    result, test_index, :failure_rate, history.recorded, history.outcomes, history.durations,
+    settings,
   )
   claim rules.counts_justify_shifts(result)
 
@@ -110,7 +111,9 @@ pub fn by_failure_rate(
 
 pub fn by_timing(test_index: Size, history: History, settings: Settings) -> Timeline {
   require history.outcomes.size >= settings.min_length
-  claim rules.are_kept(result, test_index, :timing, history.outcomes, history.durations, settings)
+  claim rules.are_kept(
+    result, test_index, :timing, history.recorded, history.outcomes, history.durations, settings,
+  )
 
   runs = history.timed_runs(0, history.outcomes.size)
   series =
@@ -126,14 +129,16 @@ pub fn by_adjusted_timing(
   settings: Settings,
 ) -> Timeline {
   require history.outcomes.size >= settings.min_length and paces.size == history.outcomes.size
-  claim rules.are_kept(result, test_index, :timing, history.outcomes, history.durations, settings)
+  claim rules.are_kept(
+    result, test_index, :timing, history.recorded, history.outcomes, history.durations, settings,
+  )
   claim pace_rules.have_enough_paced_passes(
     result.segments, history.outcomes, history.durations, paces, settings.min_length,
   )
 
   durations = List.filled_by(paces.size, run => at_pace_1(history.durations[run], paces[run]))
 
-  found = by_timing(test_index, History { outcomes: history.outcomes, durations }, settings)
+  found = by_timing(test_index, History { ..history, durations }, settings)
   measured = segments_between(found.shifts, history)
   segments = List.filled_by(measured.size, i => Segment {
     ..measured[i],
@@ -202,7 +207,8 @@ fn divide<S: Series>(
     == usable_before(history.outcomes.size, evidence.signal, history)
   proved require every i, run in evidence.runs { usable_before(run, evidence.signal, history) == i }
   claim rules.are_kept(
-    result, test_index, evidence.signal, history.outcomes, history.durations, settings,
+    result, test_index, evidence.signal, history.recorded, history.outcomes, history.durations,
+    settings,
   )
   claim every i, shift in result.shifts {
     start = usable_before(result.segments[i].start, evidence.signal, history)
@@ -242,12 +248,12 @@ fn divide<S: Series>(
 
 proof fn counts_between(segments: [Segment], i: Int, signal: Signal, history: History) {
   require 0 <= i < segments.size
-  require rules.count_their_runs(segments, history.outcomes)
+  require rules.count_their_runs(segments, history.recorded, history.outcomes)
   require rules.count_their_timed_passes(segments, history.outcomes, history.durations)
   claim rules.usable_runs(segments[i], signal)
     == usable_before(segments[i].end, signal, history)
       - usable_before(segments[i].start, signal, history)
-  claim segments[i].failures
+  claim rules.usable_failures(segments[i])
     == history.count_before(segments[i].end, :failed)
       - history.count_before(segments[i].start, :failed)
   claim segments[i].start <= segments[i].end <= history.outcomes.size
@@ -290,9 +296,9 @@ fn segments_between(shifts: [Shift], history: History) -> List<Segment> {
   }
 
   claim rules.cover_once(result, history.outcomes.size)
-  claim rules.count_their_runs(result, history.outcomes)
+  claim rules.count_their_runs(result, history.recorded, history.outcomes)
   claim rules.count_their_timed_passes(result, history.outcomes, history.durations)
-  claim rules.keep_every_failure(result, history.outcomes)
+  claim rules.keep_every_failure(result, history.recorded)
 
   var segments = List<Segment>(), start = 0
   for i, shift in shifts {
@@ -301,10 +307,10 @@ fn segments_between(shifts: [Shift], history: History) -> List<Segment> {
       segment.end == shifts[k].run and segment.start == if k == 0 { 0 } else { shifts[k - 1].run }
     }
 
-    invariant rules.count_their_runs(segments, history.outcomes)
+    invariant rules.count_their_runs(segments, history.recorded, history.outcomes)
     invariant rules.count_their_timed_passes(segments, history.outcomes, history.durations)
     invariant start <= history.outcomes.size
-    invariant rules.keep_every_failure(segments, history.outcomes[..start])
+    invariant rules.keep_every_failure(segments, history.recorded[..start])
 
     segments.push(history.segment(start, shift.run))
     start = shift.run

@@ -26,8 +26,20 @@ fn half_the_runs_of_five_thousand_tests_over_twenty_thousand() {
     matrix.durations.iter_mut().step_by(2).for_each(|seconds| *seconds = -1.0);
     let settings = Settings { allow_for_pace: true, ..Settings::with_defaults() };
     let left_out_runs = (0..20_000).step_by(2).rev().collect();
-    let listed = matrix.analyze(&Settings { left_out_runs, ..settings.clone() }).unwrap();
+    let mut listed = matrix.analyze(&Settings { left_out_runs, ..settings.clone() }).unwrap();
 
+    for (tables, row) in listed.tests.iter_mut().zip(matrix.outcomes.chunks(20_000)) {
+        let failures = row.iter().filter(|outcome| **outcome == Outcome::Failed).count();
+        for segments in [&mut tables.failure_rate.segments, &mut tables.timing.segments] {
+            assert_eq!(segments.iter().map(|segment| segment.failures).sum::<usize>(), failures);
+            for segment in segments {
+                segment.failures -= segment.left_out_failures;
+                segment.skips += std::mem::take(&mut segment.left_out_failures);
+            }
+        }
+    }
+
+    // With those failures moved to the skips, it's as if the listed runs had been skipped.
     matrix.outcomes.iter_mut().step_by(2).for_each(|outcome| *outcome = Outcome::Skipped);
     assert!(listed == matrix.analyze(&settings).unwrap());
 }
