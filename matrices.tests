@@ -76,11 +76,15 @@ pub fn Draw.loads(self) -> List<F64> {
 
 // `change` gives what else a test's duration in a run is multiplied by.
 pub fn Draw.matrix(self, change: fn(Int, Int) -> F64) -> Matrix {
-  var rng = random.new(@seed)
   loads = @loads()
+  @noisy((t, run) => (1.0 + F64(t) / 10.0) * loads[run] * change(t, run))
+}
+
+// Adds just the noise to these durations, and rounds them to the millisecond.
+pub fn Draw.noisy(self, seconds: fn(Int, Int) -> F64) -> Matrix {
+  var rng = random.new(@seed)
   Matrix(@test_count, @run_count, (t, run) => {
-    seconds = (1.0 + F64(t) / 10.0) * loads[run] * change(t, run) * (0.05 * rng.normal()).exp()
-    (1000.0 * seconds).round() / 1000.0
+    (1000.0 * (seconds(t, run) * (0.05 * rng.normal()).exp())).round() / 1000.0
   })
 }
 
@@ -92,4 +96,13 @@ pub fn shifted(found: Analysis, first: Int, end: Int) -> Int {
 // Returns whether the test has just one shift in timing, whose range holds the run.
 pub fn is_right(found: Analysis, test_index: Int, run: Int) -> Bool {
   found.tests[test_index].timing.shifts is [shift] and shift.earliest <= run <= shift.latest
+}
+
+// Returns how many of the tests before `end` are like that.
+pub fn rightly_answered(found: Analysis, end: Int, run: Int) -> Int {
+  List.filled_by(end, t => is_right(found, t, run)).count(it => it)
+}
+
+pub fn suite_shifts(found: Analysis) -> List<Int> {
+  (found.suite else panic("the setting is on")).shifts.map(shift => shift.run)
 }
