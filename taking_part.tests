@@ -1,6 +1,7 @@
 // With `allow_for_pace`, which tests take part in a run doesn't move a change to other tests, to
 // the suite or out of its range.
 
+import random
 import ./flaky { Analysis }
 import ./history { Outcome }
 import ./matrices { Draw, Matrix, is_about, shifted, step, suite_shifts }
@@ -49,4 +50,37 @@ test "noisy tests seldom get a shift where most others leave" {
   all = drawn(has_load, (_, run) => step(run, 400, ratio), (t, run) => t >= staying and run >= 500)
   expect all.sum(found => shifted(found, 0, 100)) <= 30
   expect all.sum(found => shifted(found, 0, staying)) <= 3
+}
+
+// Draws a machine whose speed changes now and then, and may also vary from each run to the next.
+fn drawn_machine(edit rng: random.Rng) -> List<F64> {
+  (rate, wobble) = (0.02 * rng.float(), if rng.chance(0.5) { 0.1 } else { 0.0 })
+  var speed = 1.0
+  List.filled_by(300, _ => {
+    if rng.chance(rate) { speed = 1.0 + rng.float() }
+    speed * (1.0 + wobble * rng.float())
+  })
+}
+
+// The paces have to be the machine's, apart from their scale.
+fn expect_machine(found: Analysis, machine: [F64]) {
+  scale = (found.paces[0] else panic("every run has ten tests")) / machine[0]
+  expect_paces(found, run => scale * machine[run])
+}
+
+test "the paces are the machine's, whichever tests join, leave or sit out some runs" {
+  var rng = random.new(each(0..100))
+  machine = drawn_machine(edit rng)
+  var matrix = Matrix(40, 300, (t, run) => F64(t + 1) * machine[run])
+  for _ in 0..rng.between(1, 3) {
+    (first, last) = (rng.between(10, 19), rng.between(20, 49))
+    (start, length, interval) = (rng.between(-100, 299), rng.between(1, 300), rng.between(2, 300))
+    matrix.mark(:skipped, (t, run) => {
+      first <= t <= last and start <= run < start + length and (run + 1) % interval != 0
+    })
+  }
+
+  found = matrix.analyzed()
+  expect shifted(found, 0, 40) == 0
+  expect_machine(found, machine)
 }
