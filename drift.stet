@@ -6,99 +6,43 @@
 // ones, since lining up one after another would add up all their errors.
 
 import parallel
-import ./consensus { Estimate, Poll }
+import ./consensus { Estimate }
+import ./seams
+import ./spans { Span }
 import ./timings { max_deviations }
 
-// A test's level in each block of runs, if it ran there.
-pub type Blocks = List<Estimate?>
-
-// Returns the part of each block's levels that the tests share, measured from the first block's.
-pub fn shared_levels(tests: [Blocks], block_count: Size) -> List<F64> {
-  require block_count >= 1
-
-  var levels = List.filled(block_count, 0.0)
+// Returns `levels`, each with the part of the tests' levels that they share added to it. Each is
+// for a column, which is a run or a block of runs. `level_at` gives a test's level in one, if it
+// has any.
+pub fn lined_up(
+  take levels: List<F64>,
+  test_count: Size,
+  level_at: pure fn(Int, Int) -> Estimate?,
+) -> List<F64> {
+  require not levels.is_empty()
 
   // Steps that are large by chance would cut a long history into stretches whose errors add up.
-  limit = max(max_deviations, (2.0 * F64(block_count).ln()).sqrt())
-  _ = line_up(edit levels, 0, tests, limit)
+  limit = max(max_deviations, (2.0 * F64(levels.size).ln()).sqrt())
+  _ = line_up(
+    edit levels,
+    0,
+    limit,
+    column => Span(column, test_count, test_index => level_at(test_index, column)),
+  )
   levels
 }
 
-// Blocks in which a test's level doesn't change. The weight is the inverse of the level's variance.
-type Stretch { level: F64, weight: F64 }
-
-fn Stretch.moved(self, by: F64) -> Stretch { Stretch { level: @level + by, weight: @weight } }
-
-fn Stretch.joined(self, next: Stretch) -> Stretch {
-  weight = @weight + next.weight
-  Stretch { level: @level + (next.level - @level) * next.weight / weight, weight }
-}
-
-// Returns the inverse of the variance of the step between two stretches.
-fn step_weight(before: Stretch, after: Stretch) -> F64 {
-  1.0 / (1.0 / before.weight + 1.0 / after.weight)
-}
-
-// A test's first and last stretches in a span of blocks. If it's steady, they're the same one.
-type Ends { first: Stretch, last: Stretch, is_steady: Bool }
-
-fn Ends.steady(whole: Stretch) -> Ends { Ends { first: whole, last: whole, is_steady: true } }
-
-fn Ends.moved(self, by: F64) -> Ends {
-  Ends { ..self, first: @first.moved(by), last: @last.moved(by) }
-}
-
-// The stretches that meet become one, unless the step between them is over `limit` standard
-// deviations.
-fn Ends.joined(self, next: Ends, limit: F64) -> Ends {
-  deviations = (next.first.level - @last.level).abs() * step_weight(@last, next.first).sqrt()
-  if deviations > limit {
-    return Ends { first: @first, last: next.last, is_steady: false }
-  }
-
-  middle = @last.joined(next.first)
-  Ends {
-    first: if @is_steady { middle } else { @first },
-    last: if next.is_steady { middle } else { next.last },
-    is_steady: @is_steady and next.is_steady,
-  }
-}
-
-// Fills in the shared levels of the span that begins at the block `start`. Returns each test's ends
-// there, with those levels taken out.
-fn line_up(edit levels: [F64], start: Int, tests: [Blocks], limit: F64) -> List<Ends?> {
-  if levels.size == 1 {
-    return tests.map(blocks => {
-      blocks[start].map(usual => Ends.steady(Stretch {
-        level: usual.level,
-        weight: usual.weight(),
-      }))
-    })
-  }
+// Lines up the columns that begin at `start`.
+fn line_up(edit levels: [F64], start: Int, limit: F64, span_at: pure fn(Int) -> Span) -> Span {
+  if levels.size == 1 { return span_at(start) }
 
   half = levels.size / 2
-  halves = parallel.map_parts(edit levels, [0, half, levels.size], (part, edit span) => {
-    // allow(may-not-terminate): each span is half as long, down to one block.
-    line_up(edit span, start + part * half, tests, limit)
+  halves = parallel.map_parts(edit levels, [0, half, levels.size], (part, edit columns) => {
+    // allow(may-not-terminate): each part is half as long, down to one column.
+    line_up(edit columns, start + part * half, limit, span_at)
   })
 
-  (earlier, later) = (halves[0], halves[1])
-  step = shared_step(earlier, later)
+  step = seams.step_between(halves[0], halves[1])
   for edit level in levels[half..] { level += step }
-  List.filled_by(tests.size, i => {
-    after = later[i].map(ends => ends.moved(-step)) else return earlier[i]
-    if earlier[i] is some(before) { before.joined(after, limit) } else { after }
-  })
-}
-
-// If no test ran in both spans, nothing says that they're out of line.
-fn shared_step(earlier: [Ends?], later: [Ends?]) -> F64 {
-  var poll = Poll {}
-  for i, ends in earlier {
-    if ends is some(before) and later[i] is some(after) {
-      poll.add(after.first.level - before.last.level, step_weight(before.last, after.first))
-    }
-  }
-
-  poll.outcome()?.level else 0.0
+  halves[0].joined(halves[1], step, limit)
 }

@@ -1,24 +1,21 @@
-// Makes a test's blocks from their levels. It didn't run in a block whose level is NaN.
-fn blocks(levels: [F64]) -> List<Estimate?> {
-  levels.map(level => if level.is_nan() {
-    none
-  } else {
-    Estimate { level, noise: 0.01, count: 16 }
+// Lines up tests that have these levels in each block. One didn't run where its level is NaN.
+fn shared_levels(tests: [List<F64>]) -> List<F64> {
+  lined_up(List.filled(tests[0].size, 0.0), tests.size, (test_index, block) => {
+    level = tests[test_index][block]
+    if level.is_nan() { none } else { Estimate { level, noise: 0.01, count: 16 } }
   })
 }
 
 test "a step is shared only if most tests take it, though each has a step of its own" {
-  tests = [
-    blocks([0.0, 1.0, 1.0, 1.5, 1.5]),
-    blocks([2.0, 2.0, 3.0, 3.5, 3.5]),
-    blocks([4.0, 4.0, 4.0, 4.5, 5.5]),
-  ]
-
-  expect shared_levels(tests, 5) == [0.0, 0.0, 0.0, 0.5, 0.5]
+  expect shared_levels([
+    [0.0, 1.0, 1.0, 1.5, 1.5],
+    [2.0, 2.0, 3.0, 3.5, 3.5],
+    [4.0, 4.0, 4.0, 4.5, 5.5],
+  ]) == [0.0, 0.0, 0.0, 0.5, 0.5]
 }
 
 test "spans are lined up across a gap, and left alone if they share no test" {
   absent = F64.nan()
-  expect shared_levels([blocks([1.0, absent, absent, 3.0])], 4) == [0.0, 0.0, 2.0, 2.0]
-  expect shared_levels([blocks([1.0, absent]), blocks([absent, 3.0])], 2) == [0.0, 0.0]
+  expect shared_levels([[1.0, absent, absent, 3.0]]) == [0.0, 0.0, 2.0, 2.0]
+  expect shared_levels([[1.0, absent], [absent, 3.0]]) == [0.0, 0.0]
 }

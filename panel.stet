@@ -6,7 +6,8 @@
 import parallel
 import sorted
 import ./consensus { Estimate, Poll, consensus }
-import ./drift { Blocks }
+import ./drift
+import ./outliers { core_noise }
 import ./rows { Row, strip_size }
 import ./sleepers { Sample }
 import ./splits
@@ -16,8 +17,8 @@ import ./timings { Timings, min_noise }
 // Drift is measured in blocks of this many runs, which tell a test's own change from its noise.
 const block_size = 16
 
-// This many tests measure a run well enough to tell the sleepers, which saves time in a large
-// suite.
+// This many tests measure a run well enough to line it up and to tell the sleepers, which saves
+// time in a large suite.
 const enough_scouts = 100
 
 // The caller's minimum length and penalty say which shifts to report, and mustn't change the pace.
@@ -32,10 +33,11 @@ pub fn Panel.measure(self) -> (List<F64>, List<Bool>) {
   // Tests that sleep damp the pace, so it's measured again without them. Telling which those are
   // takes as much care, since a follower doesn't follow the pace's errors either.
   scouts = @only(@scouts())
-  first = scouts.refined(scouts.rough())
+  first = scouts.by_periods(scouts.by_runs(scouts.rough()))
   follows = @followers(first)
   followers = Panel { ..@only(follows), all_follow: true }
-  (centered(followers.refined(first).map(run => run.level)), follows)
+  last = followers.by_periods(followers.only(followers.scouts()).by_runs(first))
+  (centered(last.map(run => run.level)), follows)
 }
 
 // Picks tests until each run has enough, or all of its own. Rows that are near each other are often
@@ -93,29 +95,27 @@ fn Panel.rough(self) -> List<Estimate> {
   @beyond((test_index, _) => usual[test_index]).map(run => run else panic("a run has timed passes"))
 }
 
-// A run that has none of these tests keeps its estimate, apart from the drift.
-fn Panel.refined(self, estimates: [Estimate]) -> List<Estimate> {
-  @by_periods(@by_blocks(estimates))
-}
-
-// Measures the runs again, against each test's level in each block. What those levels share belongs
-// to the runs too.
-fn Panel.by_blocks(self, estimates: [Estimate]) -> List<Estimate> {
-  blocks = parallel.filled_by(@tests.size, test_index => {
-    own = @own(test_index, estimates)
-    own.blocks(@block_count(), [0, own.levels.size])
+// Lines the runs up with each other. Only the same test's passes are compared, so it doesn't matter
+// which tests a run has.
+fn Panel.by_runs(self, estimates: [Estimate]) -> List<Estimate> {
+  noises = parallel.map(@tests, row => {
+    var levels = List<F64>()
+    row.each_pass(at => levels.push(row.level(at) - estimates[at].level))
+    core_noise(levels)
   })
 
-  shared = drift.shared_levels(blocks, @block_count())
-  found = @beyond((test_index, at) => {
-    blocks[test_index][at / block_size] else panic("the block has this pass")
+  levels = drift.lined_up(estimates.map(run => run.level), @tests.size, (test_index, at) => {
+    row = @tests[test_index]
+    if not row.has_pass(at) { return none }
+    Estimate { level: row.level(at) - estimates[at].level, noise: noises[test_index], count: 1 }
   })
 
-  List.filled_by(found.size, at => (found[at] else estimates[at]).moved(shared[at / block_size]))
+  List.filled_by(levels.size, at => Estimate { ..estimates[at], level: levels[at] })
 }
 
 // Measures the runs again, against each test's steady periods. Those can only be told once most of
-// the drift is gone, and knowing where they end then shows the rest of it.
+// the drift is gone, and knowing where they end then shows the rest of it. A run that has none of
+// these tests keeps its estimate, apart from the drift.
 fn Panel.by_periods(self, estimates: [Estimate]) -> List<Estimate> {
   fits = parallel.filled_by(@tests.size, test_index => {
     own = @own(test_index, estimates)
@@ -123,13 +123,18 @@ fn Panel.by_periods(self, estimates: [Estimate]) -> List<Estimate> {
     (own.periods(bounds), own.blocks(@block_count(), bounds))
   })
 
-  var periods = List<List<Period>>(), blocks = List<Blocks>()
+  var periods = List<List<Period>>(), blocks = List<List<Estimate?>>()
   for (own_periods, own_blocks) in take fits {
     periods.push(own_periods)
     blocks.push(own_blocks)
   }
 
-  shared = drift.shared_levels(blocks, @block_count())
+  shared = drift.lined_up(
+    List.filled(@block_count(), 0.0),
+    @tests.size,
+    (test_index, block) => blocks[test_index][block],
+  )
+
   for edit own in periods {
     for edit period in own {
       inside = shared[period.first / block_size..period.last / block_size + 1]
@@ -191,7 +196,7 @@ fn Own.usual(self, start: Int, end: Int) -> Estimate {
 
 // Returns the test's level in each block. Where one of `bounds` divides a block, only the longer
 // side counts, since a level between the two could pass for noise.
-fn Own.blocks(self, block_count: Size, bounds: [Int]) -> Blocks {
+fn Own.blocks(self, block_count: Size, bounds: [Int]) -> List<Estimate?> {
   var end = 0
   List.filled_by(block_count, block => {
     start = end

@@ -21,6 +21,10 @@ pub fn Row.new(history: History, runs: [Int], tick: F64) -> Row {
 
 pub fn Row.has_passes(self) -> Bool { @timed.any(bits => bits != 0) }
 
+pub fn Row.has_pass(self, at: Int) -> Bool {
+  (@timed[at / strip_size] >> (at % strip_size)) & 1 == 1
+}
+
 // Visits the position of each timed pass, in order.
 pub fn Row.each_pass(self, visit: fn(Int)) {
   for strip in 0..@timed.size { @each_pass_in(strip, visit) }
