@@ -4,7 +4,7 @@
 import random
 import ./flaky { Analysis }
 import ./history { Outcome }
-import ./matrices { Draw, Matrix, is_about, shifted, step, suite_shifts }
+import ./matrices { Draw, Matrix, is_about, rightly_answered, shifted, step, suite_shifts }
 
 fn expect_paces(found: Analysis, expected: fn(Int) -> F64) {
   for run, pace in found.paces { expect is_about(pace, expected(run)) }
@@ -50,6 +50,35 @@ test "noisy tests seldom get a shift where most others leave" {
   all = drawn(has_load, (_, run) => step(run, 400, ratio), (t, run) => t >= staying and run >= 500)
   expect all.sum(found => shifted(found, 0, 100)) <= 30
   expect all.sum(found => shifted(found, 0, staying)) <= 3
+}
+
+fn is_out_of_smoke_run(t: Int, run: Int) -> Bool { t >= 20 and run % 10 != 0 }
+
+test "a change in most of the smoke tests is theirs alone" {
+  (start, cycle) = (each(500, 503), [1.0, 1.1, 0.9])
+  var matrix = Matrix(
+    100,
+    1000,
+    (t, run) => 2.0 * cycle[run % 3] * if t < 12 { step(run, start, 2.0) } else { 1.0 },
+  )
+  matrix.mark(:skipped, is_out_of_smoke_run)
+  found = matrix.analyzed()
+  expect rightly_answered(found, 12, start) == 12 and shifted(found, 12, 100) == 0
+  expect found.groups.map(group => group.tests) == [List.filled_by(12, t => t)]
+  expect suite_shifts(found) == []
+}
+
+test "a change in noisy smoke tests is nearly always theirs alone" {
+  set_time_limit(120s)
+  (has_load, (changed, start)) = (each(false, true), each((6, 500), (12, 500), (12, 503)))
+  all = drawn(
+    has_load,
+    (t, run) => if t < changed { step(run, start, 1.2) } else { 1.0 },
+    is_out_of_smoke_run,
+  )
+  expect all.sum(found => rightly_answered(found, changed, start)) >= 9 * changed
+  expect 10 * all.sum(found => shifted(found, changed, 100)) <= 3 * (100 - changed)
+  expect has_load or all.count(found => suite_shifts(found) != []) <= 1
 }
 
 // Draws a machine whose speed changes now and then, and may also vary from each run to the next.
