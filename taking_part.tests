@@ -81,6 +81,32 @@ test "a change in noisy smoke tests is nearly always theirs alone" {
   expect has_load or all.count(found => suite_shifts(found) != []) <= 1
 }
 
+fn is_in_outage(t: Int, run: Int) -> Bool { t >= 20 and 480 <= run < 520 }
+
+test "a change while most other tests are failing is at its own run" {
+  start = each(500, 503)
+  var matrix = Matrix(100, 1000, (t, run) => 2.0 * if t < 15 { step(run, start, 1.2) } else { 1.0 })
+  matrix.mark(:failed, is_in_outage)
+  found = matrix.analyzed()
+  expect rightly_answered(found, 15, start) == 15 and shifted(found, 15, 100) == 0
+  expect found.tests.all(
+    tables => tables.timing.shifts.all(shift => 480 <= shift.earliest and shift.latest <= 520)
+  )
+  expect suite_shifts(found) == []
+}
+
+test "a change in noisy tests during an outage is nearly always in its range" {
+  set_time_limit(120s)
+  start = each(500, 503)
+  all = drawn(
+    each(false, true),
+    (t, run) => if t < 15 { step(run, start, 1.2) } else { 1.0 },
+    is_in_outage,
+  )
+  expect all.sum(found => rightly_answered(found, 15, start)) >= 135
+  expect all.sum(found => shifted(found, 15, 100)) <= 25
+}
+
 // Draws a machine whose speed changes now and then, and may also vary from each run to the next.
 fn drawn_machine(edit rng: random.Rng) -> List<F64> {
   (rate, wobble) = (0.02 * rng.float(), if rng.chance(0.5) { 0.1 } else { 0.0 })
