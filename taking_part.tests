@@ -139,3 +139,32 @@ test "the paces are the machine's, whichever tests join, leave or sit out some r
   expect shifted(found, 0, 40) == 0
   expect_machine(found, machine)
 }
+
+test "a change in up to 30% of the tests is theirs, whichever tests sit out the runs around it" {
+  var rng = random.new(each(0..200))
+  machine = drawn_machine(edit rng)
+  (start, ratio) = (rng.between(60, 240), [0.5, 0.8, 1.2, 3.0][rng.below(4)])
+
+  // Some of the tests that are in every run change, and at least two of them don't.
+  changed = rng.between(1, 12)
+  always_in = rng.between(max(changed + 2, 10), 20)
+  var matrix = Matrix(40, 300, (t, run) => {
+    F64(t + 1) * machine[run] * if t < changed { step(run, start, ratio) } else { 1.0 }
+  })
+
+  // The others are out for a while, or are in one run in so many, together or in turns.
+  (before, after, interval) = (rng.below(50), rng.below(50), rng.between(2, 50))
+  kind = rng.below(3)
+  matrix.mark(
+    :skipped,
+    (t, run) => t >= always_in and match kind {
+      0 => start - before <= run < start + after
+      1 => run % interval != 0
+      else => (run + t) % interval != 0
+    },
+  )
+
+  found = matrix.analyzed()
+  expect rightly_answered(found, changed, start) == changed and shifted(found, changed, 40) == 0
+  expect_machine(found, machine)
+}
