@@ -4,12 +4,18 @@
 // and measuring each part against the other never undoes that. So neighboring spans of runs are
 // lined up by the step that most tests agree on. Short spans go first and are joined into longer
 // ones, since lining up one after another would add up all their errors.
+//
+// The tests that changed may be most of those in the runs beside their change. So the most doubtful
+// seams are left for last, when the spans have grown to take in the tests that sat those runs out.
 
 import parallel
 import ./consensus { Estimate }
-import ./seams
+import ./seams { Seam }
 import ./spans { Span }
 import ./timings { max_deviations }
+
+// Each part of the history is joined into this many spans, and their seams wait for the next part.
+const open_spans = 8
 
 // Returns `levels`, each with the part of the tests' levels that they share added to it. Each is
 // for a column, which is a run or a block of runs. `level_at` gives a test's level in one, if it
@@ -23,26 +29,63 @@ pub fn lined_up(
 
   // Steps that are large by chance would cut a long history into stretches whose errors add up.
   limit = max(max_deviations, (2.0 * F64(levels.size).ln()).sqrt())
-  _ = line_up(
+  spans = line_up(
     edit levels,
     0,
     limit,
     column => Span(column, test_count, test_index => level_at(test_index, column)),
   )
+
+  _ = joined(spans, 1, edit levels, limit)
   levels
 }
 
-// Lines up the columns that begin at `start`.
-fn line_up(edit levels: [F64], start: Int, limit: F64, span_at: pure fn(Int) -> Span) -> Span {
-  if levels.size == 1 { return span_at(start) }
+// A span, and its seam with the one before it, unless that has yet to be polled.
+type Link { span: Span, seam: Seam? }
+
+// Lines up the columns that begin at `start`, except at their most doubtful seams.
+fn line_up(
+  edit levels: [F64],
+  start: Int,
+  limit: F64,
+  span_at: pure fn(Int) -> Span,
+) -> List<Link> {
+  if levels.size <= open_spans {
+    return List.filled_by(levels.size, i => Link { span: span_at(start + i), seam: none })
+  }
 
   half = levels.size / 2
   halves = parallel.map_parts(edit levels, [0, half, levels.size], (part, edit columns) => {
-    // allow(may-not-terminate): each part is half as long, down to one column.
+    // allow(may-not-terminate): each part is half as long, down to a few columns.
     line_up(edit columns, start + part * half, limit, span_at)
   })
 
-  step = seams.step_between(halves[0], halves[1])
-  for edit level in levels[half..] { level += step }
-  halves[0].joined(halves[1], step, limit)
+  var links = List<Link>()
+  for part in take halves { links.append(part) }
+  joined(links, open_spans, edit levels, limit)
+}
+
+// Joins spans at their least doubtful seams until `count` are left. `levels` are their columns'.
+fn joined(take links: List<Link>, count: Size, edit levels: [F64], limit: F64) -> List<Link> {
+  start = links[0].span.start
+  while links.size > count {
+    var best = 0, step = 0.0, least = (F64.infinity(), Int.max_value())
+    for i in 1..links.size {
+      at = links[i].span.start - start
+      seam = links[i].seam else Seam(links[i - 1].span, links[i].span, levels[at] - levels[at - 1])
+      links[i].seam = seam
+
+      // On a tie, short spans go first.
+      rank = (seam.doubt, links[i].span.end - links[i - 1].span.start)
+      if rank < least { (best, step, least) = (i, seam.step, rank) }
+    }
+
+    later = links.remove(best).span
+    for edit level in levels[later.start - start..later.end - start] { level += step }
+    links[best - 1] = Link { span: links[best - 1].span.joined(later, step, limit), seam: none }
+
+    if best < links.size { links[best].seam = none }
+  }
+
+  links
 }

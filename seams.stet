@@ -1,4 +1,5 @@
-// Polls the tests on the step between two neighboring spans of runs.
+// Polls the tests on the step between two neighboring spans of runs, and says how far to trust
+// them.
 
 import ./consensus { consensus }
 import ./spans { Span, min_passes, step_weight }
@@ -7,13 +8,44 @@ import ./timings { max_deviations }
 // Among fewer tests than this, nothing shows an outlier.
 const min_votes = 3
 
+// A vote's squared deviations count for up to this much for each pass behind it, so that outliers
+// in single runs don't look like a lasting change.
+const dissent_per_pass = 4.0
+const max_dissent = 40.0
+
+// Where every test in some runs changes, none dissents, and only a jump in the pace shows it. A
+// jump counts for less than plain dissent, since the machine makes them too.
+const jump_share = 0.3
+const max_jump = 6.0
+
+// A step is less exact if few of the spans' tests are in both, which may change as the spans grow.
+const absent_share = 0.5
+
+// How far the later span's levels are above the earlier one's. `doubt` is about 1 if the same tests
+// ran in both, and they agree that nothing happened.
+pub data Seam { step: F64, doubt: F64 }
+
 // One test's step. The weight is the inverse of its variance, and `passes` is for its shorter side.
 type Vote { step: F64, weight: F64, passes: Int }
 
-// Returns how far the later span's levels are above the earlier one's. If the tests can't say,
-// nothing says that the spans are out of line.
-pub fn step_between(earlier: Span, later: Span) -> F64 {
-  agreed_step(cast(earlier, later)) else 0.0
+// `jump` is how much the pace would move at the seam if the step were 0.
+pub fn Seam.new(earlier: Span, later: Span, jump: F64) -> Seam {
+  votes = cast(earlier, later)
+
+  // If the tests can't say, nothing says that the spans are out of line.
+  step = agreed_step(votes) else return Seam { step: 0.0, doubt: F64.infinity() }
+
+  var dissent = 0.0, precision = 0.0
+  for vote in votes {
+    most = min(dissent_per_pass * F64(vote.passes), max_dissent)
+    dissent += min((vote.step - step).powi(2) * vote.weight, most)
+    precision += vote.weight / F64(vote.passes)
+  }
+
+  count = F64(votes.size)
+  absent = 1.0 - count / F64(max(earlier.tests.size, later.tests.size))
+  jumped = min((jump + step).powi(2) * precision / count, max_jump)
+  Seam { step, doubt: dissent / count + jump_share * jumped + absent_share * absent }
 }
 
 fn cast(earlier: Span, later: Span) -> List<Vote> {
