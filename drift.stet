@@ -10,7 +10,7 @@
 
 import parallel
 import ./consensus { Estimate }
-import ./seams { Seam }
+import ./seams { Seam, Voters }
 import ./spans { Span }
 import ./timings { max_deviations }
 
@@ -23,22 +23,26 @@ const open_spans = 8
 pub fn lined_up(
   take levels: List<F64>,
   test_count: Size,
+  voters: Voters,
   level_at: pure fn(Int, Int) -> Estimate?,
 ) -> List<F64> {
   require not levels.is_empty()
 
   // Steps that are large by chance would cut a long history into stretches whose errors add up.
-  limit = max(max_deviations, (2.0 * F64(levels.size).ln()).sqrt())
+  rules = Rules { voters, limit: max(max_deviations, (2.0 * F64(levels.size).ln()).sqrt()) }
   spans = line_up(
     edit levels,
     0,
-    limit,
+    rules,
     column => Span(column, test_count, test_index => level_at(test_index, column)),
   )
 
-  _ = joined(spans, 1, edit levels, limit)
+  _ = joined(spans, 1, edit levels, rules)
   levels
 }
+
+// A test's own step is a change if it's over `limit` standard deviations.
+type Rules { voters: Voters, limit: F64 }
 
 // A span, and its seam with the one before it, unless that has yet to be polled.
 type Link { span: Span, seam: Seam? }
@@ -47,7 +51,7 @@ type Link { span: Span, seam: Seam? }
 fn line_up(
   edit levels: [F64],
   start: Int,
-  limit: F64,
+  rules: Rules,
   span_at: pure fn(Int) -> Span,
 ) -> List<Link> {
   if levels.size <= open_spans {
@@ -57,22 +61,23 @@ fn line_up(
   half = levels.size / 2
   halves = parallel.map_parts(edit levels, [0, half, levels.size], (part, edit columns) => {
     // allow(may-not-terminate): each part is half as long, down to a few columns.
-    line_up(edit columns, start + part * half, limit, span_at)
+    line_up(edit columns, start + part * half, rules, span_at)
   })
 
   var links = List<Link>()
   for part in take halves { links.append(part) }
-  joined(links, open_spans, edit levels, limit)
+  joined(links, open_spans, edit levels, rules)
 }
 
 // Joins spans at their least doubtful seams until `count` are left. `levels` are their columns'.
-fn joined(take links: List<Link>, count: Size, edit levels: [F64], limit: F64) -> List<Link> {
+fn joined(take links: List<Link>, count: Size, edit levels: [F64], rules: Rules) -> List<Link> {
   start = links[0].span.start
   while links.size > count {
     var best = 0, step = 0.0, least = (F64.infinity(), Int.max_value())
     for i in 1..links.size {
       at = links[i].span.start - start
-      seam = links[i].seam else Seam(links[i - 1].span, links[i].span, levels[at] - levels[at - 1])
+      seam = links[i].seam
+        else Seam(links[i - 1].span, links[i].span, levels[at] - levels[at - 1], rules.voters)
       links[i].seam = seam
 
       // On a tie, short spans go first.
@@ -82,7 +87,10 @@ fn joined(take links: List<Link>, count: Size, edit levels: [F64], limit: F64) -
 
     later = links.remove(best).span
     for edit level in levels[later.start - start..later.end - start] { level += step }
-    links[best - 1] = Link { span: links[best - 1].span.joined(later, step, limit), seam: none }
+    links[best - 1] = Link {
+      span: links[best - 1].span.joined(later, step, rules.limit),
+      seam: none,
+    }
 
     if best < links.size { links[best].seam = none }
   }

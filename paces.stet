@@ -2,7 +2,7 @@
 
 import parallel
 import ./history { History }
-import ./panel { Panel }
+import ./panel
 import ./rows { Row }
 
 // A test whose median duration is under this many clock ticks is too brief to count.
@@ -46,7 +46,7 @@ pub fn measure(histories: [History], is_left_out: [Bool], tick: F64) -> Pacing {
     indexes.push(counted[i])
   }
 
-  (levels, follows) = Panel { tests, run_count: runs.size, tick }.measure()
+  (levels, follows) = panel.measure(tests, runs.size, tick)
   for i, index in indexes { is_followed_by[index] = follows[i] }
   for at, level in levels {
     // Durations can be so far apart that no float holds their ratio.

@@ -9,6 +9,7 @@ import ./consensus { Estimate, Poll, consensus }
 import ./drift
 import ./outliers { core_noise }
 import ./rows { Row, strip_size }
+import ./seams { Voters }
 import ./sleepers { Sample }
 import ./splits
 import ./timeline { Settings, default_penalty }
@@ -17,6 +18,10 @@ import ./timings { Timings, min_noise }
 // Drift is measured in blocks of this many runs, which tell a test's own change from its noise.
 const block_size = 16
 
+// A test has a say in whose a change is if it ran within this many runs on each side. That's the 50
+// of NOTES.md, in whole blocks.
+const reach = 64
+
 // This many tests measure a run well enough to line it up and to tell the sleepers, which saves
 // time in a large suite.
 const enough_scouts = 100
@@ -24,48 +29,58 @@ const enough_scouts = 100
 // The caller's minimum length and penalty say which shifts to report, and mustn't change the pace.
 const min_length = Settings {}.min_length
 
-// Tests that each have a timed pass in one of the `run_count` runs that have a pace. `all_follow`
-// says that the sleepers have been left out.
-pub data Panel { tests: List<read Row>, run_count: Size, tick: F64, all_follow: Bool = false }
+// Tests that each have a timed pass in one of the `run_count` runs that have a pace.
+type Panel {
+  tests: List<read Row>,
+  run_count: Size,
+  tick: F64,
+  // Only the first this many tests that can vote on a step do.
+  max_votes: Size,
+  // Whether the sleepers have been left out.
+  all_follow: Bool = false,
+}
 
 // Returns the logarithm of each run's pace, and whether each test follows it.
-pub fn Panel.measure(self) -> (List<F64>, List<Bool>) {
+pub fn measure(take tests: List<read Row>, run_count: Size, tick: F64) -> (List<F64>, List<Bool>) {
+  all = Panel { max_votes: tests.size, tests, run_count, tick }
+
   // Tests that sleep damp the pace, so it's measured again without them. Telling which those are
   // takes as much care, since a follower doesn't follow the pace's errors either.
-  scouts = @only(@scouts())
+  scouts = all.scouts()
   first = scouts.by_periods(scouts.by_runs(scouts.rough()))
-  follows = @followers(first)
-  followers = Panel { ..@only(follows), all_follow: true }
-  last = followers.by_periods(followers.only(followers.scouts()).by_runs(first))
+  follows = all.followers(first)
+  followers = Panel { ..all.only(all.indexes().filter(i => follows[i])), all_follow: true }
+  last = followers.by_periods(followers.scouts().by_runs(first))
   (centered(last.map(run => run.level)), follows)
 }
 
+fn Panel.indexes(self) -> List<Int> { List.filled_by(@tests.size, i => i) }
+
 // Picks tests until each run has enough, or all of its own. Rows that are near each other are often
-// alike, so they're tried in the order of a hash.
-fn Panel.scouts(self) -> List<Bool> {
-  var is_picked = List.filled(@tests.size, false), passes = List.filled(@run_count, 0)
-  order = List.filled_by(@tests.size, i => i).sorted_by(i => u32.wrap(i) *% 0x9e3779b9)
-  for test_index in order {
+// alike, so they're tried in the order of a hash. The later picks favor the tests of small runs, so
+// they only vote where too few earlier ones can.
+fn Panel.scouts(self) -> Panel {
+  var picked = List<Int>(), passes = List.filled(@run_count, 0)
+  for test_index in @indexes().sorted_by(i => u32.wrap(i) *% 0x9e3779b9) {
     row = @tests[test_index]
+    var is_needed = false
     row.each_pass(at => {
-      if passes[at] < enough_scouts { is_picked[test_index] = true }
+      if passes[at] < enough_scouts { is_needed = true }
     })
 
-    if is_picked[test_index] {
+    if is_needed {
+      picked.push(test_index)
       row.each_pass(at => { passes[at] += 1 })
     }
   }
 
-  is_picked
+  Panel { ..@only(picked), max_votes: enough_scouts }
 }
 
-fn Panel.only(self, is_kept: [Bool]) -> Panel {
+fn Panel.only(self, indexes: [Int]) -> Panel {
   var tests = List<read Row>()
-  for test_index, row in @tests {
-    if is_kept[test_index] { tests.push(row) }
-  }
-
-  Panel { tests, run_count: @run_count, tick: @tick }
+  for test_index in indexes { tests.push(@tests[test_index]) }
+  Panel { ..self, tests }
 }
 
 fn Panel.followers(self, estimates: [Estimate]) -> List<Bool> {
@@ -104,11 +119,17 @@ fn Panel.by_runs(self, estimates: [Estimate]) -> List<Estimate> {
     core_noise(levels)
   })
 
-  levels = drift.lined_up(estimates.map(run => run.level), @tests.size, (test_index, at) => {
-    row = @tests[test_index]
-    if not row.has_pass(at) { return none }
-    Estimate { level: row.level(at) - estimates[at].level, noise: noises[test_index], count: 1 }
-  })
+  voters = Voters { reach, max_votes: @max_votes }
+  levels = drift.lined_up(
+    estimates.map(run => run.level),
+    @tests.size,
+    voters,
+    (test_index, at) => {
+      row = @tests[test_index]
+      if not row.has_pass(at) { return none }
+      Estimate { level: row.level(at) - estimates[at].level, noise: noises[test_index], count: 1 }
+    },
+  )
 
   List.filled_by(levels.size, at => Estimate { ..estimates[at], level: levels[at] })
 }
@@ -129,9 +150,11 @@ fn Panel.by_periods(self, estimates: [Estimate]) -> List<Estimate> {
     blocks.push(own_blocks)
   }
 
+  voters = Voters { reach: reach / block_size, max_votes: @max_votes }
   shared = drift.lined_up(
     List.filled(@block_count(), 0.0),
     @tests.size,
+    voters,
     (test_index, block) => blocks[test_index][block],
   )
 

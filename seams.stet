@@ -21,6 +21,9 @@ const max_jump = 6.0
 // A step is less exact if few of the spans' tests are in both, which may change as the spans grow.
 const absent_share = 0.5
 
+// Who votes: the first `max_votes` tests that ran within `reach` columns on each side of a seam.
+pub data Voters { reach: Size, max_votes: Size }
+
 // How far the later span's levels are above the earlier one's. `doubt` is about 1 if the same tests
 // ran in both, and they agree that nothing happened.
 pub data Seam { step: F64, doubt: F64 }
@@ -29,8 +32,11 @@ pub data Seam { step: F64, doubt: F64 }
 type Vote { step: F64, weight: F64, passes: Int }
 
 // `jump` is how much the pace would move at the seam if the step were 0.
-pub fn Seam.new(earlier: Span, later: Span, jump: F64) -> Seam {
-  votes = cast(earlier, later)
+pub fn Seam.new(earlier: Span, later: Span, jump: F64, voters: Voters) -> Seam {
+  var votes = cast(earlier, later, voters)
+  if votes.size < min_votes {
+    votes = cast(earlier, later, Voters { ..voters, reach: later.end })
+  }
 
   // If the tests can't say, nothing says that the spans are out of line.
   step = agreed_step(votes) else return Seam { step: 0.0, doubt: F64.infinity() }
@@ -43,16 +49,19 @@ pub fn Seam.new(earlier: Span, later: Span, jump: F64) -> Seam {
   }
 
   count = F64(votes.size)
-  absent = 1.0 - count / F64(max(earlier.tests.size, later.tests.size))
+  absent = 1.0 - count / F64(min(max(earlier.tests.size, later.tests.size), voters.max_votes))
   jumped = min((jump + step).powi(2) * precision / count, max_jump)
   Seam { step, doubt: dissent / count + jump_share * jumped + absent_share * absent }
 }
 
-fn cast(earlier: Span, later: Span) -> List<Vote> {
+fn cast(earlier: Span, later: Span, voters: Voters) -> List<Vote> {
   var votes = List<Vote>()
-  votes.reserve(earlier.tests.size)
+  votes.reserve(min(earlier.tests.size, voters.max_votes))
   earlier.each_test(later, (before, after) => {
-    if before is some(a) and after is some(b) {
+    if before is some(a)
+        and after is some(b)
+        and votes.size < voters.max_votes
+        and max(later.start - a.end, b.start - later.start) < voters.reach {
       votes.push(Vote {
         step: b.first.level - a.last.level,
         weight: step_weight(a.last, b.first),

@@ -21,8 +21,16 @@ pub fn step_weight(before: Stretch, after: Stretch) -> F64 {
   before.weight * after.weight / (before.weight + after.weight)
 }
 
-// A test's first and last stretches in a span. If it's steady, they're the same one.
-pub data Ends { test_index: Int, first: Stretch, last: Stretch, is_steady: Bool }
+// A test's first and last stretches in a span. If it's steady, they're the same one. It ran from
+// the column `start` to just before `end`.
+pub data Ends {
+  test_index: Int,
+  first: Stretch,
+  last: Stretch,
+  is_steady: Bool,
+  start: Int,
+  end: Int,
+}
 
 fn Ends.moved(self, by: F64) -> Ends {
   Ends { ..self, first: @first.moved(by), last: @last.moved(by) }
@@ -33,7 +41,7 @@ fn Ends.moved(self, by: F64) -> Ends {
 fn Ends.joined(self, next: Ends, limit: F64) -> Ends? {
   if (next.first.level - @last.level).powi(2) * step_weight(@last, next.first) > limit * limit {
     if min(@last.passes, next.first.passes) >= min_passes {
-      return Ends { ..self, last: next.last, is_steady: false }
+      return Ends { ..self, last: next.last, is_steady: false, end: next.end }
     }
 
     if @last.passes == next.first.passes { return none }
@@ -46,6 +54,7 @@ fn Ends.joined(self, next: Ends, limit: F64) -> Ends? {
     first: if @is_steady { middle } else { @first },
     last: if next.is_steady { middle } else { next.last },
     is_steady: @is_steady and next.is_steady,
+    end: next.end,
   }
 }
 
@@ -58,7 +67,14 @@ pub fn Span.new(column: Int, test_count: Size, level_of: fn(Int) -> Estimate?) -
   for test_index in 0..test_count {
     usual = level_of(test_index) else continue
     whole = Stretch { level: usual.level, weight: usual.weight(), passes: usual.count }
-    span.tests.push(Ends { test_index, first: whole, last: whole, is_steady: true })
+    span.tests.push(Ends {
+      test_index,
+      first: whole,
+      last: whole,
+      is_steady: true,
+      start: span.start,
+      end: span.end,
+    })
   }
 
   span

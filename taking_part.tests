@@ -168,3 +168,19 @@ test "a change in up to 30% of the tests is theirs, whichever tests sit out the 
   expect rightly_answered(found, changed, start) == changed and shifted(found, changed, 40) == 0
   expect_machine(found, machine)
 }
+
+test "tests that come back slower after a long absence don't outvote those that stayed" {
+  var matrix = Matrix(40, 400, (t, run) => if t >= 15 { step(run, 200, 2.0) } else { 1.0 })
+  matrix.mark(:skipped, (t, run) => t >= 15 and 100 <= run < 303)
+  found = matrix.analyzed()
+  expect rightly_answered(found, 40, 200) == 25 and shifted(found, 0, 15) == 0
+  expect_paces(found, _ => 1.0)
+}
+
+test "a change in most of a large suite's smoke tests is theirs alone" {
+  var matrix = Matrix(1000, 100, (t, run) => if t < 280 { step(run, 53, 2.0) } else { 1.0 })
+  matrix.mark(:skipped, (t, run) => t >= 300 and run % 10 != 0)
+  found = matrix.analyzed()
+  expect rightly_answered(found, 280, 53) == 280 and shifted(found, 280, 1000) == 0
+  expect_paces(found, _ => 1.0)
+}
