@@ -3,6 +3,7 @@
 // Each part is measured with the other taken out. Runs with no pace are left out, so `at` is a
 // position among the others.
 
+import graph { UnionFind }
 import parallel
 import sorted
 import ./consensus { Estimate, Poll, consensus }
@@ -112,26 +113,44 @@ fn Panel.rough(self) -> List<Estimate> {
 
 // Lines the runs up with each other. Only the same test's passes are compared, so it doesn't matter
 // which tests a run has.
-fn Panel.by_runs(self, estimates: [Estimate]) -> List<Estimate> {
+fn Panel.by_runs(self, take estimates: List<Estimate>) -> List<Estimate> {
   noises = parallel.map(@tests, row => {
     var levels = List<F64>()
     row.each_pass(at => levels.push(row.level(at) - estimates[at].level))
     core_noise(levels)
   })
 
-  voters = Voters { reach, max_votes: @max_votes }
-  levels = drift.lined_up(
-    estimates.map(run => run.level),
-    @tests.size,
-    voters,
-    (test_index, at) => {
-      row = @tests[test_index]
-      if not row.has_pass(at) { return none }
-      Estimate { level: row.level(at) - estimates[at].level, noise: noises[test_index], count: 1 }
-    },
-  )
+  for runs in @shards() {
+    voters = Voters { reach, max_votes: @max_votes }
+    levels = drift.lined_up(
+      runs.map(at => estimates[at].level),
+      @tests.size,
+      voters,
+      (test_index, i) => {
+        (row, at) = (@tests[test_index], runs[i])
+        if not row.has_pass(at) { return none }
+        Estimate { level: row.level(at) - estimates[at].level, noise: noises[test_index], count: 1 }
+      },
+    )
 
-  List.filled_by(levels.size, at => Estimate { ..estimates[at], level: levels[at] })
+    for i, at in runs { estimates[at].level = levels[i] }
+  }
+
+  estimates
+}
+
+// Divides the runs into sets that share no test, each in order. There's usually just one.
+fn Panel.shards(self) -> List<List<Int>> {
+  var linked = UnionFind()
+  for row in @tests {
+    var first: Int? = none
+    row.each_pass(at => {
+      if first is some(other) { _ = linked.union(other, at) } else { first = at }
+    })
+  }
+
+  runs = List.filled_by(@run_count, at => at)
+  runs.group_by(at => linked.find(at)).values()
 }
 
 // Measures the runs again, against each test's steady periods. Those can only be told once most of

@@ -184,3 +184,16 @@ test "a change in most of a large suite's smoke tests is theirs alone" {
   expect rightly_answered(found, 280, 53) == 280 and shifted(found, 280, 1000) == 0
   expect_paces(found, _ => 1.0)
 }
+
+test "a change in a minority of one shard's tests is theirs alone" {
+  set_time_limit(120s)
+  has_load = each(false, true)
+  all = drawn(
+    has_load,
+    (t, run) => if t < 6 { step(run, 503, 1.2) } else { 1.0 },
+    (t, run) => t / 20 != run % 5,
+  )
+  expect all.sum(found => rightly_answered(found, 6, 503)) >= 54
+  expect all.sum(found => shifted(found, 6, 100)) <= 28
+  expect has_load or all.count(found => suite_shifts(found) != []) <= 1
+}
