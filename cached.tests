@@ -1,7 +1,9 @@
 // What runs that were served wholly from a cache do to the pace, and to the tests' tables.
 
+import random
 import ./flaky { Analysis }
-import ./matrices { Draw, Matrix, shifted, step }
+import ./matrices { Draw, Matrix, drawn_machine, is_about, paced, shifted, step }
+import ./timeline { Settings }
 
 test "quick tests aren't taken for sleepers where every tenth run is cached" {
   found = Matrix(100, 1000, (t, run) => {
@@ -36,4 +38,32 @@ test "under load, cached runs seldom give a shift to quick tests, to sleepers or
   all = drawn(interval, load => if sleeps { 2.0 } else { 0.1 * load })
   expect all.sum(found => shifted(found, 0, 20)) <= 6
   expect all.sum(found => shifted(found, 20, 100)) <= 24
+}
+
+test "cached runs have no say in which tests are adjusted or in the other paces, and make no shift" {
+  var rng = random.new(each(0..100))
+  machine = drawn_machine(edit rng)
+  usual = List.filled_by(40, _ => [0.05, 0.1, 2.0, 2.0, 30.0][rng.below(5)])
+  (sleeper_count, seconds) = (rng.below(10), [0.0, 0.01, 0.05][rng.below(3)])
+  (interval, offset) = (rng.between(5, 20), rng.below(5))
+  is_cached = List.filled_by(300, run => run % interval == offset)
+  matrix = Matrix(40, 300, (t, run) => {
+    if is_cached[run] {
+      seconds
+    } else {
+      usual[t] * if t < sleeper_count { 1.0 } else { machine[run] }
+    }
+  })
+
+  left_out_runs = List<Size>.filled_by(300, run => run).filter(run => is_cached[run])
+  (found, without) = (matrix.analyzed(), matrix.analyzed(Settings { ..paced, left_out_runs }))
+  expect found.tests.map(tables => tables.is_adjusted)
+    == without.tests.map(tables => tables.is_adjusted)
+  expect shifted(found, 0, 40) == shifted(without, 0, 40)
+
+  // The median that the paces are scaled by does take in the cached runs.
+  ratios = List
+    .filled_by(300, run => run)
+    .filter_map(run => (try found.paces[run]) / (try without.paces[run]))
+  expect ratios.size == 300 - left_out_runs.size and ratios.all(ratio => is_about(ratio, ratios[0]))
 }

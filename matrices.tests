@@ -88,6 +88,16 @@ pub fn Draw.noisy(self, seconds: fn(Int, Int) -> F64) -> Matrix {
   })
 }
 
+// Draws 300 runs of a machine whose speed changes now and then, and may also vary from each run to the next.
+pub fn drawn_machine(edit rng: random.Rng) -> List<F64> {
+  (rate, wobble) = (0.02 * rng.float(), if rng.chance(0.5) { 0.1 } else { 0.0 })
+  var speed = 1.0
+  List.filled_by(300, _ => {
+    if rng.chance(rate) { speed = 1.0 + rng.float() }
+    speed * (1.0 + wobble * rng.float())
+  })
+}
+
 // Returns how many of the tests from `first` up to `end` have a shift in timing.
 pub fn shifted(found: Analysis, first: Int, end: Int) -> Int {
   found.tests[first..end].count(tables => not tables.timing.shifts.is_empty())

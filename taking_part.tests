@@ -4,7 +4,7 @@
 import random
 import ./flaky { Analysis }
 import ./history { Outcome }
-import ./matrices { Draw, Matrix, is_about, rightly_answered, shifted, step, suite_shifts }
+import ./matrices { Draw, Matrix, drawn_machine, is_about, rightly_answered, shifted, step, suite_shifts }
 
 fn expect_paces(found: Analysis, expected: fn(Int) -> F64) {
   for run, pace in found.paces { expect is_about(pace, expected(run)) }
@@ -105,16 +105,6 @@ test "a change in noisy tests during an outage is nearly always in its range" {
   )
   expect all.sum(found => rightly_answered(found, 15, start)) >= 135
   expect all.sum(found => shifted(found, 15, 100)) <= 25
-}
-
-// Draws a machine whose speed changes now and then, and may also vary from each run to the next.
-fn drawn_machine(edit rng: random.Rng) -> List<F64> {
-  (rate, wobble) = (0.02 * rng.float(), if rng.chance(0.5) { 0.1 } else { 0.0 })
-  var speed = 1.0
-  List.filled_by(300, _ => {
-    if rng.chance(rate) { speed = 1.0 + rng.float() }
-    speed * (1.0 + wobble * rng.float())
-  })
 }
 
 // The paces have to be the machine's, apart from their scale.
