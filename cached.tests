@@ -67,3 +67,24 @@ test "cached runs have no say in which tests are adjusted or in the other paces,
     .filter_map(run => (try found.paces[run]) / (try without.paces[run]))
   expect ratios.size == 300 - left_out_runs.size and ratios.all(ratio => is_about(ratio, ratios[0]))
 }
+
+test "a run has to be over three times as quick as usual to be taken for a cached one" {
+  // Only the quick runs could show that test 0 sleeps.
+  speedup = each(2.9, 3.1)
+  found = Matrix(20, 200, (t, run) => {
+    if t == 0 { 0.1 } else if run % 10 == 0 { 30.0 / speedup } else { 30.0 }
+  }).analyzed()
+
+  expect found.tests[0].is_adjusted == (speedup > 3.0)
+  expect is_about(found.paces[10], 1.0 / speedup)
+}
+
+test "a test that only ever passed in cached runs is adjusted" {
+  var matrix = Matrix(20, 200, (_, run) => if run % 10 == 9 { 0.05 } else { 2.0 })
+  matrix.mark(:skipped, (t, run) => t == 0 and run % 10 != 9)
+  found = matrix.analyzed()
+  expect found.tests[0].is_adjusted and shifted(found, 0, 20) == 0
+  for run, pace in found.paces {
+    expect is_about(pace, if run % 10 == 9 { 0.025 } else { 1.0 })
+  }
+}

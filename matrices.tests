@@ -88,7 +88,8 @@ pub fn Draw.noisy(self, seconds: fn(Int, Int) -> F64) -> Matrix {
   })
 }
 
-// Draws 300 runs of a machine whose speed changes now and then, and may also vary from each run to the next.
+// Draws 300 runs of a machine whose speed changes now and then, and may also vary from each run to
+// the next.
 pub fn drawn_machine(edit rng: random.Rng) -> List<F64> {
   (rate, wobble) = (0.02 * rng.float(), if rng.chance(0.5) { 0.1 } else { 0.0 })
   var speed = 1.0

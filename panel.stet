@@ -6,6 +6,7 @@
 import graph { UnionFind }
 import parallel
 import sorted
+import ./cached { cached_runs }
 import ./consensus { Estimate, Poll, consensus }
 import ./drift
 import ./outliers { core_noise }
@@ -35,6 +36,8 @@ type Panel {
   tests: List<read Row>,
   run_count: Size,
   tick: F64,
+  // Whether each run was served from a cache.
+  is_cached: List<Bool>,
   // Only the first this many tests that can vote on a step do.
   max_votes: Size,
   // Whether the sleepers have been left out.
@@ -43,7 +46,8 @@ type Panel {
 
 // Returns the logarithm of each run's pace, and whether each test follows it.
 pub fn measure(take tests: List<read Row>, run_count: Size, tick: F64) -> (List<F64>, List<Bool>) {
-  all = Panel { max_votes: tests.size, tests, run_count, tick }
+  var all = Panel { max_votes: tests.size, tests, run_count, tick, is_cached: [] }
+  all.is_cached = cached_runs(all.scouts().tests, run_count)
 
   // Tests that sleep damp the pace, so it's measured again without them. Telling which those are
   // takes as much care, since a follower doesn't follow the pace's errors either.
@@ -84,12 +88,19 @@ fn Panel.only(self, indexes: [Int]) -> Panel {
   Panel { ..self, tests }
 }
 
+// Visits the position of each of a test's passes that isn't in a cached run, in order.
+fn Panel.each_real_pass(self, row: Row, visit: fn(Int)) {
+  row.each_pass(at => {
+    if not @is_cached[at] { visit(at) }
+  })
+}
+
 fn Panel.followers(self, estimates: [Estimate]) -> List<Bool> {
   errors = estimates.map(run => 1.0 / run.weight().sqrt())
   parallel.filled_by(@tests.size, test_index => {
     row = @tests[test_index]
     var samples = List<Sample>()
-    row.each_pass(at => {
+    @each_real_pass(row, at => {
       (measured, pace) = (row.level(at), estimates[at].level)
       samples.push(Sample { measured, adjusted: measured - pace, pace, pace_error: errors[at] })
     })
@@ -116,7 +127,7 @@ fn Panel.rough(self) -> List<Estimate> {
 fn Panel.by_runs(self, take estimates: List<Estimate>) -> List<Estimate> {
   noises = parallel.map(@tests, row => {
     var levels = List<F64>()
-    row.each_pass(at => levels.push(row.level(at) - estimates[at].level))
+    @each_real_pass(row, at => levels.push(row.level(at) - estimates[at].level))
     core_noise(levels)
   })
 
@@ -139,17 +150,18 @@ fn Panel.by_runs(self, take estimates: List<Estimate>) -> List<Estimate> {
   estimates
 }
 
-// Divides the runs into sets that share no test, each in order. There's usually just one.
+// Divides the runs into sets that share no test, each in order. There's usually just one. Cached
+// runs are in none.
 fn Panel.shards(self) -> List<List<Int>> {
   var linked = UnionFind()
   for row in @tests {
     var first: Int? = none
-    row.each_pass(at => {
+    @each_real_pass(row, at => {
       if first is some(other) { _ = linked.union(other, at) } else { first = at }
     })
   }
 
-  runs = List.filled_by(@run_count, at => at)
+  runs = List.filled_by(@run_count, at => at).filter(at => not @is_cached[at])
   runs.group_by(at => linked.find(at)).values()
 }
 
@@ -186,7 +198,9 @@ fn Panel.by_periods(self, estimates: [Estimate]) -> List<Estimate> {
 
   found = @beyond((test_index, at) => {
     own = periods[test_index]
-    own[own.partition_point(period => period.last < at)].usual
+
+    // Only a cached run can come after the last period.
+    (own.get(own.partition_point(period => period.last < at)) else own.last())?.usual
   })
 
   List.filled_by(found.size, at => found[at] else estimates[at].moved(shared[at / block_size]))
@@ -194,15 +208,16 @@ fn Panel.by_periods(self, estimates: [Estimate]) -> List<Estimate> {
 
 fn Panel.block_count(self) -> Size { @run_count.ceil_div(block_size) }
 
-// Returns how far each run's passes are beyond what's `usual` for their tests at that position.
-fn Panel.beyond(self, usual: pure fn(Int, Int) -> Estimate) -> List<Estimate?> {
+// Returns how far each run's passes are beyond what's `usual` for their tests at that position,
+// where that's known.
+fn Panel.beyond(self, usual: pure fn(Int, Int) -> Estimate?) -> List<Estimate?> {
   // The matrix has a row for each test, so it's read a strip of runs at a time.
   strips = parallel.filled_by(@run_count.ceil_div(strip_size), strip => {
     (start, end) = (strip * strip_size, min((strip + 1) * strip_size, @run_count))
     var polls = List.filled(end - start, Poll {})
     for test_index, row in @tests {
       row.each_pass_in(strip, at => {
-        expected = usual(test_index, at)
+        expected = usual(test_index, at) else return
         polls[at - start].add(
           row.level(at) - expected.level,
           1.0 / (expected.noise * expected.noise),
@@ -217,14 +232,14 @@ fn Panel.beyond(self, usual: pure fn(Int, Int) -> Estimate) -> List<Estimate?> {
   strips.flat_map(estimates => estimates)
 }
 
-// One test's timed passes, with the runs' levels taken out. The series says how noisy they are.
+// One test's real passes, with the runs' levels taken out. The series says how noisy they are.
 type Own { positions: List<Int>, levels: List<F64>, series: Timings }
 
 fn Panel.own(self, test_index: Int, estimates: [Estimate]) -> Own {
   tick_level = @tick.ln()
   var positions = List<Int>(), levels = List<F64>()
   row = @tests[test_index]
-  row.each_pass(at => {
+  @each_real_pass(row, at => {
     positions.push(at)
     levels.push(max(row.level(at) - estimates[at].level, tick_level))
   })
@@ -253,6 +268,7 @@ fn Own.blocks(self, block_count: Size, bounds: [Int]) -> List<Estimate?> {
 type Period { first: Int, last: Int, usual: Estimate }
 
 fn Own.periods(self, bounds: [Int]) -> List<Period> {
+  if @levels.is_empty() { return [] }
   List.filled_by(bounds.size - 1, i => Period {
     first: @positions[bounds[i]],
     last: @positions[bounds[i + 1] - 1],

@@ -38,5 +38,8 @@ pub fn Row.each_pass_in(self, strip: Int, visit: fn(Int)) {
   }
 }
 
-// Returns the logarithm of a timed pass's duration.
-pub fn Row.level(self, at: Int) -> F64 { max(@durations[@runs[at]], @tick).ln() }
+// Returns a timed pass's duration, which counts as at least a tick.
+pub fn Row.duration(self, at: Int) -> F64 { max(@durations[@runs[at]], @tick) }
+
+// Returns the logarithm of that.
+pub fn Row.level(self, at: Int) -> F64 { @duration(at).ln() }

@@ -4,7 +4,9 @@
 import random
 import ./flaky { Analysis }
 import ./history { Outcome }
-import ./matrices { Draw, Matrix, drawn_machine, is_about, rightly_answered, shifted, step, suite_shifts }
+import ./matrices {
+  Draw, Matrix, drawn_machine, is_about, rightly_answered, shifted, step, suite_shifts,
+}
 
 fn expect_paces(found: Analysis, expected: fn(Int) -> F64) {
   for run, pace in found.paces { expect is_about(pace, expected(run)) }
