@@ -88,3 +88,20 @@ test "a test that only ever passed in cached runs is adjusted" {
     expect is_about(pace, if run % 10 == 9 { 0.025 } else { 1.0 })
   }
 }
+
+test "a slower machine is seldom a test's shift among cached runs, though the slowest tests leave" {
+  set_time_limit(120s)
+  has_load = each(false, true)
+  counts = List.filled_by(5, seed => {
+    draw = Draw { seed, has_load }
+    loads = draw.loads()
+    var matrix = draw.noisy((t, run) => {
+      if run % 5 == 0 { 0.05 } else { (1.0 + F64(t) / 10.0) * loads[run] * step(run, 400, 2.0) }
+    })
+
+    matrix.mark(:skipped, (t, run) => t >= 40 and run >= 500)
+    shifted(matrix.analyzed(), 0, 100)
+  })
+
+  expect counts.sum() <= 15
+}

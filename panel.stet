@@ -203,7 +203,19 @@ fn Panel.by_periods(self, estimates: [Estimate]) -> List<Estimate> {
     (own.get(own.partition_point(period => period.last < at)) else own.last())?.usual
   })
 
-  List.filled_by(found.size, at => found[at] else estimates[at].moved(shared[at / block_size]))
+  alike = @cached_alike(periods)
+  List.filled_by(found.size, at => {
+    direct = found[at] else return estimates[at].moved(shared[at / block_size])
+    if alike[at] is some(run) and 2.0 * run.noise < direct.noise { run } else { direct }
+  })
+}
+
+// Measures each cached run against one typical level for all the tests. That fits better if they
+// all take the same time there, and then keeps its pace from depending on which tests it has.
+fn Panel.cached_alike(self, periods: [List<Period>]) -> List<Estimate?> {
+  usual = periods.flat_map(own => own.map(period => period.usual)).sorted_by(one => one.level)
+  typical = usual.get(usual.size / 2).map(one => Estimate { ..one, noise: min_noise })
+  @beyond((_, at) => if @is_cached[at] { typical } else { none })
 }
 
 fn Panel.block_count(self) -> Size { @run_count.ceil_div(block_size) }
