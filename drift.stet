@@ -12,7 +12,7 @@ import parallel
 import ./consensus { Estimate }
 import ./seams { Seam, Voters }
 import ./spans { Span }
-import ./timings { max_deviations }
+import ./timings { max_deviations, ranked_step }
 
 // Each part of the history is joined into this many spans, and their seams wait for the next part.
 const open_spans = 8
@@ -29,7 +29,8 @@ pub fn lined_up(
   require not levels.is_empty()
 
   // Steps that are large by chance would cut a long history into stretches whose errors add up.
-  rules = Rules { voters, limit: max(max_deviations, (2.0 * F64(levels.size).ln()).sqrt()) }
+  limit = max(max_deviations, (2.0 * F64(levels.size).ln()).sqrt())
+  rules = Rules { voters, limit, usual_jump: ranked_step(levels, 4, 5) }
   spans = line_up(
     edit levels,
     0,
@@ -41,8 +42,9 @@ pub fn lined_up(
   levels
 }
 
-// A test's own step is a change if it's over `limit` standard deviations.
-type Rules { voters: Voters, limit: F64 }
+// A test's own step is a change if it's over `limit` standard deviations. From one column to the
+// next, the level mostly moves by less than `usual_jump`.
+type Rules { voters: Voters, limit: F64, usual_jump: F64 }
 
 // A span, and its seam with the one before it, unless that has yet to be polled.
 type Link { span: Span, seam: Seam? }
@@ -76,8 +78,9 @@ fn joined(take links: List<Link>, count: Size, edit levels: [F64], rules: Rules)
     var best = 0, step = 0.0, least = (F64.infinity(), Int.max_value())
     for i in 1..links.size {
       at = links[i].span.start - start
+      jump = levels[at] - levels[at - 1]
       seam = links[i].seam
-        else Seam(links[i - 1].span, links[i].span, levels[at] - levels[at - 1], rules.voters)
+        else Seam(links[i - 1].span, links[i].span, jump, rules.usual_jump, rules.voters)
       links[i].seam = seam
 
       // On a tie, short spans go first.

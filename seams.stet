@@ -13,8 +13,8 @@ const min_votes = 3
 const dissent_per_pass = 4.0
 const max_dissent = 40.0
 
-// Where every test in some runs changes, none dissents, and only a jump in the pace shows it. A
-// jump counts for less than plain dissent, since the machine makes them too.
+// Where every test in some runs changes, none dissents, and only a jump in the pace shows it. Its
+// squared deviations count for less than the tests' do, since the machine makes jumps too.
 const jump_share = 0.3
 const max_jump = 6.0
 
@@ -31,8 +31,9 @@ pub data Seam { step: F64, doubt: F64 }
 // One test's step. The weight is the inverse of its variance, and `passes` is for its shorter side.
 type Vote { step: F64, weight: F64, passes: Int }
 
-// `jump` is how much the pace would move at the seam if the step were 0.
-pub fn Seam.new(earlier: Span, later: Span, jump: F64, voters: Voters) -> Seam {
+// `jump` is how much the pace would move at the seam if the step were 0. That says nothing
+// unless it stands out from both a test's noise and the `usual_jump`.
+pub fn Seam.new(earlier: Span, later: Span, jump: F64, usual_jump: F64, voters: Voters) -> Seam {
   var votes = cast(earlier, later, voters)
   if votes.size < min_votes {
     votes = cast(earlier, later, Voters { ..voters, reach: later.end })
@@ -50,7 +51,7 @@ pub fn Seam.new(earlier: Span, later: Span, jump: F64, voters: Voters) -> Seam {
 
   count = F64(votes.size)
   absent = 1.0 - count / F64(min(max(earlier.tests.size, later.tests.size), voters.max_votes))
-  jumped = min((jump + step).powi(2) * precision / count, max_jump)
+  jumped = min((jump + step).powi(2) / max(count / precision, usual_jump.powi(2)), max_jump)
   Seam { step, doubt: dissent / count + jump_share * jumped + absent_share * absent }
 }
 

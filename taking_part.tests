@@ -189,3 +189,19 @@ test "a change in a minority of one shard's tests is theirs alone" {
   expect all.sum(found => shifted(found, 6, 100)) <= 28
   expect has_load or all.count(found => suite_shifts(found) != []) <= 1
 }
+
+// At one run in three, the cycle all but cancels a 20% slowdown. If all 20 tests change, only the
+// pace's jump says where.
+test "a change during an outage is at its own run, though the pace jumps at every run" {
+  (start, (changed, ratio)) = (each(500..506), each((15, 1.2), (20, 2.0)))
+  cycle = [1.0, 1.1, 0.9]
+  var matrix = Matrix(
+    100,
+    600,
+    (t, run) => cycle[run % 3] * if t < changed { step(run, start, ratio) } else { 1.0 },
+  )
+  matrix.mark(:failed, is_in_outage)
+  found = matrix.analyzed()
+  expect rightly_answered(found, changed, start) == changed and shifted(found, changed, 100) == 0
+  expect_paces(found, run => cycle[run % 3])
+}
