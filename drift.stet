@@ -31,14 +31,13 @@ pub fn lined_up(
   // Steps that are large by chance would cut a long history into stretches whose errors add up.
   limit = max(max_deviations, (2.0 * F64(levels.size).ln()).sqrt())
   rules = Rules { voters, limit, usual_jump: ranked_step(levels, 4, 5) }
-  spans = line_up(
+  links = line_up(
     edit levels,
     0,
     rules,
-    column => Span(column, test_count, test_index => level_at(test_index, column)),
+    (start, count) => spans.of_columns(start, count, test_count, level_at),
   )
-
-  _ = joined(spans, 1, edit levels, rules)
+  _ = joined(links, 1, edit levels, rules)
   levels
 }
 
@@ -54,19 +53,20 @@ fn line_up(
   edit levels: [F64],
   start: Int,
   rules: Rules,
-  span_at: pure fn(Int) -> Span,
+  spans_at: pure fn(Int, Size) -> List<Span>,
 ) -> List<Link> {
-  if levels.size <= open_spans {
-    return List.filled_by(levels.size, i => Link { span: span_at(start + i), seam: none })
+  var links = List<Link>()
+  if levels.size <= 2 * open_spans {
+    for span in take spans_at(start, levels.size) { links.push(Link { span, seam: none }) }
+    return joined(links, open_spans, edit levels, rules)
   }
 
   half = levels.size / 2
   halves = parallel.map_parts(edit levels, [0, half, levels.size], (part, edit columns) => {
     // allow(may-not-terminate): each part is half as long, down to a few columns.
-    line_up(edit columns, start + part * half, rules, span_at)
+    line_up(edit columns, start + part * half, rules, spans_at)
   })
 
-  var links = List<Link>()
   for part in take halves { links.append(part) }
   joined(links, open_spans, edit levels, rules)
 }

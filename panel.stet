@@ -46,16 +46,18 @@ type Panel {
 
 // Returns the logarithm of each run's pace, and whether each test follows it.
 pub fn measure(take tests: List<read Row>, run_count: Size, tick: F64) -> (List<F64>, List<Bool>) {
-  var all = Panel { max_votes: tests.size, tests, run_count, tick, is_cached: [] }
-  all.is_cached = cached_runs(all.scouts().tests, run_count)
+  given = Panel { max_votes: tests.size, tests, run_count, tick, is_cached: [] }
+  var scouts = given.scouts()
+  scouts.is_cached = cached_runs(scouts.tests, run_count)
+  all = Panel { ..given, is_cached: scouts.is_cached }
 
   // Tests that sleep damp the pace, so it's measured again without them. Telling which those are
   // takes as much care, since a follower doesn't follow the pace's errors either.
-  scouts = all.scouts()
   first = scouts.by_periods(scouts.by_runs(scouts.rough()))
   follows = all.followers(first)
   followers = Panel { ..all.only(all.indexes().filter(i => follows[i])), all_follow: true }
-  last = followers.by_periods(followers.scouts().by_runs(first))
+  second = if follows.has(false) { followers.scouts().by_runs(first) } else { first }
+  last = followers.by_periods(second)
   (centered(last.map(run => run.level)), follows)
 }
 
@@ -213,6 +215,7 @@ fn Panel.by_periods(self, estimates: [Estimate]) -> List<Estimate> {
 // Measures each cached run against one typical level for all the tests. That fits better if they
 // all take the same time there, and then keeps its pace from depending on which tests it has.
 fn Panel.cached_alike(self, periods: [List<Period>]) -> List<Estimate?> {
+  if not @is_cached.has(true) { return List.filled(@run_count, none) }
   usual = periods.flat_map(own => own.map(period => period.usual)).sorted_by(one => one.level)
   typical = usual.get(usual.size / 2).map(one => Estimate { ..one, noise: min_noise })
   @beyond((_, at) => if @is_cached[at] { typical } else { none })

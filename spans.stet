@@ -61,27 +61,36 @@ fn Ends.joined(self, next: Ends, limit: F64) -> Ends? {
 // The columns from `start` to just before `end`, and the tests that ran there, in order.
 pub data Span { start: Int, end: Int, tests: List<Ends> }
 
-// Makes the span of one column. `level_of` gives a test's level there, if it has one.
-pub fn Span.new(column: Int, test_count: Size, level_of: fn(Int) -> Estimate?) -> Span {
-  var span = Span { start: column, end: column + 1, tests: [] }
+// Makes a span of each of `count` columns from `start`. `level_at` gives a test's level in a
+// column, if it has one. A test's columns are read together, since they're near each other in
+// memory.
+pub fn of_columns(
+  start: Int,
+  count: Size,
+  test_count: Size,
+  level_at: fn(Int, Int) -> Estimate?,
+) -> List<Span> {
+  var columns = List.filled_by(count, i => Span { start: start + i, end: start + i + 1, tests: [] })
   for test_index in 0..test_count {
-    usual = level_of(test_index) else continue
-    whole = Stretch { level: usual.level, weight: usual.weight(), passes: usual.count }
-    span.tests.push(Ends {
-      test_index,
-      first: whole,
-      last: whole,
-      is_steady: true,
-      start: span.start,
-      end: span.end,
-    })
+    for i in 0..count {
+      usual = level_at(test_index, start + i) else continue
+      whole = Stretch { level: usual.level, weight: usual.weight(), passes: usual.count }
+      columns[i].tests.push(Ends {
+        test_index,
+        first: whole,
+        last: whole,
+        is_steady: true,
+        start: start + i,
+        end: start + i + 1,
+      })
+    }
   }
 
-  span
+  columns
 }
 
 // Visits each test that's in either span, in order, with its ends in this one and in the later one.
-pub inline fn Span.each_test(self, later: Span, visit: fn(Ends?, Ends?)) {
+pub inline fn Span.each_test(self, later: Span, visit: fn(read Ends?, read Ends?)) {
   var next = 0
   for before in @tests {
     while next < later.tests.size and later.tests[next].test_index < before.test_index {
@@ -105,14 +114,14 @@ pub fn Span.joined(self, later: Span, step: F64, limit: F64) -> Span {
   var tests = List<Ends>()
   tests.reserve(max(@tests.size, later.tests.size))
   @each_test(later, (before, after) => {
-    moved = after.map(ends => ends.moved(-step))
-    both = if before is some(a) and moved is some(b) {
-      a.joined(b, limit)
-    } else {
-      before else moved
+    next = after else {
+      if before is some(only) { tests.push(only) }
+      return
     }
 
-    if both is some(ends) { tests.push(ends) }
+    moved = next.moved(-step)
+    first = before else return tests.push(moved)
+    if first.joined(moved, limit) is some(both) { tests.push(both) }
   })
 
   Span { start: @start, end: later.end, tests }
