@@ -37,6 +37,7 @@ pub fn lined_up(
     rules,
     (start, count) => spans.of_columns(start, count, test_count, level_at),
   )
+
   _ = joined(links, 1, edit levels, rules)
   levels
 }

@@ -56,6 +56,8 @@ pub fn measure(take tests: List<read Row>, run_count: Size, tick: F64) -> (List<
   first = scouts.by_periods(scouts.by_runs(scouts.rough()))
   follows = all.followers(first)
   followers = Panel { ..all.only(all.indexes().filter(i => follows[i])), all_follow: true }
+
+  // If no test sleeps, the runs are already lined up by these same scouts.
   second = if follows.has(false) { followers.scouts().by_runs(first) } else { first }
   last = followers.by_periods(second)
   (centered(last.map(run => run.level)), follows)
