@@ -170,6 +170,11 @@ export fn analyze(
     kept = histories[index].outcomes_without(is_left_out)
     history = History { ..histories[index], outcomes: kept }
     is_adjusted = pacing.is_followed_by[index]
+
+    // Each table's claims are about this history, and the claims above are about the caller's row.
+    prove history.recorded == outcomes.chunk(index, run_count)
+    prove history.outcomes == rules.as_skipped(history.recorded, settings.left_out_runs)
+
     TestTables {
       failure_rate: timeline.by_failure_rate(index, history, logs, settings),
       timing: if is_adjusted {
