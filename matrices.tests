@@ -117,3 +117,13 @@ pub fn rightly_answered(found: Analysis, end: Int, run: Int) -> Int {
 pub fn suite_shifts(found: Analysis) -> List<Int> {
   (found.suite else panic("the setting is on")).shifts.map(shift => shift.run)
 }
+
+pub fn expect_paces(found: Analysis, expected: fn(Int) -> F64) {
+  for run, pace in found.paces { expect is_about(pace, expected(run)) }
+}
+
+// The paces have to be the machine's, apart from their scale.
+pub fn expect_machine(found: Analysis, machine: [F64]) {
+  scale = (found.paces[0] else panic("every run has ten tests")) / machine[0]
+  expect_paces(found, run => scale * machine[run])
+}

@@ -5,11 +5,8 @@ import random
 import ./flaky { Analysis }
 import ./history { Outcome }
 import ./matrices {
-  Draw, Matrix, drawn_machine, is_about, rightly_answered, shifted, step, suite_shifts,
-}
-
-fn expect_paces(found: Analysis, expected: fn(Int) -> F64) {
-  for run, pace in found.paces { expect is_about(pace, expected(run)) }
+  Draw, Matrix, drawn_machine, expect_machine, expect_paces, rightly_answered, shifted, step,
+  suite_shifts,
 }
 
 // Analyzes ten matrices of tests that take 2 s, times `change`.
@@ -107,12 +104,6 @@ test "a change in noisy tests during an outage is nearly always in its range" {
   )
   expect all.sum(found => rightly_answered(found, 15, start)) >= 135
   expect all.sum(found => shifted(found, 15, 100)) <= 25
-}
-
-// The paces have to be the machine's, apart from their scale.
-fn expect_machine(found: Analysis, machine: [F64]) {
-  scale = (found.paces[0] else panic("every run has ten tests")) / machine[0]
-  expect_paces(found, run => scale * machine[run])
 }
 
 test "the paces are the machine's, whichever tests join, leave or sit out some runs" {
