@@ -82,3 +82,18 @@ test "a change in most of a noisy shard is nearly always in its range" {
   shards = Shards { count: 5, interval: each(20, 25) }
   expect_rates(shards, each(12, 16), each(1.2, 2.0), each(false, true))
 }
+
+test "a change in most of one of two shards doesn't reach the other tests, or the suite" {
+  found = Shards { count: 2, interval: 25 }.analyzed(
+    Matrix(100, 1000, (t, run) => seconds(t, run, 30, 2.0))
+  )
+
+  expect_event(found, 30, 504, 503, 504)
+  expect_paces(found, _ => 1.0)
+  expect suite_shifts(found) == []
+}
+
+test "a change in most of one of two noisy shards is nearly always theirs alone" {
+  set_time_limit(120s)
+  expect_rates(Shards { count: 2, interval: 25 }, 30, each(1.2, 2.0), each(false, true))
+}
