@@ -1,8 +1,12 @@
 // With `allow_for_pace`, a change in most of one shard's tests is theirs, if there's a full run now
 // and then.
 
+import random
 import ./flaky { Analysis }
-import ./matrices { Draw, Matrix, expect_paces, rightly_answered, shifted, step, suite_shifts }
+import ./matrices {
+  Draw, Matrix, drawn_machine, expect_machine, expect_paces, is_right, rightly_answered, shifted,
+  step, suite_shifts,
+}
 
 // 100 tests are in `count` shards that take turns, but run 7 and each `interval`th after it is
 // full.
@@ -96,4 +100,56 @@ test "a change in most of one of two shards doesn't reach the other tests, or th
 test "a change in most of one of two noisy shards is nearly always theirs alone" {
   set_time_limit(120s)
   expect_rates(Shards { count: 2, interval: 25 }, 30, each(1.2, 2.0), each(false, true))
+}
+
+// Draws the shard of each of 60 tests. There are two to five, of any sizes from 10 tests up.
+fn drawn_shards(edit rng: random.Rng, count: Int) -> List<Int> {
+  largest = rng.below(count)
+  var shard_of = List.filled_by(60, t => {
+    if t < 10 * count { t % count } else if rng.chance(0.5) { largest } else { rng.below(count) }
+  })
+
+  rng.shuffle(edit shard_of)
+  shard_of
+}
+
+test "a change in up to 30% of the tests is theirs, however shards take turns between full runs" {
+  set_time_limit(120s)
+  var rng = random.new(each(0..300))
+  machine = drawn_machine(edit rng)
+  (start, ratio) = (rng.between(90, 210), [0.5, 0.8, 1.2, 3.0][rng.below(4)])
+  (count, interval, offset) = (rng.between(2, 5), rng.between(5, 25), rng.below(25))
+
+  // The shards are redrawn once, if that run comes. They may have a test in common.
+  (first, second) = (drawn_shards(edit rng, count), drawn_shards(edit rng, count))
+  (redrawn, common) = (rng.below(600), rng.below(120))
+  shard_of = if start < redrawn { first } else { second }
+
+  // All but at least four of a shard's tests may change, and so may some of the next shard's.
+  in_order = List.filled_by(60, t => t).sorted_by(t => shard_of[t])
+  size = shard_of.count(shard => shard == 0)
+  changed = (in_order[4..size] + in_order[size + 4..]).first_items(rng.between(1, 18))
+  var matrix = Matrix(60, 300, (t, run) => {
+    F64(t + 1) * machine[run] * if changed.has(t) { step(run, start, ratio) } else { 1.0 }
+  })
+
+  // Each round has every shard, for up to three runs, and the order may change.
+  (streak, is_shuffled) = (rng.between(1, 3), rng.chance(0.5))
+  var turns = List<Int>(), order = List.filled_by(count, shard => shard)
+  while turns.size < 300 {
+    if is_shuffled { rng.shuffle(edit order) }
+    for shard in order { turns.grow_by(streak, shard) }
+  }
+
+  matrix.mark(:skipped, (t, run) => {
+    shard = if run < redrawn { first[t] } else { second[t] }
+    (run + offset) % interval != 0 and t != common and shard != turns[run]
+  })
+
+  found = matrix.analyzed()
+  for t, tables in found.tests {
+    expect if changed.has(t) { is_right(found, t, start) } else { tables.timing.shifts == [] }
+  }
+
+  expect_machine(found, machine)
 }
