@@ -136,11 +136,11 @@ fn Panel.by_runs(self, take estimates: List<Estimate>) -> List<Estimate> {
   })
 
   for runs in @shards() {
-    voters = Voters { reach, max_votes: @max_votes }
+    places = List.filled_by(runs.size, i => i)
     levels = drift.lined_up(
       runs.map(at => estimates[at].level),
       @tests.size,
-      voters,
+      Voters { places, reach, max_votes: @max_votes },
       (test_index, i) => {
         (row, at) = (@tests[test_index], runs[i])
         if not row.has_pass(at) { return none }
@@ -185,11 +185,11 @@ fn Panel.by_periods(self, estimates: [Estimate]) -> List<Estimate> {
     blocks.push(own_blocks)
   }
 
-  voters = Voters { reach: reach / block_size, max_votes: @max_votes }
+  places = List.filled_by(@block_count(), block => block * block_size)
   shared = drift.lined_up(
     List.filled(@block_count(), 0.0),
     @tests.size,
-    voters,
+    Voters { places, reach, max_votes: @max_votes },
     (test_index, block) => blocks[test_index][block],
   )
 

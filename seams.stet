@@ -21,8 +21,13 @@ const max_jump = 6.0
 // A step is less exact if few of the spans' tests are in both, which may change as the spans grow.
 const absent_share = 0.5
 
-// Who votes: the first `max_votes` tests that ran within `reach` columns on each side of a seam.
-pub data Voters { reach: Size, max_votes: Size }
+// Who votes: the first `max_votes` tests that ran within `reach` runs on each side of a seam.
+// `places` says at which run each column is.
+pub data Voters { places: [Int], reach: Size, max_votes: Size }
+
+fn Voters.are_near(self, column: Int, later_column: Int) -> Bool {
+  @places[later_column] - @places[column] < @reach
+}
 
 // How far the later span's levels are above the earlier one's. `doubt` is about 1 if the same tests
 // ran in both, and they agree that nothing happened.
@@ -36,7 +41,7 @@ type Vote { step: F64, weight: F64, passes: Int }
 pub fn Seam.new(earlier: Span, later: Span, jump: F64, usual_jump: F64, voters: Voters) -> Seam {
   var votes = cast(earlier, later, voters)
   if votes.size < min_votes {
-    votes = cast(earlier, later, Voters { ..voters, reach: later.end })
+    votes = cast(earlier, later, Voters { ..voters, reach: voters.places[later.end - 1] + 1 })
   }
 
   // If the tests can't say, nothing says that the spans are out of line.
@@ -62,7 +67,8 @@ fn cast(earlier: Span, later: Span, voters: Voters) -> List<Vote> {
     if before is some(a)
         and after is some(b)
         and votes.size < voters.max_votes
-        and max(later.start - a.end, b.start - later.start) < voters.reach {
+        and voters.are_near(a.end - 1, earlier.end - 1)
+        and voters.are_near(later.start, b.start) {
       votes.push(Vote {
         step: b.first.level - a.last.level,
         weight: step_weight(a.last, b.first),
