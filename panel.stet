@@ -9,6 +9,8 @@ import sorted
 import ./cached { cached_runs }
 import ./consensus { Estimate, Poll, consensus }
 import ./drift
+import ./full_runs
+import ./likeness { most_like }
 import ./outliers { core_noise }
 import ./rows { Row, strip_size }
 import ./seams { Voters }
@@ -38,6 +40,8 @@ type Panel {
   tick: F64,
   // Whether each run was served from a cache.
   is_cached: List<Bool>,
+  // For each run that had just one shard, the full runs around it.
+  full_runs: List<List<Int>> = [],
   // Only the first this many tests that can vote on a step do.
   max_votes: Size,
   // Whether the sleepers have been left out.
@@ -49,7 +53,8 @@ pub fn measure(take tests: List<read Row>, run_count: Size, tick: F64) -> (List<
   given = Panel { max_votes: tests.size, tests, run_count, tick, is_cached: [] }
   var scouts = given.scouts()
   scouts.is_cached = cached_runs(scouts.tests, run_count)
-  all = Panel { ..given, is_cached: scouts.is_cached }
+  scouts.full_runs = full_runs.around_shards(scouts.tests, scouts.is_cached, reach)
+  all = Panel { ..given, is_cached: scouts.is_cached, full_runs: scouts.full_runs }
 
   // Tests that sleep damp the pace, so it's measured again without them. Telling which those are
   // takes as much care, since a follower doesn't follow the pace's errors either.
@@ -135,28 +140,74 @@ fn Panel.by_runs(self, take estimates: List<Estimate>) -> List<Estimate> {
     core_noise(levels)
   })
 
-  for runs in @shards() {
-    places = List.filled_by(runs.size, i => i)
+  // Shards that take turns can't be lined up with each other, so they move with their full runs.
+  ties = @ties(noises)
+  for linked in @linked_runs() {
+    places = List.filled_by(linked.size, i => i).filter(i => @full_runs[linked[i]].is_empty())
+    if places.is_empty() { continue }
+    runs = places.map(i => linked[i])
     levels = drift.lined_up(
       runs.map(at => estimates[at].level),
       @tests.size,
       Voters { places, reach, max_votes: @max_votes },
       (test_index, i) => {
-        (row, at) = (@tests[test_index], runs[i])
-        if not row.has_pass(at) { return none }
-        Estimate { level: row.level(at) - estimates[at].level, noise: noises[test_index], count: 1 }
+        at = runs[i]
+        level_with(@tests[test_index], noises[test_index], at, ties[at])
+          ?.moved(-estimates[at].level)
       },
     )
 
-    for i, at in runs { estimates[at].level = levels[i] }
+    for i, at in runs {
+      estimates[at].level = levels[i]
+      for tie in ties[at] { estimates[tie.at].level = levels[i] + tie.step }
+    }
   }
 
   estimates
 }
 
+// A shard's run, and how far its level is above that of a full run.
+type Tie { at: Int, step: F64 }
+
+// Returns, for each full run, the shards' runs that are more like it than the one on their other
+// side.
+fn Panel.ties(self, noises: [F64]) -> List<List<Tie>> {
+  found = parallel.filled_by(@run_count, at => {
+    most_like(@tests, at, @full_runs[at], (test_index, full) => {
+      row = @tests[test_index]
+      if not row.has_pass(full) { return none }
+      Estimate { level: row.level(full), noise: 2.0.sqrt() * noises[test_index], count: 1 }
+    })
+  })
+
+  var ties = List.filled(@run_count, List<Tie>())
+  for at, best in found {
+    if best is some(like) { ties[like.other].push(Tie { at, step: like.step.level }) }
+  }
+
+  ties
+}
+
+// Returns a test's level in a run, going by the runs that are tied to it too. Without those, a
+// change that had lasted for several full runs could still pass for outliers.
+fn level_with(row: Row, noise: F64, at: Int, ties: [Tie]) -> Estimate? {
+  if ties.is_empty() {
+    return if row.has_pass(at) { Estimate { level: row.level(at), noise, count: 1 } } else { none }
+  }
+
+  var poll = Poll {}
+  weight = 1.0 / (noise * noise)
+  if row.has_pass(at) { poll.add(row.level(at), weight) }
+  for tie in ties {
+    if row.has_pass(tie.at) { poll.add(row.level(tie.at) - tie.step, weight) }
+  }
+
+  poll.outcome()
+}
+
 // Divides the runs into sets that share no test, each in order. There's usually just one. Cached
 // runs are in none.
-fn Panel.shards(self) -> List<List<Int>> {
+fn Panel.linked_runs(self) -> List<List<Int>> {
   var linked = UnionFind()
   for row in @tests {
     var first: Int? = none

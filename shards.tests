@@ -153,3 +153,33 @@ test "a change in up to 30% of the tests is theirs, however shards take turns be
 
   expect_machine(found, machine)
 }
+
+test "a slower machine is no test's shift, however rare the full runs are" {
+  found = Shards { count: each(2, 5), interval: each(25, 200, 1000) }.analyzed(
+    Matrix(100, 1000, (_, run) => 2.0 * step(run, 500, 1.5))
+  )
+
+  expect shifted(found, 0, 100) == 0 and suite_shifts(found) == [500]
+}
+
+test "two changes in 30% of the tests each are theirs, if there's a full run between them" {
+  second = each(515, 553)
+  found = Shards { count: 5, interval: 25 }.analyzed(Matrix(100, 1000, (t, run) => {
+    if t % 10 < 3 { step(run, 490, 2.0) } else if t % 10 < 6 { step(run, second, 2.0) } else { 1.0 }
+  }))
+
+  for t in 0..100 {
+    expect t % 10 >= 6 or is_right(found, t, if t % 10 < 3 { 490 } else { second })
+  }
+
+  expect shifted(found, 0, 100) == 60
+  expect_paces(found, _ => 1.0)
+}
+
+test "most of each shard coming back slower after a long absence doesn't outvote the rest" {
+  var matrix = Matrix(100, 600, (t, run) => if t % 5 < 3 { step(run, 300, 2.0) } else { 1.0 })
+  matrix.mark(:skipped, (t, run) => t % 5 < 3 and 200 <= run < 403)
+  found = Shards { count: 2, interval: 25 }.analyzed(matrix)
+  expect rightly_answered(found, 100, 300) == 60 and shifted(found, 0, 100) == 60
+  expect_paces(found, _ => 1.0)
+}
