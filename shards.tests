@@ -183,3 +183,24 @@ test "most of each shard coming back slower after a long absence doesn't outvote
   expect rightly_answered(found, 100, 300) == 60 and shifted(found, 0, 100) == 60
   expect_paces(found, _ => 1.0)
 }
+
+test "a shard's runs aren't taken for cached ones while most of its tests are far quicker" {
+  (start, ratio) = each((903, 0.1), (103, 10.0))
+  found = Shards { count: 5, interval: 25 }.analyzed(Matrix(100, 1000, (t, run) => if t < 16 {
+    step(run, start, ratio)
+  } else {
+    1.0
+  }))
+
+  expect rightly_answered(found, 16, start) == 16 and shifted(found, 16, 100) == 0
+  expect_paces(found, _ => 1.0)
+}
+
+test "a shard's run that is cached still has no say in which tests sleep" {
+  found = Shards { count: 5, interval: 25 }.analyzed(Matrix(100, 1000, (t, run) => {
+    if run % 7 == 0 { return 0.05 }
+    (if t % 5 == 0 { 0.1 } else { 2.0 }) * step(run, 503, 1.5)
+  }))
+
+  expect found.tests.all(tables => tables.is_adjusted) and shifted(found, 0, 100) == 0
+}
