@@ -34,3 +34,15 @@ pub fn cached_runs(tests: [read Row], run_count: Size) -> List<Bool> {
 
   List.filled_by(run_count, at => min_speedup * taken[at] < usual[at])
 }
+
+// Returns whether the passes at `at` took far less time in all than the same tests' did at `other`.
+pub fn is_far_quicker(tests: [read Row], at: Int, other: Int) -> Bool {
+  var taken = 0.0, usual = 0.0
+  for row in tests {
+    if not row.has_pass(at) or not row.has_pass(other) { continue }
+    taken += row.duration(at)
+    usual += row.duration(other)
+  }
+
+  min_speedup * taken < usual
+}

@@ -13,10 +13,10 @@ const word_size = 64
 const max_tries = 4
 
 // For each run of a shard, returns the nearest full run on each side that has its tests, with the
-// nearer first. Other runs have none, and a cached run is neither kind. Shards take turns within
-// `reach` runs.
+// nearer first. Other runs have none. Shards take turns within `reach` runs, and a cached run
+// doesn't count as full.
 pub fn around_shards(tests: [read Row], is_cached: [Bool], reach: Size) -> List<List<Int>> {
-  rosters = Rosters(tests, is_cached)
+  rosters = Rosters(tests, is_cached.size)
   runs = List.filled_by(is_cached.size, at => at)
   other_shards = parallel.map(runs, at => {
     nearest(runs, at, reach, run => rosters.are_apart(at, run)).first()
@@ -27,7 +27,7 @@ pub fn around_shards(tests: [read Row], is_cached: [Bool], reach: Size) -> List<
       other_shards[run] is some(other) and rosters.covers(at, run) and rosters.covers(at, other)
     })
 
-    not shards.is_empty()
+    not shards.is_empty() and not is_cached[at]
   })
 
   parallel.map(runs, at => {
@@ -48,15 +48,14 @@ fn nearest(runs: [Int], at: Int, count: Size, matches: fn(Int) -> Bool) -> List<
   found.sorted_by(run => (run - at).abs())
 }
 
-// Which tests have a real pass in each run, as `words` words of bits, and how many do.
+// Which tests have a timed pass in each run, as `words` words of bits, and how many do.
 type Rosters { bits: List<u64>, words: Size, sizes: List<Int> }
 
-fn Rosters.new(tests: [read Row], is_cached: [Bool]) -> Rosters {
+fn Rosters.new(tests: [read Row], run_count: Size) -> Rosters {
   words = tests.size.ceil_div(word_size)
-  var bits = List.filled(is_cached.size * words, u64(0)), sizes = List.filled(is_cached.size, 0)
+  var bits = List.filled(run_count * words, u64(0)), sizes = List.filled(run_count, 0)
   for test_index, row in tests {
     row.each_pass(at => {
-      if is_cached[at] { return }
       bits[at * words + test_index / word_size] |= u64(1) << (test_index % word_size)
       sizes[at] += 1
     })

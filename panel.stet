@@ -6,7 +6,7 @@
 import graph { UnionFind }
 import parallel
 import sorted
-import ./cached { cached_runs }
+import ./cached { cached_runs, is_far_quicker }
 import ./consensus { Estimate, Poll, consensus }
 import ./drift
 import ./full_runs
@@ -52,8 +52,7 @@ type Panel {
 pub fn measure(take tests: List<read Row>, run_count: Size, tick: F64) -> (List<F64>, List<Bool>) {
   given = Panel { max_votes: tests.size, tests, run_count, tick, is_cached: [] }
   var scouts = given.scouts()
-  scouts.is_cached = cached_runs(scouts.tests, run_count)
-  scouts.full_runs = full_runs.around_shards(scouts.tests, scouts.is_cached, reach)
+  scouts.tell_runs_apart()
   all = Panel { ..given, is_cached: scouts.is_cached, full_runs: scouts.full_runs }
 
   // Tests that sleep damp the pace, so it's measured again without them. Telling which those are
@@ -89,6 +88,18 @@ fn Panel.scouts(self) -> Panel {
   }
 
   Panel { ..@only(picked), max_votes: enough_scouts }
+}
+
+// Finds the cached runs, and those that had just one shard. A shard's run is also quick if most of
+// its tests were quicker for a while, but then it's like a full run beside it.
+fn Panel.tell_runs_apart(edit self) {
+  is_quick = cached_runs(@tests, @run_count)
+  around = full_runs.around_shards(@tests, is_quick, reach)
+  @is_cached = parallel.filled_by(@run_count, at => {
+    is_quick[at] and around[at].all(full => is_far_quicker(@tests, at, full))
+  })
+
+  @full_runs = List.filled_by(@run_count, at => if @is_cached[at] { [] } else { around[at] })
 }
 
 fn Panel.only(self, indexes: [Int]) -> Panel {
