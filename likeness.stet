@@ -11,11 +11,13 @@ import ./timings { max_deviations }
 pub data Likeness { other: Int, step: Estimate, dissent: F64 }
 
 // Returns the one of `others` against which the tests at `at` agree best, or the first on a tie.
-// `usual` gives a test's level in one of them, if that's known.
+// `usual` gives a test's level in one of them, if that's known. `likely` is what else is known of
+// the step, and has the say of one more test.
 pub fn most_like(
   tests: [read Row],
   at: Int,
   others: [Int],
+  likely: Estimate?,
   usual: fn(Int, Int) -> Estimate?,
 ) -> Likeness? {
   found = others.filter_map(other => {
@@ -29,6 +31,7 @@ pub fn most_like(
     }
 
     step = try poll.outcome()
+    if likely is some(vote) { votes.push(vote) }
     Likeness { other, step, dissent: votes.sum(vote => dissent(vote, step)) / F64(votes.size) }
   })
 

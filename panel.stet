@@ -17,7 +17,7 @@ import ./seams { Voters }
 import ./sleepers { Sample }
 import ./splits
 import ./timeline { Settings, default_penalty }
-import ./timings { Timings, min_noise }
+import ./timings { Timings, min_noise, ranked_step }
 
 // Drift is measured in blocks of this many runs, which tell a test's own change from its noise.
 const block_size = 16
@@ -25,6 +25,9 @@ const block_size = 16
 // A test has a say in whose a change is if it ran within this many runs on each side. That's the 50
 // of NOTES.md, in whole blocks.
 const reach = 64
+
+// Noise or an outlier can put the end of a test's period this many runs from its change.
+const period_slack = 16
 
 // This many tests measure a run well enough to line it up and to tell the sleepers, which saves
 // time in a large suite.
@@ -184,7 +187,7 @@ type Tie { at: Int, step: F64 }
 // side.
 fn Panel.ties(self, noises: [F64]) -> List<List<Tie>> {
   found = parallel.filled_by(@run_count, at => {
-    most_like(@tests, at, @full_runs[at], (test_index, full) => {
+    most_like(@tests, at, @full_runs[at], none, (test_index, full) => {
       row = @tests[test_index]
       if not row.has_pass(full) { return none }
       Estimate { level: row.level(full), noise: 2.0.sqrt() * noises[test_index], count: 1 }
@@ -262,17 +265,39 @@ fn Panel.by_periods(self, estimates: [Estimate]) -> List<Estimate> {
     }
   }
 
-  found = @beyond((test_index, at) => {
-    own = periods[test_index]
-
-    // Only a cached run can come after the last period.
-    (own.get(own.partition_point(period => period.last < at)) else own.last())?.usual
-  })
-
+  found = @beyond((test_index, at) => usual_at(periods[test_index], at))
   alike = @cached_alike(periods)
-  List.filled_by(found.size, at => {
+  measured = List.filled_by(found.size, at => {
     direct = found[at] else return estimates[at].moved(shared[at / block_size])
     if alike[at] is some(run) and 2.0 * run.noise < direct.noise { run } else { direct }
+  })
+
+  @by_sides(measured, periods)
+}
+
+// Decides again which side of a change each shard's run is on, where much of the shard may have
+// changed. One noisy pass in each full run may have misled `ties`, and then the periods end in the
+// wrong place too, but their levels are good. If no test dissents, the pace's jump decides.
+fn Panel.by_sides(self, estimates: [Estimate], periods: [List<Period>]) -> List<Estimate> {
+  usual_jump = max(ranked_step(estimates.map(run => run.level), 4, 5), min_noise)
+  changes = periods
+    .flat_map(own => own.last_items(max(own.size - 1, 0)).map(period => period.first))
+    .sorted()
+
+  parallel.filled_by(@run_count, at => {
+    sides = @full_runs[at].map(full => full + (full - at).sign() * period_slack)
+    (start, end) = (min(sides.min() else at, at), max(sides.max() else at, at))
+    nearby =
+      changes.partition_point(run => run <= end) - changes.partition_point(run => run <= start)
+    if 3 * nearby <= estimates[at].count { return estimates[at] }
+
+    (before, after) = (estimates[max(at - 1, 0)], estimates[min(at + 1, @run_count - 1)])
+    likely = Estimate { level: 0.5 * (before.level + after.level), noise: usual_jump, count: 1 }
+    best = most_like(@tests, at, [at] + sides, likely, (test_index, run) => {
+      usual_at(periods[test_index], run)
+    })
+
+    if best is some(like) and like.other != at { like.step } else { estimates[at] }
   })
 }
 
@@ -345,6 +370,11 @@ fn Own.blocks(self, block_count: Size, bounds: [Int]) -> List<Estimate?> {
 
 // What's usual for a test between two of its passes, which are both included.
 type Period { first: Int, last: Int, usual: Estimate }
+
+// Returns what's usual in the first period that doesn't end before `at`, or else in the last.
+fn usual_at(periods: [Period], at: Int) -> Estimate? {
+  (periods.get(periods.partition_point(period => period.last < at)) else periods.last())?.usual
+}
 
 fn Own.periods(self, bounds: [Int]) -> List<Period> {
   if @levels.is_empty() { return [] }

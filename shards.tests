@@ -204,3 +204,20 @@ test "a shard's run that is cached still has no say in which tests sleep" {
 
   expect found.tests.all(tables => tables.is_adjusted) and shifted(found, 0, 100) == 0
 }
+
+// With so few tests unchanged, one noisy pass in each full run often points to the wrong side.
+test "a change in nearly all of a noisy shard is nearly always in its range" {
+  set_time_limit(120s)
+  (count, changed) = each((3, 30), (5, 19), (5, 20))
+  expect_rates(Shards { count, interval: 25 }, changed, 1.2, each(false, true))
+}
+
+test "a change in all of a shard is put where the pace would otherwise jump" {
+  (start, cycle) = (each(485, 495, 503), [1.0, 1.1, 0.9])
+  found = Shards { count: 5, interval: 25 }.analyzed(
+    Matrix(100, 1000, (t, run) => cycle[run % 3] * if t < 20 { step(run, start, 2.0) } else { 1.0 })
+  )
+
+  expect rightly_answered(found, 20, start) == 20 and shifted(found, 20, 100) == 0
+  expect_paces(found, run => cycle[run % 3])
+}
