@@ -1,5 +1,5 @@
 use job::Matrix;
-use stet_flaky::{Analysis, Settings};
+use stet_flaky::{Analysis, Outcome, Settings};
 
 fn analyze(matrix: &Matrix) -> Analysis {
     matrix.analyze(&Settings { allow_for_pace: true, ..Settings::with_defaults() }).unwrap()
@@ -32,6 +32,31 @@ fn a_thousand_tests_over_twenty_thousand_runs() {
     assert!(tests.clone().all(|(test, tables)| tables.is_adjusted == (test % 10 != 3)));
     let wrong =
         tests.filter(|(test, tables)| tables.timing.shifts.len() != usize::from(test % 10 == 2));
+    assert!(wrong.count() <= 10);
+}
+
+/// The tests that slow down, at run 14,000, are three quarters of their shard.
+#[test]
+fn a_thousand_tests_in_shards_with_a_full_run_now_and_then() {
+    let mut matrix = Matrix::simulated(1000, 20_000).on_a_shared_machine();
+    for (test, row) in matrix.outcomes.chunks_mut(20_000).enumerate() {
+        let shard = if test % 10 == 2 || test % 30 == 0 { 0 } else { 1 + test / 250 };
+        for (run, outcome) in row.iter_mut().enumerate() {
+            if run % 25 != 7 && run % 5 != shard {
+                *outcome = Outcome::Skipped;
+            }
+        }
+    }
+
+    let analysis = analyze(&matrix);
+    let wrong =
+        analysis.tests.iter().enumerate().filter(
+            |(test, tables)| match &tables.timing.shifts[..] {
+                [] => test % 10 == 2,
+                [shift] => test % 10 != 2 || !(shift.earliest..=shift.latest).contains(&14_000),
+                _ => true,
+            },
+        );
     assert!(wrong.count() <= 10);
 }
 
