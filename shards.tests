@@ -162,7 +162,7 @@ test "a slower machine is no test's shift, however rare the full runs are" {
   expect shifted(found, 0, 100) == 0 and suite_shifts(found) == [500]
 }
 
-test "two changes in 30% of the tests each are theirs, if there's a full run between them" {
+test "two changes in 30% of the tests each are theirs, though few full runs are between them" {
   second = each(515, 553)
   found = Shards { count: 5, interval: 25 }.analyzed(Matrix(100, 1000, (t, run) => {
     if t % 10 < 3 { step(run, 490, 2.0) } else if t % 10 < 6 { step(run, second, 2.0) } else { 1.0 }
