@@ -80,6 +80,13 @@ test "a matrix of the wrong shape is refused" {
   expect analyze(row("..."), [1.0, 1.0], 3, eager) fails :sizes_differ
 }
 
+test "a matrix with several faults in its shape is refused for the first" {
+  durations = List.filled(6, 2.0)
+  expect analyze(List.filled(7, :passed), durations, 5, Settings {}) fails :too_few_runs
+  expect analyze(List.filled(25, :passed), durations, 10, Settings {}) fails :partial_row
+  expect analyze(List.filled(20, :passed), durations, 10, Settings {}) fails :sizes_differ
+}
+
 expect analyze_untimed([], 1 << 50, eager).tests.is_empty()
 
 test "a shift's range takes in the skipped runs that hide it" {

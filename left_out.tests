@@ -115,6 +115,18 @@ test "an impossible duration is refused, unless its run is left out" {
   }
 }
 
+test "the refusal names the first row's impossible duration, of those that aren't left out" {
+  matrix = Matrix(2, 20, (t, run) => match (t, run) {
+    (0, 15) => -1.0
+    (1, 3) => F64.infinity()
+    else => 2.0
+  })
+
+  expect try_analyze(matrix, []) fails :bad_duration(test_index: 0, run: 15)
+  expect try_analyze(matrix, [15]) fails :bad_duration(test_index: 1, run: 3)
+  expect try_analyze(matrix, [15, 3]).tests.size == 2
+}
+
 test "the first number in the list that's past the last run is refused" {
   expect try_analyze(slow_spell(), [5, 300, 200]) fails :no_such_run(300)
   expect try_analyze(slow_spell(), [200, 300]) fails :no_such_run(200)

@@ -37,6 +37,9 @@ pub fn step(run: Int, start: Int, ratio: F64) -> F64 {
   if run < start { 1.0 } else { ratio }
 }
 
+// The pace of a machine that jumps at every run.
+pub fn cycle(run: Int) -> F64 { [1.0, 1.1, 0.9][run % 3] }
+
 // Test t takes t + 1 seconds, until the machine slows down at run 120.
 pub fn slowed_machine(test_count: Size) -> Matrix {
   Matrix(test_count, 200, (t, run) => F64(t + 1) * step(run, 120, 1.5))

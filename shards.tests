@@ -4,19 +4,20 @@
 import random
 import ./flaky { Analysis }
 import ./matrices {
-  Draw, Matrix, drawn_machine, expect_machine, expect_paces, is_right, rightly_answered, shifted,
-  step, suite_shifts,
+  Draw, Matrix, cycle, drawn_machine, expect_machine, expect_paces, is_about, is_right, paced,
+  rightly_answered, shifted, step, suite_shifts,
 }
+import ./timeline { Settings }
 
 // 100 tests are in `count` shards that take turns, but run 7 and each `interval`th after it is
-// full.
-type Shards { count: Int, interval: Int }
+// full, up to `last_full`.
+type Shards { count: Int, interval: Int, last_full: Int = Int.max_value() }
 
-fn Shards.is_full(self, run: Int) -> Bool { run % @interval == 7 }
+fn Shards.is_full(self, run: Int) -> Bool { run % @interval == 7 and run <= @last_full }
 
-fn Shards.analyzed(self, take matrix: Matrix) -> Analysis {
+fn Shards.analyzed(self, take matrix: Matrix, settings: Settings = paced) -> Analysis {
   matrix.mark(:skipped, (t, run) => not @is_full(run) and t * @count / 100 != run % @count)
-  matrix.analyzed()
+  matrix.analyzed(settings)
 }
 
 // The first `changed` tests take `ratio` times as long from run 503, and the others always take 2
@@ -220,4 +221,59 @@ test "a change in all of a shard is put where the pace would otherwise jump" {
 
   expect rightly_answered(found, 20, start) == 20 and shifted(found, 20, 100) == 0
   expect_paces(found, run => cycle[run % 3])
+}
+
+test "a change in a shard's run that's left out is reported at the next full run" {
+  found = Shards { count: 5, interval: 20 }.analyzed(
+    Matrix(100, 1000, (t, run) => seconds(t, run, 12, 2.0)),
+    Settings { ..paced, left_out_runs: [505] },
+  )
+
+  expect_event(found, 12, 507, 501, 507)
+  expect found.paces.size == 1000 and suite_shifts(found) == []
+  for run, pace in found.paces {
+    expect is_about(pace, if run == 505 { none } else { 1.0 })
+  }
+}
+
+test "a change in most of a shard is theirs, though each shard has sleepers" {
+  found = Shards { count: 5, interval: 20 }.analyzed(Matrix(100, 1000, (t, run) => {
+    if t % 10 == 9 { 2.0 } else { seconds(t, run, 12, 2.0) * step(run, 300, 1.5) }
+  }))
+
+  changed: List<Size> = [0, 1, 2, 3, 4, 5, 6, 7, 8, 10, 11]
+  for t, tables in found.tests {
+    expect tables.is_adjusted == (t % 10 != 9)
+    expect tables.timing.shifts.map(shift => (shift.earliest, shift.run, shift.latest))
+      == if changed.has(t) { [(501, 505, 505)] } else { [] }
+  }
+
+  expect found.groups.map(group => group.tests) == [changed] and suite_shifts(found) == [300]
+  expect_paces(found, run => step(run, 300, 1.5) / 1.5)
+}
+
+test "the minimum length, the penalty and the confidence don't change the paces" {
+  shards = Shards { count: 5, interval: 20 }
+  matrix = Matrix(100, 1000, (t, run) => seconds(t, run, 12, 2.0) * cycle(run))
+  usual = shards.analyzed(matrix)
+  expect_event(usual, 12, 505, 501, 505)
+  expect_paces(usual, cycle)
+
+  other =
+    shards.analyzed(matrix, Settings { ..paced, min_length: 600, penalty: 0.0, confidence: 0.5 })
+  expect other.paces == usual.paces and other.tests.all(tables => tables.is_adjusted)
+  expect shifted(other, 0, 100) == 0 and suite_shifts(other) == []
+}
+
+test "after the last full run, a shard goes by its own majority" {
+  found = Shards { count: 5, interval: 20, last_full: 387 }.analyzed(
+    Matrix(100, 1000, (t, run) => seconds(t, run, 12, 2.0) * cycle(run))
+  )
+
+  expect_paces(found, run => cycle(run) * if run % 5 == 0 { step(run, 505, 2.0) } else { 1.0 })
+  expect suite_shifts(found) == []
+  for t, tables in found.tests {
+    expect tables.timing.shifts.map(shift => (shift.earliest, shift.run, shift.latest))
+      == if 12 <= t < 20 { [(501, 505, 505)] } else { [] }
+  }
 }

@@ -1,7 +1,7 @@
 // With `allow_for_pace`, a change in up to 30% of the tests is theirs, and so are changes that come
 // one by one.
 
-import ./matrices { Draw, Matrix, is_right, shifted, step }
+import ./matrices { Draw, Matrix, cycle, is_right, shifted, step, suite_shifts }
 
 // How many of 20 matrices, and what percentage of their tests, get each answer.
 type Answers { right: F64, others_shifted: F64, events_placed: Int, suites_shifted: Int }
@@ -41,6 +41,19 @@ test "a change in 30% of the tests is theirs alone" {
   found = answers(has_load, start, ratio)
   expect found.right >= 90.0 and found.others_shifted <= 3.0 and found.events_placed >= 18
   expect has_load or found.suites_shifted <= 2
+}
+
+test "beyond 30% of the tests, the pace goes with the majority" {
+  (doubled, (first, end), in_suite) = each((45, (0, 45), []), (55, (55, 100), [500]))
+  found = Matrix(100, 1000, (t, run) => {
+    2.0 * cycle(run) * if t < doubled { step(run, 500, 2.0) } else { 1.0 }
+  }).analyzed()
+
+  expect suite_shifts(found) == in_suite
+  for t, tables in found.tests {
+    expect tables.is_adjusted
+    expect tables.timing.shifts.map(shift => shift.run) == if first <= t < end { [500] } else { [] }
+  }
 }
 
 test "tests that slow down one by one keep their shifts, and don't move the pace" {
