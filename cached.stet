@@ -4,8 +4,8 @@
 // run says nothing about any test's level, or about which tests follow the pace.
 
 import parallel
+import ./medians { running_medians }
 import ./rows { Row }
-import ./timings { running_medians }
 
 // A faster machine is seldom this many times as quick.
 const min_speedup = 3.0

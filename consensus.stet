@@ -4,7 +4,7 @@
 // noise, which is a plain shift in a long history.
 
 import sorted/numbers
-import ./timings { far_deviations, max_deviations }
+import ./noise { far_deviations, max_deviations }
 
 // The mean of `count` measurements, each with a standard deviation of `noise`.
 pub data Estimate { level: F64, noise: F64, count: Size }

@@ -10,9 +10,9 @@
 
 import parallel
 import ./consensus { Estimate }
+import ./noise { max_deviations, ranked_step }
 import ./seams { Seam, Voters }
 import ./spans { Span }
-import ./timings { max_deviations, ranked_step }
 
 // Each part of the history is joined into this many spans, and their seams wait for the next part.
 const open_spans = 8

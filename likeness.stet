@@ -4,8 +4,8 @@
 // on the wrong step, but the rest dissent. Against a run on the same side of the change, none do.
 
 import ./consensus { Estimate, Poll }
+import ./noise { max_deviations }
 import ./rows { Row }
-import ./timings { max_deviations }
 
 // How far a run's passes are above those of the `other` run.
 pub data Likeness { other: Int, step: Estimate, dissent: F64 }

@@ -7,10 +7,9 @@
 import sorted
 import ./eras { era_bounds, rough_bounds }
 import ./failures { Failures, LogTable }
+import ./medians { running_medians }
+import ./noise { core_noise, far_deviations, max_deviations, tick_noise }
 import ./splits
-import ./timings {
-  far_deviations, max_deviations, min_noise, ranked_step, running_medians, tick_noise,
-}
 
 // Spikes are frequent where a window has one for every 25 of its runs.
 const rate_window = 128
@@ -194,7 +193,3 @@ fn core_noises(levels: [F64]) -> List<F64> {
 
   noises
 }
-
-// Measures noise by the smallest steps, which outliers don't reach. In normal noise, one step in
-// three is under 0.609 standard deviations.
-pub fn core_noise(levels: [F64]) -> F64 { max(ranked_step(levels, 1, 3) / 0.609, min_noise) }

@@ -11,13 +11,13 @@ import ./consensus { Estimate, Poll, consensus }
 import ./drift
 import ./full_runs
 import ./likeness { most_like }
-import ./outliers { core_noise }
+import ./noise { core_noise, min_noise, ranked_step }
 import ./rows { Row, strip_size }
 import ./seams { Voters }
 import ./sleepers { Sample }
 import ./splits
 import ./timeline { Settings, default_penalty }
-import ./timings { Timings, min_noise, ranked_step }
+import ./timings { Timings }
 
 // Drift is measured in blocks of this many runs, which tell a test's own change from its noise.
 const block_size = 16

@@ -2,8 +2,8 @@
 // them.
 
 import ./consensus { consensus }
+import ./noise { max_deviations }
 import ./spans { Span, min_passes, step_weight }
-import ./timings { max_deviations }
 
 // Among fewer tests than this, nothing shows an outlier.
 const min_votes = 3

@@ -3,8 +3,7 @@
 // Wherever the pace moves, a follower is steadier at pace 1, and a sleeper is steadier as measured.
 // The pace may jump from run to run, or move once in years, so this looks at every scale.
 
-import ./outliers { core_noise }
-import ./timings { min_noise }
+import ./noise { core_noise, min_noise }
 
 // A smaller move of the pace, in standard deviations of its error, may be just that error.
 const min_deviations = 4.0

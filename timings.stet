@@ -3,21 +3,12 @@
 // Real durations have spikes, are rounded by a clock, and are noisier in some years than in others.
 // None of those is a shift, so each duration is judged against the ones around it.
 
-import sorted
 import ./eras { era_bounds }
 import ./lookalikes
+import ./medians { running_medians }
+import ./noise { far_deviations, max_deviations, min_noise, noise_of, tick_noise }
 import ./outliers { frequent_outliers }
 import ./series { Series }
-
-// Durations are taken to vary by at least 1%, so that constant ones aren't infinitely precise.
-pub const min_noise = 0.01
-
-// A duration that's more standard deviations than this from the median around it is a spike. If it
-// were only clipped, a burst of spikes would still add up to a shift.
-pub const max_deviations = 3.0
-
-// Two levels are far apart if they differ by more standard deviations than this.
-pub const far_deviations = 5.0
 
 // The most durations on each side of a run that go into that median.
 const max_reach = 15
@@ -121,9 +112,6 @@ fn weigh(levels: [F64], tick_level: F64, reach: Size) -> List<Reading> {
   })
 }
 
-// A duration that's rounded up one time and down the next varies by up to half a tick.
-pub fn tick_noise(level: F64, tick_level: F64) -> F64 { 0.5 * (tick_level - level).exp() }
-
 // Returns the level that a spike counts as, given the medians on either side of it. Beside a shift,
 // real spikes can make an ordinary duration look like one, and it should stay on its own side.
 fn tie_breaker(level: F64, before: F64, after: F64, limit: F64) -> F64 {
@@ -150,36 +138,6 @@ pub Timings is Series {
   fn doubtful_cuts(self, start: Int, cut: Int, end: Int, confidence: F64) -> (Int, Int) {
     lookalikes.doubtful_cuts(@levels, @is_far, start, cut, end, confidence)
   }
-}
-
-// Returns the median of each value and the `reach` values on each side of it. Near an end the
-// window stays whole, and stops moving.
-pub fn running_medians(values: [F64], reach: Size) -> List<F64> {
-  width = min(2 * reach + 1, values.size)
-  var window = values[..width].sorted(), next = width
-  List.filled_by(values.size, i => {
-    if i > reach and next < values.size {
-      replace_in_order(edit window, values[next - width], values[next])
-      next += 1
-    }
-
-    window[width / 2]
-  })
-}
-
-fn replace_in_order(edit window: [F64], leaving: F64, arriving: F64) {
-  var at = window.count(value => value < leaving)
-  while at > 0 and window[at - 1] > arriving {
-    window[at] = window[at - 1]
-    at -= 1
-  }
-
-  while at + 1 < window.size and window[at + 1] < arriving {
-    window[at] = window[at + 1]
-    at += 1
-  }
-
-  window[at] = arriving
 }
 
 // Returns the noise that each level is taken to have at least. That's the whole history's, unless
@@ -233,18 +191,4 @@ fn patch_noise(levels: [F64], at: Size, usual_noise: F64) -> F64 {
   }
 
   if large_steps >= patch_size / 2 { noise_of(patch) } else { 0.0 }
-}
-
-// Measures noise by the steps from one level to the next, which a shift barely affects. In normal
-// noise, four steps in five are under 1.812 standard deviations. The median step would overlook a
-// second, slower mode that a third of the runs fall into.
-fn noise_of(levels: [F64]) -> F64 { ranked_step(levels, 4, 5) / 1.812 }
-
-// Returns the size that `part` in `whole` of the steps from one level to the next are under.
-pub fn ranked_step(levels: [F64], part: Size, whole: Size) -> F64 {
-  if levels.size < 2 { return 0.0 }
-  var steps = List.filled_by(levels.size - 1, i => (levels[i + 1] - levels[i]).abs())
-  rank = (steps.size - 1) * part / whole
-  sorted.select_nth(edit steps, rank, (a, b) => a < b)
-  steps[rank]
 }

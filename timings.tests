@@ -7,22 +7,6 @@ fn cuts_of(durations: [F64]) -> List<Int> {
   bounds[1..bounds.size - 1]
 }
 
-test "running medians match sorting each window" (numbers: List<u8>, size: u8) {
-  values = numbers.map(n => F64(n % 16))
-  reach = Int(size % 5)
-  width = min(2 * reach + 1, values.size)
-  expect running_medians(values, reach) == List.filled_by(values.size, i => {
-    start = (i - reach).clamp(0, values.size - width)
-    values[start..start + width].sorted()[width / 2]
-  })
-}
-
-test "noise is measured well, even across a shift" {
-  var rng = random.new(1)
-  levels = List.filled_by(4000, i => F64(i / 1000) + 0.1 * rng.normal())
-  expect noise_of(levels).is_near(0.1, 0.005)
-}
-
 test "a quieter era has a usual noise of its own, and a noisier one doesn't" {
   var rng = random.new(1)
   quiet = each(0.02, 0.3, 0.6)
