@@ -5,7 +5,7 @@
 // median that they can't sway much.
 
 import sorted
-import ./eras { era_bounds, rough_bounds }
+import ./eras { noises_by_era, rough_bounds }
 import ./failures { Failures, LogTable }
 import ./medians { running_medians }
 import ./noise { core_noise, far_deviations, max_deviations, tick_noise }
@@ -46,7 +46,7 @@ pub fn frequent_outliers(levels: [F64], tick_level: F64, reach: Size) -> List<Bo
   if spells(spike_ends(levels, core, reach), levels.size).is_empty() { return is_outlier }
 
   // Those spikes may be a second speed, so they're sought again by a noise that allows for one.
-  penalty = 3.0 * F64(levels.size).ln()
+  penalty = splits.default_penalty(levels.size)
   noises = mixed_noises(levels, core, penalty)
   spikes = spike_ends(levels, Scale { noises, tick_level }, reach)
   for spell in spells(spikes, levels.size) {
@@ -173,23 +173,4 @@ fn mixed_noises(levels: [F64], core: Scale, penalty: F64) -> List<F64> {
 
 // Returns the noise of each level's era. If it varied by block, the same outliers could be set
 // aside in one block and kept in the next, and the difference would look like a shift.
-fn core_noises(levels: [F64]) -> List<F64> {
-  overall = core_noise(levels)
-  bounds = era_bounds(levels, overall)
-  if bounds.size == 2 { return List.filled(levels.size, overall) }
-
-  var noises = List<F64>()
-  for i in 1..bounds.size {
-    era = levels[bounds[i - 1]..bounds[i]]
-    own = core_noise(era)
-
-    // Eras that are far from the whole history's noise look alike, so they're divided again.
-    if 0.5 * overall <= own <= 2.0 * overall {
-      noises.grow_by(era.size, own)
-    } else {
-      noises.append(core_noises(era))
-    }
-  }
-
-  noises
-}
+fn core_noises(levels: [F64]) -> List<F64> { noises_by_era(levels, core_noise, :uncapped) }

@@ -15,8 +15,8 @@ import ./noise { core_noise, min_noise, ranked_step }
 import ./rows { Row, strip_size }
 import ./seams { Voters }
 import ./sleepers { Sample }
-import ./splits
-import ./timeline { Settings, default_penalty }
+import ./splits { default_penalty }
+import ./timeline { Settings }
 import ./timings { Timings }
 
 // Drift is measured in blocks of this many runs, which tell a test's own change from its noise.

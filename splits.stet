@@ -3,6 +3,17 @@
 import ./search
 import ./series { Series }
 
+// Returns the penalty for a history with so many usable runs. BIC would charge 2 ln n, for a
+// split's place and its new level. Across thousands of tests, that lets through too many false
+// shifts.
+//
+// The caller's penalty replaces this only in the tables. The searches for eras, for outliers and
+// for the pace always use it, since a false split there can make a false shift too. No rule needs
+// them to agree with the tables, so any of them could be given a penalty of its own.
+pub fn default_penalty(usable_runs: Size) -> F64 {
+  if usable_runs == 0 { 0.0 } else { 3.0 * F64(usable_runs).ln() }
+}
+
 // Returns the bounds of a series' steady periods: 0, each cut that's kept, and the series' size.
 pub fn steady_bounds<S: Series>(series: S, min_length: Size, penalty: F64) -> List<Int> {
   require min_length >= 1

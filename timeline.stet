@@ -218,7 +218,7 @@ fn divide<S: Series>(
       and shift.improvement == evidence.series.improvement(start, cut, end)
   }
 
-  penalty = settings.penalty else default_penalty(evidence.runs.size)
+  penalty = settings.penalty else splits.default_penalty(evidence.runs.size)
   bounds = splits.steady_bounds(evidence.series, settings.min_length, penalty)
   shifts = List.filled_by(bounds.size - 2, i => {
     evidence.shift(test_index, bounds[i], bounds[i + 1], bounds[i + 2], settings.confidence)
@@ -257,12 +257,6 @@ proof fn counts_between(segments: [Segment], i: Int, signal: Signal, history: Hi
     == history.count_before(segments[i].end, :failed)
       - history.count_before(segments[i].start, :failed)
   claim segments[i].start <= segments[i].end <= history.outcomes.size
-}
-
-// BIC would charge 2 ln n, for a split's place and its new level. Across thousands of tests, that
-// lets through too many false shifts.
-pub fn default_penalty(usable_runs: Size) -> F64 {
-  if usable_runs == 0 { 0.0 } else { 3.0 * F64(usable_runs).ln() }
 }
 
 // Describes the split of the observations `start..end` at `cut`.

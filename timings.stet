@@ -3,7 +3,7 @@
 // Real durations have spikes, are rounded by a clock, and are noisier in some years than in others.
 // None of those is a shift, so each duration is judged against the ones around it.
 
-import ./eras { era_bounds }
+import ./eras { noises_by_era }
 import ./lookalikes
 import ./medians { running_medians }
 import ./noise { far_deviations, max_deviations, min_noise, noise_of, tick_noise }
@@ -144,26 +144,7 @@ pub Timings is Series {
 // the level's own era is quieter, since a noisy year mustn't hide the shifts in a quiet one. A few
 // blocks wouldn't do in place of an era, as they can be quiet by luck.
 fn usual_noises(levels: [F64]) -> List<F64> {
-  overall = max(noise_of(levels), min_noise)
-  if overall == min_noise { return List.filled(levels.size, overall) }
-  bounds = era_bounds(levels, overall)
-  if bounds.size == 2 { return List.filled(levels.size, overall) }
-
-  var noises = List<F64>()
-  for i in 1..bounds.size {
-    era = levels[bounds[i - 1]..bounds[i]]
-    own = noise_of(era)
-
-    // By the whole history's measure, eras that are far quieter all look alike, so they're divided
-    // again by their own. The noise halves each time, which keeps this shallow.
-    if own < 0.5 * overall {
-      noises.append(usual_noises(era))
-    } else {
-      noises.grow_by(era.size, own.clamp(min_noise, overall))
-    }
-  }
-
-  noises
+  noises_by_era(levels, era => max(noise_of(era), min_noise), :capped)
 }
 
 // Estimates each level's standard deviation. Noise may set in anywhere in a block, so a block takes
