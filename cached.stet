@@ -10,8 +10,8 @@ import ./rows { Row }
 // A faster machine is seldom this many times as quick.
 const min_speedup = 3.0
 
-// At one in five, cached runs are almost never the majority of a window of this reach.
-const reach = 31
+// At one in five, cached runs are almost never the majority of a window of this radius.
+const usual_radius = 31
 
 // Returns whether each run's passes took far less time in all than they usually do around it. Each
 // test is compared with itself, so it doesn't matter which tests a run has.
@@ -19,7 +19,7 @@ pub fn cached_runs(tests: [read Row], run_count: Size) -> List<Bool> {
   medians = parallel.map(tests, row => {
     var durations = List<F64>()
     row.each_pass(at => durations.push(row.duration(at)))
-    running_medians(durations, reach)
+    running_medians(durations, usual_radius)
   })
 
   var taken = List.filled(run_count, 0.0), usual = List.filled(run_count, 0.0)

@@ -1,7 +1,7 @@
 // Lines up tests that have these levels in each block. One didn't run where its level is NaN.
 fn shared_levels(tests: [List<F64>]) -> List<F64> {
   places = List.filled_by(tests[0].size, block => block)
-  voters = Voters { places, reach: 1, max_votes: tests.size }
+  voters = Voters { places, distance: 1, max_votes: tests.size }
   lined_up(List.filled(tests[0].size, 0.0), tests.size, voters, (test_index, block) => {
     level = tests[test_index][block]
     if level.is_nan() { none } else { Estimate { level, noise: 0.01, count: 16 } }

@@ -8,9 +8,9 @@ import ./noise { min_noise }
 import ./series { Series }
 import ./splits
 
-// An era needs no exact edge, so it's made of whole spans, which makes this search a short one.
-const pairs_per_span = 8
-const min_spans = 3
+// An era needs no exact edge, so it's made of whole batches, which makes this search a short one.
+const pairs_per_batch = 8
+const min_batches = 3
 
 // Whether an era that's noisier than the whole history gets just the whole history's noise.
 pub type Cap = capped | uncapped
@@ -49,35 +49,41 @@ fn era_bounds(levels: [F64], noise: F64) -> List<Int> {
   require not levels.is_empty()
 
   differ = List.filled_by(levels.size / 2, i => not levels[2 * i].is_near(levels[2 * i + 1], noise))
-  bounds = rough_bounds(differ, pairs_per_span, splits.default_penalty(levels.size))
+  bounds = rough_bounds(differ, pairs_per_batch, splits.default_penalty(levels.size))
 
   // The last era also takes a run that's in no pair.
   bounds[..bounds.size - 1].map(pair => 2 * pair) + [levels.size]
 }
 
 // Returns 0, each place where trials come to fail at another rate, and the number of trials.
-// They're divided only between spans, and the last stretch takes those that are left over.
-pub fn rough_bounds(failed: [Bool], span_size: Size, penalty: F64) -> List<Int> {
-  require span_size >= 1
+// They're divided only between batches, and the last stretch takes those that are left over.
+pub fn rough_bounds(failed: [Bool], batch_size: Size, penalty: F64) -> List<Int> {
+  require batch_size >= 1
 
   logs = LogTable(failed.size)
-  spans = Spans { trials: Failures(failed, logs), span_size }
-  bounds = splits.steady_bounds(spans, min_spans, penalty)
-  bounds[..bounds.size - 1].map(span => span * span_size) + [failed.size]
+  batches = Batches { trials: Failures(failed, logs), batch_size }
+  bounds = splits.steady_bounds(batches, min_batches, penalty)
+  bounds[..bounds.size - 1].map(batch => batch * batch_size) + [failed.size]
 }
 
-// The trials, with a cut only between one span and the next.
-type Spans { trials: Failures, span_size: Size } where span_size >= 1
+// The trials, with a cut only between one batch and the next.
+type Batches { trials: Failures, batch_size: Size } where batch_size >= 1
 
-Spans is Series {
-  fn size(self) -> Size { @trials.size() / @span_size }
+Batches is Series {
+  fn size(self) -> Size { @trials.size() / @batch_size }
 
   fn weight(self, start: Int, end: Int) -> F64 {
-    @trials.weight(start * @span_size, end * @span_size)
+    @trials.weight(start * @batch_size, end * @batch_size)
   }
 
-  fn mean(self, start: Int, end: Int) -> F64 { @trials.mean(start * @span_size, end * @span_size) }
-  fn cost(self, start: Int, end: Int) -> F64 { @trials.cost(start * @span_size, end * @span_size) }
+  fn mean(self, start: Int, end: Int) -> F64 {
+    @trials.mean(start * @batch_size, end * @batch_size)
+  }
+
+  fn cost(self, start: Int, end: Int) -> F64 {
+    @trials.cost(start * @batch_size, end * @batch_size)
+  }
+
   fn log_partition(self, theta: F64) -> F64 { @trials.log_partition(theta) }
   fn mean_at(self, theta: F64) -> F64 { @trials.mean_at(theta) }
 }

@@ -1,6 +1,6 @@
 import random
 
-test "an era begins at the span nearest to where the noise changed" {
+test "an era begins at the batch nearest to where the noise changed" {
   var rng = random.new(each(0..5))
   levels = List.filled_by(1007, i => rng.normal() * if 320 <= i < 640 { 0.01 } else { 1.0 })
   expect era_bounds(levels, 0.1) == [0, 320, 640, 1007]

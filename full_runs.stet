@@ -13,13 +13,17 @@ const word_size = 64
 const max_tries = 4
 
 // For each run of a shard, returns the nearest full run on each side that has its tests, with the
-// nearer first. Other runs have none. Shards take turns within `reach` runs, and a cached run
-// doesn't count as full.
-pub fn around_shards(tests: [read Row], is_cached: [Bool], reach: Size) -> List<List<Int>> {
+// nearer first. Other runs have none. Shards take turns within `shard_distance` runs, and a cached
+// run doesn't count as full.
+pub fn around_shards(
+  tests: [read Row],
+  is_cached: [Bool],
+  shard_distance: Size,
+) -> List<List<Int>> {
   rosters = Rosters(tests, is_cached.size)
   runs = List.filled_by(is_cached.size, at => at)
   other_shards = parallel.map(runs, at => {
-    nearest(runs, at, reach, run => rosters.are_apart(at, run)).first()
+    nearest(runs, at, shard_distance, run => rosters.are_apart(at, run)).first()
   })
 
   full_runs = parallel.filter(runs, at => {

@@ -9,7 +9,7 @@ import ./series { Series }
 import ./splits
 
 // Outliers come and go, so only this many runs on each side of a shift say how common they are.
-const reach = 64
+const runs_per_side = 64
 
 // Returns the first and last cuts of `start..end` that lookalikes leave plausible, or just `cut` if
 // there are none. `is_far` says which levels are far outliers.
@@ -24,7 +24,7 @@ pub fn doubtful_cuts(
   require start < cut < end
   claim start < result.0 <= result.1 < end
 
-  (low, high) = (max(cut - reach, start), min(cut + reach, end))
+  (low, high) = (max(cut - runs_per_side, start), min(cut + runs_per_side, end))
   if not is_far[low..high].has(true) { return (cut, cut) }
   (before, after) = (median(levels[low..cut]), median(levels[cut..high]))
   var has_lookalike = false

@@ -1,12 +1,12 @@
 // Takes the median of a window that slides along a list.
 
-// Returns the median of each value and the `reach` values on each side of it. Near an end the
+// Returns the median of each value and the `radius` values on each side of it. Near an end the
 // window stays whole, and stops moving.
-pub fn running_medians(values: [F64], reach: Size) -> List<F64> {
-  width = min(2 * reach + 1, values.size)
+pub fn running_medians(values: [F64], radius: Size) -> List<F64> {
+  width = min(2 * radius + 1, values.size)
   var window = values[..width].sorted(), next = width
   List.filled_by(values.size, i => {
-    if i > reach and next < values.size {
+    if i > radius and next < values.size {
       replace_in_order(edit window, values[next - width], values[next])
       next += 1
     }

@@ -15,12 +15,13 @@ import ./splits
 const rate_window = 128
 const runs_per_spike = 25
 
-// At one in five, outliers are the majority of fewer than one in ten million windows of this reach.
-const wide_reach = 31
+// At one in five, outliers are the majority of fewer than one in ten million windows of this
+// radius.
+const wide_radius = 31
 
 // Outliers make so wide a median change well before or after a shift. Taking it of short medians
 // brings that down to a few runs.
-const short_reach = 4
+const short_radius = 4
 
 // A level is compared with the wide medians this many runs away. The outer two amply cover that
 // lag, and the inner two are for a short period. The run's own median is left out, because at a
@@ -28,27 +29,27 @@ const short_reach = 4
 const median_offsets = [-15, -5, 5, 15]
 
 // A second speed is measured from a median that's narrow enough to follow brief periods.
-const speed_reach = 9
+const speed_radius = 9
 
-// It's sought in spans so long that a brief noisy stretch doesn't pass for one.
-const speed_span = 32
+// It's sought in batches of runs so long that a brief noisy stretch doesn't pass for one.
+const speed_batch_size = 32
 
 // Outliers are at most this much of a history. That leaves room for chance under the 30% at which
 // they're a second speed.
 const max_outlier_percent = 28
 
 // Returns whether each level is an outlier to set aside. Some level isn't, if there are any. A
-// spike lasts for at most `reach` levels.
-pub fn frequent_outliers(levels: [F64], tick_level: F64, reach: Size) -> List<Bool> {
+// spike lasts for at most `longest_spike` levels.
+pub fn frequent_outliers(levels: [F64], tick_level: F64, longest_spike: Size) -> List<Bool> {
   if levels.is_empty() { return [] }
   var is_outlier = List.filled(levels.size, false)
   core = Scale { noises: core_noises(levels), tick_level }
-  if spells(spike_ends(levels, core, reach), levels.size).is_empty() { return is_outlier }
+  if spells(spike_ends(levels, core, longest_spike), levels.size).is_empty() { return is_outlier }
 
   // Those spikes may be a second speed, so they're sought again by a noise that allows for one.
   penalty = splits.default_penalty(levels.size)
   noises = mixed_noises(levels, core, penalty)
-  spikes = spike_ends(levels, Scale { noises, tick_level }, reach)
+  spikes = spike_ends(levels, Scale { noises, tick_level }, longest_spike)
   for spell in spells(spikes, levels.size) {
     Spell { start, end } = spell
     scale = Scale { noises: noises[start..end], tick_level }
@@ -68,14 +69,14 @@ fn Scale.exceeds(self, deviations: F64, at: Int, level: F64, center: F64) -> Boo
   distance > deviations * @noises[at] and distance > deviations * tick_noise(center, @tick_level)
 }
 
-// Returns where each far spike ends. A far step begins one, and another within `reach` ends it, so
-// the two edges of a period aren't counted.
-fn spike_ends(levels: [F64], scale: Scale, reach: Size) -> List<Int> {
+// Returns where each far spike ends. A far step begins one, and another within `longest_spike` ends
+// it, so the two edges of a period aren't counted.
+fn spike_ends(levels: [F64], scale: Scale, longest_spike: Size) -> List<Int> {
   var ends = List<Int>(), began: Int? = none
   for i in 1..levels.size {
     (low, high) = (min(levels[i - 1], levels[i]), max(levels[i - 1], levels[i]))
     if not scale.exceeds(far_deviations, i, low, high) { continue }
-    if began is some(start) and i - start <= reach {
+    if began is some(start) and i - start <= longest_spike {
       ends.push(i)
       began = none
     } else {
@@ -110,7 +111,7 @@ fn spells(spikes: [Int], size: Size) -> List<Spell> {
 // noisy stretch. Those have to stand out from chance by `penalty`.
 fn scattered(levels: [F64], scale: Scale, penalty: F64) -> List<Bool> {
   // Beside a shift, an ordinary level is near the median on its own side.
-  medians = running_medians(running_medians(levels, short_reach), wide_reach)
+  medians = running_medians(running_medians(levels, short_radius), wide_radius)
   var is_outlier = List.filled_by(levels.size, i => {
     median_offsets.all(offset => {
       scale.exceeds(far_deviations, i, levels[i], medians[(i + offset).clamp(0, levels.size - 1)])
@@ -149,9 +150,9 @@ fn few_of(size: Size) -> Size { size / 4 + size.isqrt() }
 // Returns the core noises, raised wherever more than a few levels are at a second speed. That's
 // settled over long stretches, since a spell alone may have few of them by chance.
 fn mixed_noises(levels: [F64], core: Scale, penalty: F64) -> List<F64> {
-  medians = running_medians(levels, speed_reach)
+  medians = running_medians(levels, speed_radius)
   strays = List.filled_by(levels.size, i => core.exceeds(max_deviations, i, levels[i], medians[i]))
-  bounds = rough_bounds(strays, speed_span, penalty)
+  bounds = rough_bounds(strays, speed_batch_size, penalty)
   var noises = List<F64>()
   for next in 1..bounds.size {
     (start, end) = (bounds[next - 1], bounds[next])

@@ -13,18 +13,18 @@ import ./full_runs
 import ./likeness { most_like }
 import ./noise { core_noise, min_noise, ranked_step }
 import ./rows { Row, strip_size }
-import ./seams { Voters }
+import ./seams { Voters, voter_distance }
 import ./sleepers { Sample }
 import ./splits { default_penalty }
 import ./timeline { Settings }
 import ./timings { Timings }
 
 // Drift is measured in blocks of this many runs, which tell a test's own change from its noise.
-const block_size = 16
+const drift_block_size = 16
 
-// A test has a say in whose a change is if it ran within this many runs on each side. That's the 50
-// of NOTES.md, in whole blocks.
-const reach = 64
+// Shards take turns only if they run within this many runs of each other. The tests of one that's
+// away for longer have no say at a seam, like any that have left.
+const shard_distance = voter_distance
 
 // Noise or an outlier can put the end of a test's period this many runs from its change.
 const period_slack = 16
@@ -97,7 +97,7 @@ fn Panel.scouts(self) -> Panel {
 // its tests were quicker for a while, but then it's like a full run beside it.
 fn Panel.tell_runs_apart(edit self) {
   is_quick = cached_runs(@tests, @run_count)
-  around = full_runs.around_shards(@tests, is_quick, reach)
+  around = full_runs.around_shards(@tests, is_quick, shard_distance)
   @is_cached = parallel.filled_by(@run_count, at => {
     is_quick[at] and around[at].all(full => is_far_quicker(@tests, at, full))
   })
@@ -163,7 +163,7 @@ fn Panel.by_runs(self, take estimates: List<Estimate>) -> List<Estimate> {
     levels = drift.lined_up(
       runs.map(at => estimates[at].level),
       @tests.size,
-      Voters { places, reach, max_votes: @max_votes },
+      Voters { places, max_votes: @max_votes },
       (test_index, i) => {
         at = runs[i]
         level_with(@tests[test_index], noises[test_index], at, ties[at])
@@ -250,17 +250,17 @@ fn Panel.by_periods(self, estimates: [Estimate]) -> List<Estimate> {
     blocks.push(own_blocks)
   }
 
-  places = List.filled_by(@block_count(), block => block * block_size)
+  places = List.filled_by(@block_count(), block => block * drift_block_size)
   shared = drift.lined_up(
     List.filled(@block_count(), 0.0),
     @tests.size,
-    Voters { places, reach, max_votes: @max_votes },
+    Voters { places, max_votes: @max_votes },
     (test_index, block) => blocks[test_index][block],
   )
 
   for edit own in periods {
     for edit period in own {
-      inside = shared[period.first / block_size..period.last / block_size + 1]
+      inside = shared[period.first / drift_block_size..period.last / drift_block_size + 1]
       period.usual.level -= inside.sum() / F64(inside.size)
     }
   }
@@ -268,7 +268,7 @@ fn Panel.by_periods(self, estimates: [Estimate]) -> List<Estimate> {
   found = @beyond((test_index, at) => usual_at(periods[test_index], at))
   alike = @cached_alike(periods)
   measured = List.filled_by(found.size, at => {
-    direct = found[at] else return estimates[at].moved(shared[at / block_size])
+    direct = found[at] else return estimates[at].moved(shared[at / drift_block_size])
     if alike[at] is some(run) and 2.0 * run.noise < direct.noise { run } else { direct }
   })
 
@@ -310,7 +310,7 @@ fn Panel.cached_alike(self, periods: [List<Period>]) -> List<Estimate?> {
   @beyond((_, at) => if @is_cached[at] { typical } else { none })
 }
 
-fn Panel.block_count(self) -> Size { @run_count.ceil_div(block_size) }
+fn Panel.block_count(self) -> Size { @run_count.ceil_div(drift_block_size) }
 
 // Returns how far each run's passes are beyond what's `usual` for their tests at that position,
 // where that's known.
@@ -361,7 +361,7 @@ fn Own.blocks(self, block_count: Size, bounds: [Int]) -> List<Estimate?> {
   var end = 0
   List.filled_by(block_count, block => {
     start = end
-    while end < @positions.size and @positions[end] / block_size == block { end += 1 }
+    while end < @positions.size and @positions[end] / drift_block_size == block { end += 1 }
     if start == end { return none }
     next = bounds.partition_point(bound => bound <= (start + end) / 2)
     @usual(max(start, bounds[next - 1]), min(end, bounds[next]))

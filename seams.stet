@@ -5,6 +5,11 @@ import ./consensus { consensus }
 import ./noise { max_deviations }
 import ./spans { Span, min_passes, step_weight }
 
+// A test has a say in whose a change is if it ran within this many runs on each side. That's the 50
+// of rule 12 in NOTES.md, in whole blocks of drift. It also limits how shards can take turns,
+// through `shard_distance`.
+pub const voter_distance = 64
+
 // Among fewer tests than this, nothing shows an outlier.
 const min_votes = 3
 
@@ -21,12 +26,12 @@ const max_jump = 6.0
 // A step is less exact if few of the spans' tests are in both, which may change as the spans grow.
 const absent_share = 0.5
 
-// Who votes: the first `max_votes` tests that ran within `reach` runs on each side of a seam.
+// Who votes: the first `max_votes` tests that ran within `distance` runs on each side of a seam.
 // `places` says at which run each column is.
-pub data Voters { places: [Int], reach: Size, max_votes: Size }
+pub data Voters { places: [Int], max_votes: Size, distance: Size = voter_distance }
 
 fn Voters.are_near(self, column: Int, later_column: Int) -> Bool {
-  @places[later_column] - @places[column] < @reach
+  @places[later_column] - @places[column] < @distance
 }
 
 // How far the later span's levels are above the earlier one's. `doubt` is about 1 if the same tests
@@ -41,7 +46,7 @@ type Vote { step: F64, weight: F64, passes: Int }
 pub fn Seam.new(earlier: Span, later: Span, jump: F64, usual_jump: F64, voters: Voters) -> Seam {
   var votes = cast(earlier, later, voters)
   if votes.size < min_votes {
-    votes = cast(earlier, later, Voters { ..voters, reach: voters.places[later.end - 1] + 1 })
+    votes = cast(earlier, later, Voters { ..voters, distance: voters.places[later.end - 1] + 1 })
   }
 
   // If the tests can't say, nothing says that the spans are out of line.

@@ -10,11 +10,11 @@ import ./noise { far_deviations, max_deviations, min_noise, noise_of, tick_noise
 import ./outliers { frequent_outliers }
 import ./series { Series }
 
-// The most durations on each side of a run that go into that median.
-const max_reach = 15
+// A longer burst is never a spike, whatever the minimum length.
+const max_spike_length = 15
 
 // Noise is measured in blocks of this many runs.
-const block_size = 48
+const noise_block_size = 48
 
 // A stretch that's too short for a block to notice is measured in a patch of this many.
 const patch_size = 12
@@ -49,14 +49,14 @@ pub fn Timings.of_levels(take levels: List<F64>, tick_level: F64, min_length: Si
   require min_length >= 1
   claim result.totals.size == (old levels).size + 1
 
-  reach = min(min_length - 1, max_reach)
-  is_outlier = frequent_outliers(levels, tick_level, reach)
+  longest_spike = min(min_length - 1, max_spike_length)
+  is_outlier = frequent_outliers(levels, tick_level, longest_spike)
   var rest = List<F64>()
   for i, level in levels {
     if not is_outlier[i] { rest.push(level) }
   }
 
-  readings = weigh(rest, tick_level, reach)
+  readings = weigh(rest, tick_level, longest_spike)
   var totals = List.filled(levels.size + 1, Totals { weight: 0.0, level: 0.0 }), used = 0
   var is_far = List.filled(levels.size, false)
   for i in 0..levels.size {
@@ -77,9 +77,9 @@ pub fn Timings.of_levels(take levels: List<F64>, tick_level: F64, min_length: Si
 // What a duration counts as, how much, and whether it's far from the median around it.
 type Reading { level: F64, weight: F64, is_far: Bool }
 
-// Judges each level against the ones around it. A spike lasts for at most `reach` levels.
-fn weigh(levels: [F64], tick_level: F64, reach: Size) -> List<Reading> {
-  medians = running_medians(levels, reach)
+// Judges each level against the median around it, in a window where a spike is always a minority.
+fn weigh(levels: [F64], tick_level: F64, longest_spike: Size) -> List<Reading> {
+  medians = running_medians(levels, radius: longest_spike)
   usual = usual_noises(levels)
   noises = local_noises(levels)
   List.filled_by(levels.size, i => {
@@ -99,7 +99,8 @@ fn weigh(levels: [F64], tick_level: F64, reach: Size) -> List<Reading> {
     } else {
       // Spikes drag the median too, so it can't stand in for them. The least weight only breaks
       // ties.
-      (before, after) = (medians[max(i - reach, 0)], medians[min(i + reach, levels.size - 1)])
+      (before, after) =
+        (medians[max(i - longest_spike, 0)], medians[min(i + longest_spike, levels.size - 1)])
       (tie_breaker(level, before, after, max_deviations * noise), weight_unit)
     }
 
@@ -151,13 +152,13 @@ fn usual_noises(levels: [F64]) -> List<F64> {
 // the greatest of its own and its neighbors'.
 fn local_noises(levels: [F64]) -> List<F64> {
   // The last block overlaps the one before it, since a longer one would dilute the latest runs.
-  last = levels.size.ceil_div(block_size) - 1
+  last = levels.size.ceil_div(noise_block_size) - 1
   measured = List.filled_by(last + 1, block => {
-    noise_of(levels.first_items((block + 1) * block_size).last_items(block_size))
+    noise_of(levels.first_items((block + 1) * noise_block_size).last_items(noise_block_size))
   })
 
   List.filled_by(levels.size, i => {
-    block = i / block_size
+    block = i / noise_block_size
     max(measured[block], max(measured[max(block - 1, 0)], measured[min(block + 1, last)]))
   })
 }

@@ -150,7 +150,7 @@ test "a noisy stretch seldom makes a shift, wherever it is and however long the 
   (length, noise) = (each(12, 20, 30), each(0.2, 0.5))
   place = each(Place.all)
   var rng = random.new(1), split = 0
-  for size in 100..100 + 5 * block_size {
+  for size in 100..100 + 5 * noise_block_size {
     start = match place {
       :first => 0
       :middle => (size - length) / 2
