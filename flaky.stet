@@ -1,10 +1,11 @@
 // Finds when each test's failure rate or timing shifted, and which tests shifted together.
 
 import parallel
+import ./checked_matrix { BadMatrix, CheckedMatrix }
 import ./events
 import ./failures { LogTable }
 import ./groups { Group, group_shifts }
-import ./history { History, Outcome }
+import ./history { Outcome }
 import ./pace_rules
 import ./paces { Pace, Pacing }
 import ./rules
@@ -29,28 +30,6 @@ pub data Analysis {
   paces: List<Pace?>,
   // The steady periods of those paces, with `allow_for_pace`.
   suite: Suite?,
-}
-
-// Why a matrix was refused.
-pub type BadMatrix =
-  | too_few_runs
-  | partial_row
-  | sizes_differ
-  | bad_duration(test_index: Size, run: Size)
-  | no_such_run(run: Size)
-
-BadMatrix is Shown {
-  fn text(self) -> Text {
-    match self {
-      :too_few_runs => "there are fewer runs than a segment's minimum length"
-      :partial_row => "the number of outcomes isn't a multiple of the number of runs"
-      :sizes_differ => "there aren't as many durations as outcomes"
-      :bad_duration(test_index, run) => {
-        "test {test_index} passed run {run} with a negative or infinite duration"
-      }
-      :no_such_run(run) => "run {run} can't be left out, since it's past the last run"
-    }
-  }
 }
 
 // Every shift in every table.
@@ -137,43 +116,21 @@ export fn analyze(
     }
   }
 
-  if run_count < settings.min_length { fail :too_few_runs }
-  if outcomes.size % run_count != 0 { fail :partial_row }
-  if durations.size != outcomes.size { fail :sizes_differ }
-  if settings.left_out_runs.first_where(run => run >= run_count) is some(run) {
-    fail :no_such_run(run)
-  }
-
-  // With no rows, nothing bounds `run_count`, so it mustn't size a list.
-  row_size = min(run_count, outcomes.size)
-  is_left_out = flags(settings.left_out_runs, row_size)
-  for at, duration in durations {
-    is_bad = outcomes[at] == :passed and (duration < 0.0 or duration == F64.infinity())
-    if is_bad and not is_left_out[at % run_count] {
-      fail :bad_duration(test_index: at / run_count, run: at % run_count)
-    }
-  }
-
-  histories = List.filled_by(outcomes.size / run_count, index => {
-    History(outcomes.chunk(index, run_count), durations.chunk(index, run_count))
-  })
-
+  matrix = CheckedMatrix(outcomes, durations, run_count, settings)
   pacing = if settings.allow_for_pace {
-    paces.measure(histories, is_left_out, settings.clock_tick)
+    paces.measure(matrix, settings.clock_tick)
   } else {
-    Pacing { paces: [], is_followed_by: List.filled(histories.size, false) }
+    Pacing { paces: [], is_followed_by: List.filled(matrix.test_count(), false) }
   }
 
-  logs = LogTable(row_size)
-  tests = parallel.filled_by(histories.size, index => {
-    // Runs are left out of one row at a time, so that the matrix is never copied.
-    kept = histories[index].outcomes_without(is_left_out)
-    history = History { ..histories[index], outcomes: kept }
+  logs = LogTable(matrix.row_size())
+  tests = parallel.filled_by(matrix.test_count(), index => {
+    history = matrix.history(index)
     is_adjusted = pacing.is_followed_by[index]
 
     // Each table's claims are about this history, and the claims above are about the caller's row.
     prove history.recorded == outcomes.chunk(index, run_count)
-    prove history.outcomes == rules.as_skipped(history.recorded, settings.left_out_runs)
+    prove history.outcomes() == rules.as_skipped(history.recorded, settings.left_out_runs)
 
     TestTables {
       failure_rate: timeline.by_failure_rate(index, history, logs, settings),
@@ -193,16 +150,4 @@ export fn analyze(
     paces: pacing.paces,
     suite: if settings.allow_for_pace { by_pace(pacing.paces, run_count, settings) } else { none },
   }
-}
-
-// Returns whether each of the first `size` runs is one of `runs`.
-fn flags(runs: [Size], size: Size) -> List<Bool> {
-  claim result.size == size and every run, is_listed in result { is_listed == runs.has(run) }
-
-  var is_listed = List.filled(size, false)
-  for run in runs {
-    if run < size { is_listed[run] = true }
-  }
-
-  is_listed
 }

@@ -1,16 +1,13 @@
-import ./history { History }
-import ./matrices { Matrix }
+import ./checked_matrix { CheckedMatrix }
+import ./matrices { Matrix, paced }
 
 // Returns the full runs around each of 40 runs of 100 tests.
 fn around(is_in: fn(Int, Int) -> Bool, cached_run: Int? = none) -> List<List<Int>> {
   var matrix = Matrix(100, 40, (_, _) => 1.0)
   matrix.mark(:skipped, (t, run) => not is_in(t, run))
   runs = List.filled_by(40, run => run)
-  histories = List.filled_by(100, t => {
-    History(matrix.outcomes.chunk(t, 40), matrix.durations.chunk(t, 40))
-  })
-
-  rows = histories.map(history => Row(history, runs, 0.001))
+  checked = CheckedMatrix(matrix.outcomes, matrix.durations, 40, paced)
+  rows = List.filled_by(100, t => Row(checked.history(t), runs, 0.001))
   var tests = List<read Row>()
   for row in rows { tests.push(row) }
   around_shards(tests, runs.map(run => run == cached_run), 8)

@@ -31,14 +31,25 @@ pub data Segment {
   median_at_pace_1: F64? = none,
 }
 
-// `recorded` is the row as the caller gave it, and is only for counting failures. `outcomes` is the
-// same, but skipped in the runs that are left out. A duration is NaN if it wasn't measured.
-pub data History { recorded: [Outcome], outcomes: [Outcome], durations: [F64] }
-  where recorded.size == outcomes.size and outcomes.size == durations.size
+// One test's row, as the caller gave it. A duration is NaN if it wasn't measured. Every method
+// takes a run that's left out as skipped, except that `segment` still counts its failure.
+pub data History { recorded: [Outcome], durations: [F64], is_left_out: [Bool] }
+  where durations.size == recorded.size and is_left_out.size == recorded.size
 
-// Makes a history with no run left out.
-pub fn History.new(outcomes: [Outcome], durations: [F64]) -> History {
-  History { recorded: outcomes, outcomes, durations }
+pub fn History.run_count(self) -> Size { @recorded.size }
+
+// A run that's left out counts as skipped, whatever was recorded.
+pub fn History.outcome(self, run: Int) -> Outcome {
+  if @is_left_out[run] { :skipped } else { @recorded[run] }
+}
+
+// Each run's `outcome`.
+pub spec fn History.outcomes(self) -> [Outcome] { without_left_out(@recorded, @is_left_out) }
+
+spec fn without_left_out(recorded: [Outcome], is_left_out: [Bool]) -> [Outcome] {
+  range_list(0, recorded.size).map(run => {
+    if is_left_out.get(run) == true { Outcome.skipped } else { recorded.get(run) else :skipped }
+  })
 }
 
 // These are different runs before `end`, in order. So runs that are n places apart in the list are
@@ -51,15 +62,15 @@ pub spec fn are_in_order(runs: [Int], end: Int) -> Bool {
 
 // A failure may stop early or time out, so only a pass's duration says how long the test takes.
 pub fn History.is_timed(self, run: Int) -> Bool {
-  @outcomes[run] == :passed and not @durations[run].is_nan()
+  @recorded[run] == :passed and not @is_left_out[run] and not @durations[run].is_nan()
 }
 
 pub spec fn History.timed_before(self, end: Int) -> Int {
-  rules.timed_before(end, @outcomes, @durations)
+  rules.timed_before(end, @outcomes(), @durations)
 }
 
 pub spec fn History.count_before(self, end: Int, outcome: Outcome) -> Int {
-  @outcomes[..end.clamp(0, @outcomes.size)].count(it => it == outcome)
+  @outcomes()[..end.clamp(0, @run_count())].count(it => it == outcome)
 }
 
 pub spec fn History.decided_before(self, end: Int) -> Int {
@@ -70,18 +81,24 @@ pub spec fn History.decided_before(self, end: Int) -> Int {
 pub spec fn History.has_failures_before(self, end: Int, runs: [Int]) -> Bool {
   decided = @decided_before(end)
   0 <= decided <= runs.size
-    and runs[..decided].count(run => @outcomes.get(run) == :failed) == @count_before(end, :failed)
+    and runs[..decided].count(run => @outcomes().get(run) == :failed) == @count_before(end, :failed)
 }
 
-// Returns the outcomes as they'd be if the test had been skipped in the runs that are left out.
-pub fn History.outcomes_without(self, is_left_out: [Bool]) -> List<Outcome> {
-  require is_left_out.size == @outcomes.size
+// Returns how many of the runs in `start..end` passed, or failed, and aren't left out.
+fn History.count(self, start: Size, end: Size, outcome: Outcome) -> Int {
+  require start <= end <= @run_count() and outcome != :skipped
+  claim result == @outcomes()[start..end].count(it => it == outcome)
 
-  List.filled_by(@outcomes.size, run => if is_left_out[run] { :skipped } else { @outcomes[run] })
+  // This has no branch, so that it can take many runs at once.
+  (recorded, is_left_out) = (@recorded[start..end], @is_left_out[start..end])
+  var count = 0
+  for i, one in recorded { count += Int(one == outcome) & Int(not is_left_out[i]) }
+  count
 }
 
 // Returns the passes in `start..end` that have a duration, in order.
 pub fn History.timed_runs(self, start: Size, end: Size) -> List<Int> {
+  require end <= @run_count()
   claim are_in_order(result, end)
   claim if start <= end { result.size == @timed_before(end) - @timed_before(start) }
   claim every i, run in result { @timed_before(run) == @timed_before(start) + i }
@@ -96,35 +113,38 @@ pub fn History.timed_runs(self, start: Size, end: Size) -> List<Int> {
 
 // Returns the runs that passed or failed, in order.
 pub fn History.decided_runs(self) -> List<Int> {
-  claim are_in_order(result, @outcomes.size)
-  claim result.size == @decided_before(@outcomes.size)
+  claim are_in_order(result, @run_count())
+  claim result.size == @decided_before(@run_count())
   claim every i, run in result { @decided_before(run) == i }
-  claim every end in 0..@outcomes.size + 1 { @has_failures_before(end, result) }
+  claim every end in 0..@run_count() + 1 { @has_failures_before(end, result) }
 
   var runs = List<Int>()
-  for run, outcome in @outcomes {
+  for run, outcome in @recorded {
     invariant runs.size == @decided_before(run)
     invariant every end in 0..run + 1 { @has_failures_before(end, runs) }
 
-    if outcome != :skipped { runs.push(run) }
+    if outcome != :skipped and not @is_left_out[run] { runs.push(run) }
   }
 
   runs
 }
 
 pub fn History.segment(self, start: Size, end: Size) -> Segment {
-  require start <= end <= @outcomes.size
+  require start <= end <= @run_count()
   claim result.passes == @count_before(end, :passed) - @count_before(start, :passed)
   claim result.failures - result.left_out_failures
     == @count_before(end, :failed) - @count_before(start, :failed)
   claim result.timed_passes == @timed_before(end) - @timed_before(start)
+  claim result.failures - result.left_out_failures
+    == @outcomes()[start..end].count(it => it == :failed)
+  claim result.skips + result.left_out_failures
+    == @outcomes()[start..end].count(it => it == :skipped)
 
-  outcomes = @outcomes[start..end]
-  passes = outcomes.count(outcome => outcome == :passed)
+  passes = @count(start, end, :passed)
   failures = @recorded[start..end].count(outcome => outcome == :failed)
-  usable_failures = outcomes.count(outcome => outcome == :failed)
+  usable_failures = @count(start, end, :failed)
   left_out_failures = failures - usable_failures
-  skips = outcomes.count(outcome => outcome == :skipped) - left_out_failures
+  skips = end - start - passes - failures
   decided = passes + usable_failures
   failure_rate = if decided > 0 { F64(usable_failures) / F64(decided) } else { none }
   durations = @timed_runs(start, end).map(run => @durations[run])

@@ -1,6 +1,7 @@
 // Measures each run's pace: how many times their usual duration its tests took.
 
 import parallel
+import ./checked_matrix { CheckedMatrix }
 import ./history { History }
 import ./panel
 import ./rows { Row }
@@ -21,24 +22,22 @@ pub data Pacing {
 }
 
 // A run that's left out has no pace, and no say in which tests count or follow the pace.
-pub fn measure(histories: [History], is_left_out: [Bool], tick: F64) -> Pacing {
-  claim result.paces.size == (histories.first()?.outcomes.size else 0)
-  claim result.is_followed_by.size == histories.size
-  claim every run, pace in result.paces { pace is none or is_left_out.get(run) != true }
+pub fn measure(matrix: CheckedMatrix, tick: F64) -> Pacing {
+  claim result.paces.size == matrix.row_size()
+  claim result.is_followed_by.size == matrix.test_count()
+  claim every run, pace in result.paces { pace is none or not matrix.is_left_out[run] }
 
-  run_count = histories.first()?.outcomes.size else 0
-  counted = parallel.filter(List.filled_by(histories.size, index => index), index => {
-    kept = histories[index].outcomes_without(is_left_out)
-    is_long_enough(History { ..histories[index], outcomes: kept }, tick)
+  counted = parallel.filter(List.filled_by(matrix.test_count(), index => index), index => {
+    is_long_enough(matrix.history(index), tick)
   })
 
   // From here on, only these runs are read.
-  runs = paced_runs(counted.map(index => histories[index]), is_left_out)
-  var paces = List<Pace?>.filled(run_count, none)
-  var is_followed_by = List.filled(histories.size, false)
+  runs = paced_runs(counted.map(index => matrix.history(index)), matrix.is_left_out)
+  var paces = List<Pace?>.filled(matrix.row_size(), none)
+  var is_followed_by = List.filled(matrix.test_count(), false)
   if runs.is_empty() { return Pacing { paces, is_followed_by } }
 
-  rows = parallel.map(counted, index => Row(histories[index], runs, tick))
+  rows = parallel.map(counted, index => Row(matrix.history(index), runs, tick))
   var tests = List<read Row>(), indexes = List<Int>()
   for i, row in rows {
     if not row.has_passes() { continue }
@@ -57,7 +56,7 @@ pub fn measure(histories: [History], is_left_out: [Bool], tick: F64) -> Pacing {
 }
 
 fn is_long_enough(history: History, tick: F64) -> Bool {
-  history.segment(0, history.outcomes.size).median_duration is some(duration)
+  history.segment(0, history.run_count()).median_duration is some(duration)
     and duration >= min_ticks * tick
 }
 
@@ -66,6 +65,7 @@ fn is_long_enough(history: History, tick: F64) -> Bool {
 fn paced_runs(tests: [History], is_left_out: [Bool]) -> List<Int> {
   claim every run in result { is_left_out.get(run) == false }
 
+  // No test has a timed pass in a run that's left out, but this saves asking each one.
   kept = List.filled_by(is_left_out.size, run => run).filter(run => not is_left_out[run])
   parallel.filter(kept, run => {
     var passes = 0

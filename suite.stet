@@ -41,19 +41,18 @@ pub fn by_pace(paces: [Pace?], run_count: Size, settings: Settings) -> Suite {
     return Suite { segments: [whole], shifts: [], penalty: settings.penalty else 0.0 }
   }
 
-  outcomes = List.filled(paces.size, Outcome.passed)
+  recorded = List.filled(paces.size, Outcome.passed)
   durations = paces.map(pace => pace else F64.nan())
+  is_left_out = List.filled(paces.size, false)
+  history = History { recorded, durations, is_left_out }
 
   // A pace is a ratio, which no clock has rounded.
-  found = timeline.by_timing(0, History(outcomes, durations), Settings {
-    ..settings,
-    clock_tick: F64.smallest_normal(),
-  })
+  found = timeline.by_timing(0, history, Settings { ..settings, clock_tick: F64.smallest_normal() })
 
   prove every segment in found.segments {
     segment.timed_passes == pace_rules.paced_runs(segment.start, segment.end, paces)
   } by {
-    paced_runs_are_timed(segment.start, segment.end, outcomes, durations, paces)
+    paced_runs_are_timed(segment.start, segment.end, history.outcomes(), durations, paces)
   }
 
   Suite {

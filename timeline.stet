@@ -77,17 +77,22 @@ pub fn by_failure_rate(
   logs: LogTable,
   settings: Settings,
 ) -> Timeline {
-  require history.outcomes.size >= settings.min_length
+  require history.run_count() >= settings.min_length
   claim rules.are_kept(
-    result, test_index, :failure_rate, history.recorded, history.outcomes, history.durations,
+    result,
+    test_index,
+    :failure_rate,
+    history.recorded,
+    history.outcomes(),
+    history.durations,
     settings,
   )
   claim rules.counts_justify_shifts(result)
 
   runs = history.decided_runs()
-  series = Failures(runs.map(run => history.outcomes[run] == :failed), logs)
+  series = Failures(runs.map(run => history.outcome(run) == :failed), logs)
   prove every cut in 0..runs.size + 1 {
-    series.failures_before(cut) == runs[..cut].count(run => history.outcomes.get(run) == :failed)
+    series.failures_before(cut) == runs[..cut].count(run => history.outcomes().get(run) == :failed)
   }
 
   evidence = Evidence { signal: :failure_rate, runs, series }
@@ -110,12 +115,18 @@ pub fn by_failure_rate(
 }
 
 pub fn by_timing(test_index: Size, history: History, settings: Settings) -> Timeline {
-  require history.outcomes.size >= settings.min_length
+  require history.run_count() >= settings.min_length
   claim rules.are_kept(
-    result, test_index, :timing, history.recorded, history.outcomes, history.durations, settings,
+    result,
+    test_index,
+    :timing,
+    history.recorded,
+    history.outcomes(),
+    history.durations,
+    settings,
   )
 
-  runs = history.timed_runs(0, history.outcomes.size)
+  runs = history.timed_runs(0, history.run_count())
   series =
     Timings(runs.map(run => history.durations[run]), settings.clock_tick, settings.min_length)
   divide(test_index, history, Evidence { signal: :timing, runs, series }, settings)
@@ -128,12 +139,22 @@ pub fn by_adjusted_timing(
   paces: [Pace?],
   settings: Settings,
 ) -> Timeline {
-  require history.outcomes.size >= settings.min_length and paces.size == history.outcomes.size
+  require history.run_count() >= settings.min_length and paces.size == history.run_count()
   claim rules.are_kept(
-    result, test_index, :timing, history.recorded, history.outcomes, history.durations, settings,
+    result,
+    test_index,
+    :timing,
+    history.recorded,
+    history.outcomes(),
+    history.durations,
+    settings,
   )
   claim pace_rules.have_enough_paced_passes(
-    result.segments, history.outcomes, history.durations, paces, settings.min_length,
+    result.segments,
+    history.outcomes(),
+    history.durations,
+    paces,
+    settings.min_length,
   )
 
   durations = List.filled_by(paces.size, run => at_pace_1(history.durations[run], paces[run]))
@@ -151,7 +172,11 @@ pub fn by_adjusted_timing(
 
   prove every i, segment in segments {
     paced = pace_rules.paced_passes(
-      segment.start, segment.end, history.outcomes, history.durations, paces,
+      segment.start,
+      segment.end,
+      history.outcomes(),
+      history.durations,
+      paces,
     )
     found.segments[i].timed_passes <= paced <= segment.timed_passes
   } by {
@@ -170,15 +195,15 @@ proof fn paced_passes_are_timed(
   paces: [Pace?],
 ) {
   require 0 <= start <= end <= paces.size
-    and paces.size == history.outcomes.size
+    and paces.size == history.run_count()
     and adjusted.size == paces.size
   require every run, duration in adjusted {
     duration.is_nan() or (paces[run] is not none and not history.durations[run].is_nan())
   }
 
-  claim rules.timed_before(end, history.outcomes, adjusted)
-      - rules.timed_before(start, history.outcomes, adjusted)
-    <= pace_rules.paced_passes(start, end, history.outcomes, history.durations, paces)
+  claim rules.timed_before(end, history.outcomes(), adjusted)
+      - rules.timed_before(start, history.outcomes(), adjusted)
+    <= pace_rules.paced_passes(start, end, history.outcomes(), history.durations, paces)
     <= history.timed_before(end) - history.timed_before(start)
 
   if start < end {
@@ -200,14 +225,18 @@ fn divide<S: Series>(
   evidence: Evidence<S>,
   settings: Settings,
 ) -> Timeline {
-  require history.outcomes.size >= settings.min_length
+  require history.run_count() >= settings.min_length
   proved require evidence.series.size() == evidence.runs.size
-  proved require are_in_order(evidence.runs, history.outcomes.size)
-  proved require evidence.runs.size
-    == usable_before(history.outcomes.size, evidence.signal, history)
+  proved require are_in_order(evidence.runs, history.run_count())
+  proved require evidence.runs.size == usable_before(history.run_count(), evidence.signal, history)
   proved require every i, run in evidence.runs { usable_before(run, evidence.signal, history) == i }
   claim rules.are_kept(
-    result, test_index, evidence.signal, history.recorded, history.outcomes, history.durations,
+    result,
+    test_index,
+    evidence.signal,
+    history.recorded,
+    history.outcomes(),
+    history.durations,
     settings,
   )
   claim every i, shift in result.shifts {
@@ -248,15 +277,15 @@ fn divide<S: Series>(
 
 proof fn counts_between(segments: [Segment], i: Int, signal: Signal, history: History) {
   require 0 <= i < segments.size
-  require rules.count_their_runs(segments, history.recorded, history.outcomes)
-  require rules.count_their_timed_passes(segments, history.outcomes, history.durations)
+  require rules.count_their_runs(segments, history.recorded, history.outcomes())
+  require rules.count_their_timed_passes(segments, history.outcomes(), history.durations)
   claim rules.usable_runs(segments[i], signal)
     == usable_before(segments[i].end, signal, history)
       - usable_before(segments[i].start, signal, history)
   claim rules.usable_failures(segments[i])
     == history.count_before(segments[i].end, :failed)
       - history.count_before(segments[i].start, :failed)
-  claim segments[i].start <= segments[i].end <= history.outcomes.size
+  claim segments[i].start <= segments[i].end <= history.run_count()
 }
 
 // Describes the split of the observations `start..end` at `cut`.
@@ -289,9 +318,9 @@ fn segments_between(shifts: [Shift], history: History) -> List<Segment> {
     result[i].end == shift.run and result[i + 1].start == shift.run
   }
 
-  claim rules.cover_once(result, history.outcomes.size)
-  claim rules.count_their_runs(result, history.recorded, history.outcomes)
-  claim rules.count_their_timed_passes(result, history.outcomes, history.durations)
+  claim rules.cover_once(result, history.run_count())
+  claim rules.count_their_runs(result, history.recorded, history.outcomes())
+  claim rules.count_their_timed_passes(result, history.outcomes(), history.durations)
   claim rules.keep_every_failure(result, history.recorded)
 
   var segments = List<Segment>(), start = 0
@@ -301,15 +330,15 @@ fn segments_between(shifts: [Shift], history: History) -> List<Segment> {
       segment.end == shifts[k].run and segment.start == if k == 0 { 0 } else { shifts[k - 1].run }
     }
 
-    invariant rules.count_their_runs(segments, history.recorded, history.outcomes)
-    invariant rules.count_their_timed_passes(segments, history.outcomes, history.durations)
-    invariant start <= history.outcomes.size
+    invariant rules.count_their_runs(segments, history.recorded, history.outcomes())
+    invariant rules.count_their_timed_passes(segments, history.outcomes(), history.durations)
+    invariant start <= history.run_count()
     invariant rules.keep_every_failure(segments, history.recorded[..start])
 
     segments.push(history.segment(start, shift.run))
     start = shift.run
   }
 
-  segments.push(history.segment(start, history.outcomes.size))
+  segments.push(history.segment(start, history.run_count()))
   segments
 }
