@@ -13,15 +13,11 @@ const word_size = 64
 const max_tries = 4
 
 // For each run of a shard, returns the nearest full run on each side that has its tests, with the
-// nearer first. Other runs have none. Shards take turns within `shard_distance` runs, and a cached
-// run doesn't count as full.
-pub fn around_shards(
-  tests: [read Row],
-  is_cached: [Bool],
-  shard_distance: Size,
-) -> List<List<Int>> {
-  rosters = Rosters(tests, is_cached.size)
-  runs = List.filled_by(is_cached.size, at => at)
+// nearer first. Other runs have none. Shards take turns within `shard_distance` runs. A quick run
+// may be a cached one, so it doesn't count as full.
+pub fn around_shards(tests: [read Row], is_quick: [Bool], shard_distance: Size) -> List<List<Int>> {
+  rosters = Rosters(tests, is_quick.size)
+  runs = List.filled_by(is_quick.size, at => at)
   other_shards = parallel.map(runs, at => {
     nearest(runs, at, shard_distance, run => rosters.are_apart(at, run)).first()
   })
@@ -31,7 +27,7 @@ pub fn around_shards(
       other_shards[run] is some(other) and rosters.covers(at, run) and rosters.covers(at, other)
     })
 
-    not shards.is_empty() and not is_cached[at]
+    not shards.is_empty() and not is_quick[at]
   })
 
   parallel.map(runs, at => {

@@ -6,14 +6,13 @@
 import graph { UnionFind }
 import parallel
 import sorted
-import ./cached { cached_runs, is_far_quicker }
 import ./consensus { Estimate, Poll, consensus }
 import ./drift
-import ./full_runs
 import ./likeness { most_like }
 import ./noise { core_noise, min_noise, ranked_step }
 import ./rows { Row, strip_size }
-import ./seams { Voters, voter_distance }
+import ./run_kinds { RunKind, kinds_of_runs }
+import ./seams { Voters }
 import ./sleepers { Sample }
 import ./splits { default_penalty }
 import ./timeline { Settings }
@@ -21,10 +20,6 @@ import ./timings { Timings }
 
 // Drift is measured in blocks of this many runs, which tell a test's own change from its noise.
 const drift_block_size = 16
-
-// Shards take turns only if they run within this many runs of each other. The tests of one that's
-// away for longer have no say at a seam, like any that have left.
-const shard_distance = voter_distance
 
 // Noise or an outlier can put the end of a test's period this many runs from its change.
 const period_slack = 16
@@ -41,10 +36,7 @@ type Panel {
   tests: List<read Row>,
   run_count: Size,
   tick: F64,
-  // Whether each run was served from a cache.
-  is_cached: List<Bool>,
-  // For each run that had just one shard, the full runs around it.
-  full_runs: List<List<Int>> = [],
+  kinds: [RunKind],
   // Only the first this many tests that can vote on a step do.
   max_votes: Size,
   // Whether the sleepers have been left out.
@@ -53,10 +45,10 @@ type Panel {
 
 // Returns the logarithm of each run's pace, and whether each test follows it.
 pub fn measure(take tests: List<read Row>, run_count: Size, tick: F64) -> (List<F64>, List<Bool>) {
-  given = Panel { max_votes: tests.size, tests, run_count, tick, is_cached: [] }
-  var scouts = given.scouts()
-  scouts.tell_runs_apart()
-  all = Panel { ..given, is_cached: scouts.is_cached, full_runs: scouts.full_runs }
+  picked = scouts_among(tests, run_count)
+  kinds = kinds_of_runs(picked, run_count)
+  scouts = Panel { tests: picked, run_count, tick, kinds, max_votes: enough_scouts }
+  all = Panel { max_votes: tests.size, tests, run_count, tick, kinds }
 
   // Tests that sleep damp the pace, so it's measured again without them. Telling which those are
   // takes as much care, since a follower doesn't follow the pace's errors either.
@@ -75,34 +67,26 @@ fn Panel.indexes(self) -> List<Int> { List.filled_by(@tests.size, i => i) }
 // Picks tests until each run has enough, or all of its own. Rows that are near each other are often
 // alike, so they're tried in the order of a hash. The later picks favor the tests of small runs, so
 // they only vote where too few earlier ones can.
-fn Panel.scouts(self) -> Panel {
-  var picked = List<Int>(), passes = List.filled(@run_count, 0)
-  for test_index in @indexes().sorted_by(i => u32.wrap(i) *% 0x9e3779b9) {
-    row = @tests[test_index]
+fn scouts_among(tests: [read Row], run_count: Size) -> List<read Row> {
+  var picked = List<read Row>(), passes = List.filled(run_count, 0)
+  for test_index in List.filled_by(tests.size, i => i).sorted_by(i => u32.wrap(i) *% 0x9e3779b9) {
+    row = tests[test_index]
     var is_needed = false
     row.each_pass(at => {
       if passes[at] < enough_scouts { is_needed = true }
     })
 
     if is_needed {
-      picked.push(test_index)
+      picked.push(row)
       row.each_pass(at => { passes[at] += 1 })
     }
   }
 
-  Panel { ..@only(picked), max_votes: enough_scouts }
+  picked
 }
 
-// Finds the cached runs, and those that had just one shard. A shard's run is also quick if most of
-// its tests were quicker for a while, but then it's like a full run beside it.
-fn Panel.tell_runs_apart(edit self) {
-  is_quick = cached_runs(@tests, @run_count)
-  around = full_runs.around_shards(@tests, is_quick, shard_distance)
-  @is_cached = parallel.filled_by(@run_count, at => {
-    is_quick[at] and around[at].all(full => is_far_quicker(@tests, at, full))
-  })
-
-  @full_runs = List.filled_by(@run_count, at => if @is_cached[at] { [] } else { around[at] })
+fn Panel.scouts(self) -> Panel {
+  Panel { ..self, tests: scouts_among(@tests, @run_count), max_votes: enough_scouts }
 }
 
 fn Panel.only(self, indexes: [Int]) -> Panel {
@@ -114,7 +98,7 @@ fn Panel.only(self, indexes: [Int]) -> Panel {
 // Visits the position of each of a test's passes that isn't in a cached run, in order.
 fn Panel.each_real_pass(self, row: Row, visit: fn(Int)) {
   row.each_pass(at => {
-    if not @is_cached[at] { visit(at) }
+    if @kinds[at] is not :cached { visit(at) }
   })
 }
 
@@ -157,7 +141,7 @@ fn Panel.by_runs(self, take estimates: List<Estimate>) -> List<Estimate> {
   // Shards that take turns can't be lined up with each other, so they move with their full runs.
   ties = @ties(noises)
   for linked in @linked_runs() {
-    places = List.filled_by(linked.size, i => i).filter(i => @full_runs[linked[i]].is_empty())
+    places = List.filled_by(linked.size, i => i).filter(i => @kinds[linked[i]] is :ordinary)
     if places.is_empty() { continue }
     runs = places.map(i => linked[i])
     levels = drift.lined_up(
@@ -187,7 +171,8 @@ type Tie { at: Int, step: F64 }
 // side.
 fn Panel.ties(self, noises: [F64]) -> List<List<Tie>> {
   found = parallel.filled_by(@run_count, at => {
-    most_like(@tests, at, @full_runs[at], none, (test_index, full) => {
+    :shard(full_runs) = @kinds[at] else return none
+    most_like(@tests, at, full_runs, none, (test_index, full) => {
       row = @tests[test_index]
       if not row.has_pass(full) { return none }
       Estimate { level: row.level(full), noise: 2.0.sqrt() * noises[test_index], count: 1 }
@@ -230,7 +215,7 @@ fn Panel.linked_runs(self) -> List<List<Int>> {
     })
   }
 
-  runs = List.filled_by(@run_count, at => at).filter(at => not @is_cached[at])
+  runs = List.filled_by(@run_count, at => at).filter(at => @kinds[at] is not :cached)
   runs.group_by(at => linked.find(at)).values()
 }
 
@@ -285,7 +270,8 @@ fn Panel.by_sides(self, estimates: [Estimate], periods: [List<Period>]) -> List<
     .sorted()
 
   parallel.filled_by(@run_count, at => {
-    sides = @full_runs[at].map(full => full + (full - at).sign() * period_slack)
+    :shard(full_runs) = @kinds[at] else return estimates[at]
+    sides = full_runs.map(full => full + (full - at).sign() * period_slack)
     (start, end) = (min(sides.min() else at, at), max(sides.max() else at, at))
     nearby =
       changes.partition_point(run => run <= end) - changes.partition_point(run => run <= start)
@@ -304,10 +290,10 @@ fn Panel.by_sides(self, estimates: [Estimate], periods: [List<Period>]) -> List<
 // Measures each cached run against one typical level for all the tests. That fits better if they
 // all take the same time there, and then keeps its pace from depending on which tests it has.
 fn Panel.cached_alike(self, periods: [List<Period>]) -> List<Estimate?> {
-  if not @is_cached.has(true) { return List.filled(@run_count, none) }
+  if not @kinds.has(:cached) { return List.filled(@run_count, none) }
   usual = periods.flat_map(own => own.map(period => period.usual)).sorted_by(one => one.level)
   typical = usual.get(usual.size / 2).map(one => Estimate { ..one, noise: min_noise })
-  @beyond((_, at) => if @is_cached[at] { typical } else { none })
+  @beyond((_, at) => if @kinds[at] is :cached { typical } else { none })
 }
 
 fn Panel.block_count(self) -> Size { @run_count.ceil_div(drift_block_size) }
