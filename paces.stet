@@ -3,7 +3,7 @@
 import parallel
 import ./checked_matrix { CheckedMatrix }
 import ./history { History }
-import ./panel
+import ./rounds
 import ./rows { Row }
 
 // A test whose median duration is under this many clock ticks is too brief to count.
@@ -45,9 +45,9 @@ pub fn measure(matrix: CheckedMatrix, tick: F64) -> Pacing {
     indexes.push(counted[i])
   }
 
-  (levels, follows) = panel.measure(tests, runs.size, tick)
+  (levels, follows) = rounds.measure(tests, runs.size, tick)
   for i, index in indexes { is_followed_by[index] = follows[i] }
-  for at, level in levels {
+  for at, level in centered(levels) {
     // Durations can be so far apart that no float holds their ratio.
     paces[runs[at]] = level.exp().clamp(F64.smallest_normal(), F64.max_value())
   }
@@ -76,4 +76,13 @@ fn paced_runs(tests: [History], is_left_out: [Bool]) -> List<Int> {
 
     false
   })
+}
+
+// Moves the runs' levels so that their paces have a median of 1. Of an even number, that's the mean
+// of the middle two paces, and not of their logarithms.
+fn centered(levels: [F64]) -> List<F64> {
+  ranked = levels.sorted()
+  (low, high) = (ranked[(ranked.size - 1) / 2], ranked[ranked.size / 2])
+  middle = high + (0.5 + 0.5 * (low - high).exp()).ln()
+  levels.map(level => level - middle)
 }

@@ -1,19 +1,14 @@
-// Splits durations into each test's own level and each run's, which add up to their logarithms.
-//
-// Each part is measured with the other taken out. Runs with no pace are left out, so `at` is a
-// position among the others.
+// Some tests' timed passes in the runs that have a pace. `at` is a position among those runs.
 
 import graph { UnionFind }
 import parallel
-import sorted
 import ./consensus { Estimate, Poll, consensus }
 import ./drift
 import ./likeness { most_like }
 import ./noise { core_noise, min_noise, ranked_step }
 import ./rows { Row, strip_size }
-import ./run_kinds { RunKind, kinds_of_runs }
+import ./run_kinds { RunKind }
 import ./seams { Voters }
-import ./sleepers { Sample }
 import ./splits { default_penalty }
 import ./timeline { Settings }
 import ./timings { Timings }
@@ -24,114 +19,24 @@ const drift_block_size = 16
 // Noise or an outlier can put the end of a test's period this many runs from its change.
 const period_slack = 16
 
-// This many tests measure a run well enough to line it up and to tell the sleepers, which saves
-// time in a large suite.
-const enough_scouts = 100
-
 // The caller's minimum length and penalty say which shifts to report, and mustn't change the pace.
 const min_length = Settings {}.min_length
 
-// Tests that each have a timed pass in one of the `run_count` runs that have a pace.
-type Panel {
-  tests: List<read Row>,
-  run_count: Size,
-  tick: F64,
-  kinds: [RunKind],
-  // Only the first this many tests that can vote on a step do.
-  max_votes: Size,
-  // Whether the sleepers have been left out.
-  all_follow: Bool = false,
-}
+// Each test has a timed pass in one of the runs, and `kinds` has an item for each of those.
+pub data Panel { tests: [read Row], kinds: [RunKind], tick: F64 }
 
-// Returns the logarithm of each run's pace, and whether each test follows it.
-pub fn measure(take tests: List<read Row>, run_count: Size, tick: F64) -> (List<F64>, List<Bool>) {
-  picked = scouts_among(tests, run_count)
-  kinds = kinds_of_runs(picked, run_count)
-  scouts = Panel { tests: picked, run_count, tick, kinds, max_votes: enough_scouts }
-  all = Panel { max_votes: tests.size, tests, run_count, tick, kinds }
-
-  // Tests that sleep damp the pace, so it's measured again without them. Telling which those are
-  // takes as much care, since a follower doesn't follow the pace's errors either.
-  first = scouts.by_periods(scouts.by_runs(scouts.rough()))
-  follows = all.followers(first)
-  followers = Panel { ..all.only(all.indexes().filter(i => follows[i])), all_follow: true }
-
-  // If no test sleeps, the runs are already lined up by these same scouts.
-  second = if follows.has(false) { followers.scouts().by_runs(first) } else { first }
-  last = followers.by_periods(second)
-  (centered(last.map(run => run.level)), follows)
-}
-
-fn Panel.indexes(self) -> List<Int> { List.filled_by(@tests.size, i => i) }
-
-// Picks tests until each run has enough, or all of its own. Rows that are near each other are often
-// alike, so they're tried in the order of a hash. The later picks favor the tests of small runs, so
-// they only vote where too few earlier ones can.
-fn scouts_among(tests: [read Row], run_count: Size) -> List<read Row> {
-  var picked = List<read Row>(), passes = List.filled(run_count, 0)
-  for test_index in List.filled_by(tests.size, i => i).sorted_by(i => u32.wrap(i) *% 0x9e3779b9) {
-    row = tests[test_index]
-    var is_needed = false
-    row.each_pass(at => {
-      if passes[at] < enough_scouts { is_needed = true }
-    })
-
-    if is_needed {
-      picked.push(row)
-      row.each_pass(at => { passes[at] += 1 })
-    }
-  }
-
-  picked
-}
-
-fn Panel.scouts(self) -> Panel {
-  Panel { ..self, tests: scouts_among(@tests, @run_count), max_votes: enough_scouts }
-}
-
-fn Panel.only(self, indexes: [Int]) -> Panel {
-  var tests = List<read Row>()
-  for test_index in indexes { tests.push(@tests[test_index]) }
-  Panel { ..self, tests }
-}
+pub fn Panel.run_count(self) -> Size { @kinds.size }
 
 // Visits the position of each of a test's passes that isn't in a cached run, in order.
-fn Panel.each_real_pass(self, row: Row, visit: fn(Int)) {
+pub fn Panel.each_real_pass(self, row: Row, visit: fn(Int)) {
   row.each_pass(at => {
     if @kinds[at] is not :cached { visit(at) }
   })
 }
 
-fn Panel.followers(self, estimates: [Estimate]) -> List<Bool> {
-  errors = estimates.map(run => 1.0 / run.weight().sqrt())
-  parallel.filled_by(@tests.size, test_index => {
-    row = @tests[test_index]
-    var samples = List<Sample>()
-    @each_real_pass(row, at => {
-      (measured, pace) = (row.level(at), estimates[at].level)
-      samples.push(Sample { measured, adjusted: measured - pace, pace, pace_error: errors[at] })
-    })
-
-    sleepers.follows_pace(samples)
-  })
-}
-
-// Measures the runs as if no test had ever changed.
-fn Panel.rough(self) -> List<Estimate> {
-  usual = parallel.filled_by(@tests.size, test_index => {
-    row = @tests[test_index]
-    var levels = List<F64>()
-    row.each_pass(at => levels.push(row.level(at)))
-    medians = sorted.quantiles(levels, [0.5]) else panic("a test has a timed pass")
-    Estimate { level: medians[0], noise: min_noise, count: levels.size }
-  })
-
-  @beyond((test_index, _) => usual[test_index]).map(run => run else panic("a run has timed passes"))
-}
-
 // Lines the runs up with each other. Only the same test's passes are compared, so it doesn't matter
-// which tests a run has.
-fn Panel.by_runs(self, take estimates: List<Estimate>) -> List<Estimate> {
+// which tests a run has. Only the first `max_votes` tests that can vote on a step do.
+pub fn Panel.by_runs(self, take estimates: List<Estimate>, max_votes: Size) -> List<Estimate> {
   noises = parallel.map(@tests, row => {
     var levels = List<F64>()
     @each_real_pass(row, at => levels.push(row.level(at) - estimates[at].level))
@@ -147,7 +52,7 @@ fn Panel.by_runs(self, take estimates: List<Estimate>) -> List<Estimate> {
     levels = drift.lined_up(
       runs.map(at => estimates[at].level),
       @tests.size,
-      Voters { places, max_votes: @max_votes },
+      Voters { places, max_votes },
       (test_index, i) => {
         at = runs[i]
         level_with(@tests[test_index], noises[test_index], at, ties[at])
@@ -170,7 +75,7 @@ type Tie { at: Int, step: F64 }
 // Returns, for each full run, the shards' runs that are more like it than the one on their other
 // side.
 fn Panel.ties(self, noises: [F64]) -> List<List<Tie>> {
-  found = parallel.filled_by(@run_count, at => {
+  found = parallel.filled_by(@run_count(), at => {
     :shard(full_runs) = @kinds[at] else return none
     most_like(@tests, at, full_runs, none, (test_index, full) => {
       row = @tests[test_index]
@@ -179,7 +84,7 @@ fn Panel.ties(self, noises: [F64]) -> List<List<Tie>> {
     })
   })
 
-  var ties = List.filled(@run_count, List<Tie>())
+  var ties = List.filled(@run_count(), List<Tie>())
   for at, best in found {
     if best is some(like) { ties[like.other].push(Tie { at, step: like.step.level }) }
   }
@@ -215,14 +120,19 @@ fn Panel.linked_runs(self) -> List<List<Int>> {
     })
   }
 
-  runs = List.filled_by(@run_count, at => at).filter(at => @kinds[at] is not :cached)
+  runs = List.filled_by(@run_count(), at => at).filter(at => @kinds[at] is not :cached)
   runs.group_by(at => linked.find(at)).values()
 }
 
 // Measures the runs again, against each test's steady periods. Those can only be told once most of
 // the drift is gone, and knowing where they end then shows the rest of it. A run that has none of
 // these tests keeps its estimate, apart from the drift.
-fn Panel.by_periods(self, estimates: [Estimate]) -> List<Estimate> {
+pub fn Panel.by_periods(
+  self,
+  estimates: [Estimate],
+  max_votes: Size,
+  settle: pure fn(Poll) -> Estimate?,
+) -> List<Estimate> {
   fits = parallel.filled_by(@tests.size, test_index => {
     own = @own(test_index, estimates)
     bounds = splits.steady_bounds(own.series, min_length, default_penalty(own.levels.size))
@@ -239,7 +149,7 @@ fn Panel.by_periods(self, estimates: [Estimate]) -> List<Estimate> {
   shared = drift.lined_up(
     List.filled(@block_count(), 0.0),
     @tests.size,
-    Voters { places, max_votes: @max_votes },
+    Voters { places, max_votes },
     (test_index, block) => blocks[test_index][block],
   )
 
@@ -250,8 +160,8 @@ fn Panel.by_periods(self, estimates: [Estimate]) -> List<Estimate> {
     }
   }
 
-  found = @beyond((test_index, at) => usual_at(periods[test_index], at))
-  alike = @cached_alike(periods)
+  found = @beyond((test_index, at) => usual_at(periods[test_index], at), settle)
+  alike = @cached_alike(periods, settle)
   measured = List.filled_by(found.size, at => {
     direct = found[at] else return estimates[at].moved(shared[at / drift_block_size])
     if alike[at] is some(run) and 2.0 * run.noise < direct.noise { run } else { direct }
@@ -269,7 +179,7 @@ fn Panel.by_sides(self, estimates: [Estimate], periods: [List<Period>]) -> List<
     .flat_map(own => own.last_items(max(own.size - 1, 0)).map(period => period.first))
     .sorted()
 
-  parallel.filled_by(@run_count, at => {
+  parallel.filled_by(@run_count(), at => {
     :shard(full_runs) = @kinds[at] else return estimates[at]
     sides = full_runs.map(full => full + (full - at).sign() * period_slack)
     (start, end) = (min(sides.min() else at, at), max(sides.max() else at, at))
@@ -277,7 +187,7 @@ fn Panel.by_sides(self, estimates: [Estimate], periods: [List<Period>]) -> List<
       changes.partition_point(run => run <= end) - changes.partition_point(run => run <= start)
     if 3 * nearby <= estimates[at].count { return estimates[at] }
 
-    (before, after) = (estimates[max(at - 1, 0)], estimates[min(at + 1, @run_count - 1)])
+    (before, after) = (estimates[max(at - 1, 0)], estimates[min(at + 1, @run_count() - 1)])
     likely = Estimate { level: 0.5 * (before.level + after.level), noise: usual_jump, count: 1 }
     best = most_like(@tests, at, [at] + sides, likely, (test_index, run) => {
       usual_at(periods[test_index], run)
@@ -289,21 +199,29 @@ fn Panel.by_sides(self, estimates: [Estimate], periods: [List<Period>]) -> List<
 
 // Measures each cached run against one typical level for all the tests. That fits better if they
 // all take the same time there, and then keeps its pace from depending on which tests it has.
-fn Panel.cached_alike(self, periods: [List<Period>]) -> List<Estimate?> {
-  if not @kinds.has(:cached) { return List.filled(@run_count, none) }
+fn Panel.cached_alike(
+  self,
+  periods: [List<Period>],
+  settle: pure fn(Poll) -> Estimate?,
+) -> List<Estimate?> {
+  if not @kinds.has(:cached) { return List.filled(@run_count(), none) }
   usual = periods.flat_map(own => own.map(period => period.usual)).sorted_by(one => one.level)
   typical = usual.get(usual.size / 2).map(one => Estimate { ..one, noise: min_noise })
-  @beyond((_, at) => if @kinds[at] is :cached { typical } else { none })
+  @beyond((_, at) => if @kinds[at] is :cached { typical } else { none }, settle)
 }
 
-fn Panel.block_count(self) -> Size { @run_count.ceil_div(drift_block_size) }
+fn Panel.block_count(self) -> Size { @run_count().ceil_div(drift_block_size) }
 
 // Returns how far each run's passes are beyond what's `usual` for their tests at that position,
-// where that's known.
-fn Panel.beyond(self, usual: pure fn(Int, Int) -> Estimate?) -> List<Estimate?> {
+// where that's known. `settle` makes one level of a run's passes.
+pub fn Panel.beyond(
+  self,
+  usual: pure fn(Int, Int) -> Estimate?,
+  settle: pure fn(Poll) -> Estimate?,
+) -> List<Estimate?> {
   // The matrix has a row for each test, so it's read a strip of runs at a time.
-  strips = parallel.filled_by(@run_count.ceil_div(strip_size), strip => {
-    (start, end) = (strip * strip_size, min((strip + 1) * strip_size, @run_count))
+  strips = parallel.filled_by(@run_count().ceil_div(strip_size), strip => {
+    (start, end) = (strip * strip_size, min((strip + 1) * strip_size, @run_count()))
     var polls = List.filled(end - start, Poll {})
     for test_index, row in @tests {
       row.each_pass_in(strip, at => {
@@ -315,8 +233,7 @@ fn Panel.beyond(self, usual: pure fn(Int, Int) -> Estimate?) -> List<Estimate?> 
       })
     }
 
-    // Sleepers also agree on a level near 0, so until they're left out, that can't settle anything.
-    polls.map(poll => if @all_follow { poll.outcome_despite_outliers() } else { poll.outcome() })
+    polls.map(poll => settle(poll))
   })
 
   strips.flat_map(estimates => estimates)
@@ -369,13 +286,4 @@ fn Own.periods(self, bounds: [Int]) -> List<Period> {
     last: @positions[bounds[i + 1] - 1],
     usual: @usual(bounds[i], bounds[i + 1]),
   })
-}
-
-// Moves the runs' levels so that their paces have a median of 1. Of an even number, that's the mean
-// of the middle two paces, and not of their logarithms.
-fn centered(levels: [F64]) -> List<F64> {
-  ranked = levels.sorted()
-  (low, high) = (ranked[(ranked.size - 1) / 2], ranked[ranked.size / 2])
-  middle = high + (0.5 + 0.5 * (low - high).exp()).ln()
-  levels.map(level => level - middle)
 }

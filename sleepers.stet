@@ -3,7 +3,10 @@
 // Wherever the pace moves, a follower is steadier at pace 1, and a sleeper is steadier as measured.
 // The pace may jump from run to run, or move once in years, so this looks at every scale.
 
+import parallel
+import ./consensus { Estimate }
 import ./noise { core_noise, min_noise }
+import ./panel { Panel }
 
 // A smaller move of the pace, in standard deviations of its error, may be just that error.
 const min_deviations = 4.0
@@ -19,10 +22,24 @@ const max_step_evidence = 2.0
 const median_noise = 0.67
 
 // The logarithms of a pass's duration, as measured and at pace 1, and of its run's pace.
-pub data Sample { measured: F64, adjusted: F64, pace: F64, pace_error: F64 }
+type Sample { measured: F64, adjusted: F64, pace: F64, pace_error: F64 }
+
+// Returns whether each of the panel's tests follows the runs' estimated levels.
+pub fn which_follow(panel: Panel, estimates: [Estimate]) -> List<Bool> {
+  errors = estimates.map(run => 1.0 / run.weight().sqrt())
+  parallel.map(panel.tests, row => {
+    var samples = List<Sample>()
+    panel.each_real_pass(row, at => {
+      (measured, pace) = (row.level(at), estimates[at].level)
+      samples.push(Sample { measured, adjusted: measured - pace, pace, pace_error: errors[at] })
+    })
+
+    follows_pace(samples)
+  })
+}
 
 // Returns false if the test's passes clearly follow less than half of the pace's moves.
-pub fn follows_pace(take samples: List<Sample>) -> Bool {
+fn follows_pace(take samples: List<Sample>) -> Bool {
   var noise = min(
     core_noise(samples.map(sample => sample.measured)),
     core_noise(samples.map(sample => sample.adjusted)),
