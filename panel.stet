@@ -1,11 +1,10 @@
 // Some tests' timed passes in the runs that have a pace. `at` is a position among those runs.
 
-import graph { UnionFind }
 import parallel
 import ./consensus { Estimate, Poll, consensus }
 import ./drift
 import ./likeness { most_like }
-import ./noise { core_noise, min_noise, ranked_step }
+import ./noise { min_noise, ranked_step }
 import ./rows { Row, strip_size }
 import ./run_kinds { RunKind }
 import ./seams { Voters }
@@ -32,96 +31,6 @@ pub fn Panel.each_real_pass(self, row: Row, visit: fn(Int)) {
   row.each_pass(at => {
     if @kinds[at] is not :cached { visit(at) }
   })
-}
-
-// Lines the runs up with each other. Only the same test's passes are compared, so it doesn't matter
-// which tests a run has. Only the first `max_votes` tests that can vote on a step do.
-pub fn Panel.by_runs(self, take estimates: List<Estimate>, max_votes: Size) -> List<Estimate> {
-  noises = parallel.map(@tests, row => {
-    var levels = List<F64>()
-    @each_real_pass(row, at => levels.push(row.level(at) - estimates[at].level))
-    core_noise(levels)
-  })
-
-  // Shards that take turns can't be lined up with each other, so they move with their full runs.
-  ties = @ties(noises)
-  for linked in @linked_runs() {
-    places = List.filled_by(linked.size, i => i).filter(i => @kinds[linked[i]] is :ordinary)
-    if places.is_empty() { continue }
-    runs = places.map(i => linked[i])
-    levels = drift.lined_up(
-      runs.map(at => estimates[at].level),
-      @tests.size,
-      Voters { places, max_votes },
-      (test_index, i) => {
-        at = runs[i]
-        level_with(@tests[test_index], noises[test_index], at, ties[at])
-          ?.moved(-estimates[at].level)
-      },
-    )
-
-    for i, at in runs {
-      estimates[at].level = levels[i]
-      for tie in ties[at] { estimates[tie.at].level = levels[i] + tie.step }
-    }
-  }
-
-  estimates
-}
-
-// A shard's run, and how far its level is above that of a full run.
-type Tie { at: Int, step: F64 }
-
-// Returns, for each full run, the shards' runs that are more like it than the one on their other
-// side.
-fn Panel.ties(self, noises: [F64]) -> List<List<Tie>> {
-  found = parallel.filled_by(@run_count(), at => {
-    :shard(full_runs) = @kinds[at] else return none
-    most_like(@tests, at, full_runs, none, (test_index, full) => {
-      row = @tests[test_index]
-      if not row.has_pass(full) { return none }
-      Estimate { level: row.level(full), noise: 2.0.sqrt() * noises[test_index], count: 1 }
-    })
-  })
-
-  var ties = List.filled(@run_count(), List<Tie>())
-  for at, best in found {
-    if best is some(like) { ties[like.other].push(Tie { at, step: like.step.level }) }
-  }
-
-  ties
-}
-
-// Returns a test's level in a run, going by the runs that are tied to it too. Without those, a
-// change that had lasted for several full runs could still pass for outliers.
-fn level_with(row: Row, noise: F64, at: Int, ties: [Tie]) -> Estimate? {
-  if ties.is_empty() {
-    return if row.has_pass(at) { Estimate { level: row.level(at), noise, count: 1 } } else { none }
-  }
-
-  var poll = Poll {}
-  weight = 1.0 / (noise * noise)
-  if row.has_pass(at) { poll.add(row.level(at), weight) }
-  for tie in ties {
-    if row.has_pass(tie.at) { poll.add(row.level(tie.at) - tie.step, weight) }
-  }
-
-  poll.outcome()
-}
-
-// Divides the runs into sets that share no test, each in order. There's usually just one. Cached
-// runs are in none.
-fn Panel.linked_runs(self) -> List<List<Int>> {
-  var linked = UnionFind()
-  for row in @tests {
-    var first: Int? = none
-    @each_real_pass(row, at => {
-      if first is some(other) { _ = linked.union(other, at) } else { first = at }
-    })
-  }
-
-  runs = List.filled_by(@run_count(), at => at).filter(at => @kinds[at] is not :cached)
-  runs.group_by(at => linked.find(at)).values()
 }
 
 // Measures the runs again, against each test's steady periods. Those can only be told once most of

@@ -6,6 +6,7 @@
 import parallel
 import sorted
 import ./consensus { Estimate }
+import ./lineup
 import ./noise { min_noise }
 import ./panel { Panel }
 import ./rows { Row }
@@ -35,7 +36,7 @@ pub fn measure(tests: [read Row], run_count: Size, tick: F64) -> (List<F64>, Lis
 // round, since a test that follows the pace doesn't follow its errors, and would look like a
 // sleeper.
 fn first_round(panel: Panel) -> List<Estimate> {
-  lined_up = panel.by_runs(rough(panel), max_votes: enough_scouts)
+  lined_up = lineup.by_runs(panel, rough(panel), max_votes: enough_scouts)
 
   // Sleepers agree on a level near 0, so here that doesn't show that a run's other passes are
   // outliers.
@@ -48,7 +49,7 @@ fn second_round(panel: Panel, first: [Estimate], had_sleepers: Bool) -> List<Est
   var lined_up = copy first
   if had_sleepers {
     picked = scouts_among(panel.tests, panel.run_count())
-    lined_up = Panel { ..panel, tests: picked }.by_runs(lined_up, max_votes: enough_scouts)
+    lined_up = lineup.by_runs(Panel { ..panel, tests: picked }, lined_up, max_votes: enough_scouts)
   }
 
   panel.by_periods(
