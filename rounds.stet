@@ -2,6 +2,8 @@
 //
 // Each part is measured with the other taken out, in two rounds. Tests that sleep damp the pace, so
 // the first round is for telling which those are, and the second measures the pace without them.
+// Each round lines up the runs, finds the tests' periods by them, and measures the runs again by
+// those.
 
 import parallel
 import sorted
@@ -9,9 +11,12 @@ import ./consensus { Estimate }
 import ./lineup
 import ./noise { min_noise }
 import ./panel { Panel }
+import ./periods { Periods }
+import ./remeasure
 import ./rows { Row }
 import ./run_kinds { kinds_of_runs }
 import ./scouts { enough_scouts, scouts_among }
+import ./sides
 import ./sleepers
 
 // Returns each run's level, and whether each test follows the runs' levels. Each test has a timed
@@ -37,10 +42,12 @@ pub fn measure(tests: [read Row], run_count: Size, tick: F64) -> (List<F64>, Lis
 // sleeper.
 fn first_round(panel: Panel) -> List<Estimate> {
   lined_up = lineup.by_runs(panel, rough(panel), max_votes: enough_scouts)
+  periods = Periods(panel, lined_up, max_votes: enough_scouts)
 
-  // Sleepers agree on a level near 0, so here that doesn't show that a run's other passes are
+  // Sleepers agree on a level near 0, so that can't yet show that a run's other passes are
   // outliers.
-  panel.by_periods(lined_up, max_votes: enough_scouts, settle: poll => poll.outcome())
+  measured = remeasure.by_periods(panel, periods, lined_up, poll => poll.outcome())
+  sides.reconsidered(panel, periods, measured)
 }
 
 // Measures the runs again, by all the tests that follow the pace.
@@ -52,11 +59,9 @@ fn second_round(panel: Panel, first: [Estimate], had_sleepers: Bool) -> List<Est
     lined_up = lineup.by_runs(Panel { ..panel, tests: picked }, lined_up, max_votes: enough_scouts)
   }
 
-  panel.by_periods(
-    lined_up,
-    max_votes: panel.tests.size,
-    settle: poll => poll.outcome_despite_outliers(),
-  )
+  periods = Periods(panel, lined_up, max_votes: panel.tests.size)
+  measured = remeasure.by_periods(panel, periods, lined_up, poll => poll.outcome_despite_outliers())
+  sides.reconsidered(panel, periods, measured)
 }
 
 // Measures the runs as if no test had ever changed.
