@@ -38,12 +38,7 @@ pub data History { recorded: [Outcome], durations: [F64], is_left_out: [Bool] }
 
 pub fn History.run_count(self) -> Size { @recorded.size }
 
-// A run that's left out counts as skipped, whatever was recorded.
-pub fn History.outcome(self, run: Int) -> Outcome {
-  if @is_left_out[run] { :skipped } else { @recorded[run] }
-}
-
-// Each run's `outcome`.
+// The row as it counts. A run that's left out was skipped, whatever was recorded.
 pub spec fn History.outcomes(self) -> [Outcome] { without_left_out(@recorded, @is_left_out) }
 
 spec fn without_left_out(recorded: [Outcome], is_left_out: [Bool]) -> [Outcome] {
@@ -104,6 +99,7 @@ pub fn History.timed_runs(self, start: Size, end: Size) -> List<Int> {
   claim every i, run in result { @timed_before(run) == @timed_before(start) + i }
 
   var runs = List<Int>()
+  runs.reserve(max(end - start, 0))
   for run in start..end {
     if @is_timed(run) { runs.push(run) }
   }
@@ -111,14 +107,16 @@ pub fn History.timed_runs(self, start: Size, end: Size) -> List<Int> {
   runs
 }
 
-// Returns the runs that passed or failed, in order.
+// Returns the runs that passed or failed and aren't left out, in order.
 pub fn History.decided_runs(self) -> List<Int> {
   claim are_in_order(result, @run_count())
   claim result.size == @decided_before(@run_count())
   claim every i, run in result { @decided_before(run) == i }
+  claim every run in result { @outcomes().get(run) == @recorded[run] }
   claim every end in 0..@run_count() + 1 { @has_failures_before(end, result) }
 
   var runs = List<Int>()
+  runs.reserve(@run_count())
   for run, outcome in @recorded {
     invariant runs.size == @decided_before(run)
     invariant every end in 0..run + 1 { @has_failures_before(end, runs) }

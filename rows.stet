@@ -30,7 +30,7 @@ pub fn Row.each_pass(self, visit: fn(Int)) {
   for strip in 0..@timed.size { @each_pass_in(strip, visit) }
 }
 
-pub fn Row.each_pass_in(self, strip: Int, visit: fn(Int)) {
+pub inline fn Row.each_pass_in(self, strip: Int, visit: fn(Int)) {
   var bits = @timed[strip]
   while bits != 0 {
     visit(strip * strip_size + bits.trailing_zeros())

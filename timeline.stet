@@ -90,7 +90,7 @@ pub fn by_failure_rate(
   claim rules.counts_justify_shifts(result)
 
   runs = history.decided_runs()
-  series = Failures(runs.map(run => history.outcome(run) == :failed), logs)
+  series = Failures(runs.map(run => history.recorded[run] == :failed), logs)
   prove every cut in 0..runs.size + 1 {
     series.failures_before(cut) == runs[..cut].count(run => history.outcomes().get(run) == :failed)
   }
