@@ -1,9 +1,10 @@
 // What `allow_for_pace` does to each test's tables.
 
 import random
+import ./answers { is_about, shifted }
 import ./flaky { Analysis }
 import ./history { Segment }
-import ./matrices { Draw, Matrix, eventful_suite, is_about, paced, shifted, slowed_machine, step }
+import ./matrices { Draw, Matrix, eventful_suite, paced, slowed_machine, step }
 import ./timeline { Settings }
 
 fn shift_runs(found: Analysis, test_index: Int) -> List<Int> {

@@ -1,8 +1,9 @@
 // What runs that were served wholly from a cache do to the pace, and to the tests' tables.
 
 import random
+import ./answers { expect_paces, is_about, is_right_for_suite, shifted }
 import ./flaky { Analysis }
-import ./matrices { Draw, Matrix, drawn_machine, is_about, paced, shifted, step }
+import ./matrices { Draw, Matrix, drawn_machine, paced, step }
 import ./timeline { Settings }
 
 test "quick tests aren't taken for sleepers where every tenth run is cached" {
@@ -12,9 +13,7 @@ test "quick tests aren't taken for sleepers where every tenth run is cached" {
   }).analyzed()
 
   expect found.tests.all(tables => tables.is_adjusted) and shifted(found, 0, 100) == 0
-  expect found.suite is some(suite)
-    and suite.shifts is [shift]
-    and shift.earliest <= 505 <= shift.latest
+  expect is_right_for_suite(found, 505)
 }
 
 // Analyzes ten matrices under load, with one run in `interval` cached. In the others, tests take 2
@@ -84,9 +83,7 @@ test "a test that only ever passed in cached runs is adjusted" {
   matrix.mark(:skipped, (t, run) => t == 0 and run % 10 != 9)
   found = matrix.analyzed()
   expect found.tests[0].is_adjusted and shifted(found, 0, 20) == 0
-  for run, pace in found.paces {
-    expect is_about(pace, if run % 10 == 9 { 0.025 } else { 1.0 })
-  }
+  expect_paces(found, run => if run % 10 == 9 { 0.025 } else { 1.0 })
 }
 
 test "a slower machine is seldom a test's shift among cached runs, though the slowest tests leave" {

@@ -1,4 +1,5 @@
 import random
+import ./answers { counts, is_right }
 import ./history { Segment }
 import ./timeline { Shift, Signal }
 
@@ -22,8 +23,6 @@ fn failure_timeline(text: Str, settings: Settings) -> Timeline {
 fn spans(found: Timeline) -> List<(Int, Int)> {
   found.segments.map(segment => (segment.start, segment.end))
 }
-
-fn counts(segment: Segment) -> (Int, Int, Int) { (segment.passes, segment.failures, segment.skips) }
 
 const eager = Settings { min_length: 3, penalty: 4.0 }
 
@@ -239,10 +238,6 @@ test "a slowdown is found where every fifth pass is cached, or very slow" {
   expect found.shifts[0].earliest <= 500 <= found.shifts[0].latest
 }
 
-fn holds_run_500(shifts: [Shift]) -> Bool {
-  shifts is [shift] and shift.earliest <= 500 <= shift.latest
-}
-
 test "a 20% slowdown is found where two runs in five are on a slower machine" {
   steady = List.filled_by(1000, run => {
     F64(92 + 7 * run % 17) / 100.0 * if run % 5 < 2 { 4.0 } else { 2.0 }
@@ -250,7 +245,7 @@ test "a 20% slowdown is found where two runs in five are on a slower machine" {
 
   slowed = List.filled_by(1000, run => steady[run] * if run < 500 { 1.0 } else { 1.2 })
   expect timing_shifts(steady, Settings {}) == []
-  expect holds_run_500(timing_shifts(slowed, Settings {}))
+  expect is_right(timing_shifts(slowed, Settings {}), 500)
 }
 
 test "a range holds the run where a test doubled or halved, though its retries take twice as long" {
@@ -259,7 +254,7 @@ test "a range holds the run where a test doubled or halved, though its retries t
     (if run < 500 { before } else { after }) * if run % 5 == retried { 2.0 } else { 1.0 }
   })
 
-  expect holds_run_500(timing_shifts(durations, Settings {}))
+  expect is_right(timing_shifts(durations, Settings {}), 500)
 }
 
 test "a retry between the two levels of a shift makes no period of its own" {
@@ -268,7 +263,7 @@ test "a retry between the two levels of a shift makes no period of its own" {
     (if run < 500 { 2.0 } else { 8.0 }) * if run % 5 == retried { 2.0 } else { 1.0 }
   })
 
-  expect holds_run_500(timing_shifts(durations, Settings {}))
+  expect is_right(timing_shifts(durations, Settings {}), 500)
 }
 
 fn mean(values: [F64]) -> F64 { values.sum() / F64(values.size) }

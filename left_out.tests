@@ -1,10 +1,11 @@
 // What `left_out_runs` does.
 
 import random
+import ./answers { counts, expect_paces, place, suite_of }
 import ./flaky { Analysis, analyze }
 import ./history { Segment }
-import ./matrices { Draw, Matrix, is_about, paced, step }
-import ./timeline { Settings, Shift }
+import ./matrices { Draw, Matrix, paced, step }
+import ./timeline { Settings }
 
 fn leaving_out(left_out_runs: [Size]) -> Settings { Settings { left_out_runs } }
 
@@ -15,10 +16,6 @@ fn runs_between(start: Size, end: Size) -> List<Size> {
 fn try_analyze(matrix: Matrix, left_out_runs: [Size]) -> Analysis {
   analyze(matrix.outcomes, matrix.durations, matrix.run_count, leaving_out(left_out_runs))
 }
-
-fn counts(segment: Segment) -> (Int, Int, Int) { (segment.passes, segment.failures, segment.skips) }
-
-fn place(shift: Shift) -> (Int, Int, Int) { (shift.earliest, shift.run, shift.latest) }
 
 // Test t takes t + 1 seconds, and three times that in runs 80 to 109.
 fn slow_spell() -> Matrix {
@@ -146,12 +143,8 @@ test "a matrix with no tests has its list checked too, however many runs it has"
 
 test "a run that's left out has no pace" {
   found = slow_spell().analyzed(Settings { ..paced, left_out_runs: runs_between(80, 110) })
-  expect found.paces.size == 200
-  for run, pace in found.paces {
-    expect is_about(pace, if 80 <= run < 110 { none } else { 1.0 })
-  }
-
-  expect found.suite is some(suite) and suite.segments.map(segment => segment.paced_runs) == [170]
+  expect_paces(found, run => if 80 <= run < 110 { none } else { 1.0 })
+  expect suite_of(found).segments.map(segment => segment.paced_runs) == [170]
 }
 
 test "every run may be left out" {

@@ -57,14 +57,6 @@ pub fn eventful_suite() -> Matrix {
   matrix
 }
 
-// Returns whether both are missing, or they're equal up to rounding.
-pub fn is_about(found: F64?, expected: F64?) -> Bool {
-  match (found, expected) {
-    (some(a), some(b)) => a.is_near(b, 1e-9 * b)
-    else => found == expected
-  }
-}
-
 // How to draw a matrix, in which test t usually takes 1 + t / 10 seconds, with 5% noise.
 pub data Draw { seed: Int, has_load: Bool, test_count: Size = 100, run_count: Size = 1000 }
 
@@ -100,33 +92,4 @@ pub fn drawn_machine(edit rng: random.Rng) -> List<F64> {
     if rng.chance(rate) { speed = 1.0 + rng.float() }
     speed * (1.0 + wobble * rng.float())
   })
-}
-
-// Returns how many of the tests from `first` up to `end` have a shift in timing.
-pub fn shifted(found: Analysis, first: Int, end: Int) -> Int {
-  found.tests[first..end].count(tables => not tables.timing.shifts.is_empty())
-}
-
-// Returns whether the test has just one shift in timing, whose range holds the run.
-pub fn is_right(found: Analysis, test_index: Int, run: Int) -> Bool {
-  found.tests[test_index].timing.shifts is [shift] and shift.earliest <= run <= shift.latest
-}
-
-// Returns how many of the tests before `end` are like that.
-pub fn rightly_answered(found: Analysis, end: Int, run: Int) -> Int {
-  List.filled_by(end, t => is_right(found, t, run)).count(it => it)
-}
-
-pub fn suite_shifts(found: Analysis) -> List<Int> {
-  (found.suite else panic("the setting is on")).shifts.map(shift => shift.run)
-}
-
-pub fn expect_paces(found: Analysis, expected: fn(Int) -> F64) {
-  for run, pace in found.paces { expect is_about(pace, expected(run)) }
-}
-
-// The paces have to be the machine's, apart from their scale.
-pub fn expect_machine(found: Analysis, machine: [F64]) {
-  scale = (found.paces[0] else panic("every run has ten tests")) / machine[0]
-  expect_paces(found, run => scale * machine[run])
 }

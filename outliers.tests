@@ -2,6 +2,7 @@
 // nor does a second speed that's too common to be outliers.
 
 import random
+import ./answers { is_right }
 import ./flaky { analyze }
 import ./timeline { Settings, Shift }
 
@@ -47,13 +48,11 @@ fn drawn_shifts(
   found.tests.map(tables => tables.timing.shifts)
 }
 
-fn holds(shift: Shift, run: Int) -> Bool { shift.earliest <= run <= shift.latest }
-
 // Returns how many of 100 histories get just the right shifts. A range has to be narrow too.
 fn Plan.percent_right(self, settings: Settings = Settings {}) -> Int {
   drawn_shifts(@size, settings, (run, edit rng) => @duration(run, edit rng)).count(shifts => {
     if @slowdown == 1.0 { return shifts.is_empty() }
-    shifts is [shift] and holds(shift, @size / 2) and shift.latest - shift.earliest <= 20
+    is_right(shifts, @size / 2) and shifts[0].latest - shifts[0].earliest <= 20
   })
 }
 
@@ -170,7 +169,7 @@ fn Machines.shifts(self) -> List<List<Shift>> {
 
 fn Machines.percent_right(self) -> Int {
   @shifts().count(shifts => {
-    if @slowdown == 1.0 { shifts.is_empty() } else { shifts is [shift] and holds(shift, @size / 2) }
+    if @slowdown == 1.0 { shifts.is_empty() } else { is_right(shifts, @size / 2) }
   })
 }
 
@@ -216,7 +215,7 @@ test "a range holds a shift to or from the level of retries, and is narrow" {
   (slow_share, ratio) = (each(0.03, 0.06, 0.12, 0.2), each(0.5, 1.4, 1.5, 2.0, 10.0))
   (slowdown, noise) = (each(ratio, 1.0 / ratio), each(0.0, 0.02, 0.05))
   found = Machines { slow_share, ratio, slowdown, noise }.shifts()
-  expect found.count(shifts => shifts is [shift] and holds(shift, 500)) >= 90
+  expect found.count(shifts => is_right(shifts, 500)) >= 90
 
   widths = found.flat_map(shifts => shifts.map(shift => shift.latest - shift.earliest + 1))
   expect widths.sorted()[widths.size / 2] <= 20
@@ -235,7 +234,7 @@ test "a range holds a shift to or from the outliers' level, wherever they begin 
     plan.duration(if is_reversed { 999 - run } else { run }, edit rng)
   })
 
-  expect found.count(shifts => shifts is [shift] and holds(shift, 500)) >= 90
+  expect found.count(shifts => is_right(shifts, 500)) >= 90
 }
 
 test "outliers between the two levels of a shift make no other shift" {

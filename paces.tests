@@ -1,36 +1,33 @@
 import random
+import ./answers { expect_paces, is_about }
 import ./flaky { analyze }
 import ./history { Outcome }
-import ./matrices { Matrix, eventful_suite, is_about, paced, slowed_machine, step }
+import ./matrices { Matrix, eventful_suite, paced, slowed_machine, step }
 import ./timeline { Settings }
-
-fn expect_paces(matrix: Matrix, expected: fn(Int) -> F64?) {
-  found = matrix.analyzed().paces
-  expect found.size == matrix.run_count
-  for run, pace in found { expect is_about(pace, expected(run)) }
-}
 
 expect slowed_machine(20).analyzed(Settings {}).paces.is_empty()
 expect analyze([], [], 1 << 50, paced).paces.is_empty()
 
 test "a run's pace is how many times their usual duration its tests took" {
-  expect_paces(slowed_machine(each(10, 20)), run => step(run, 120, 1.5))
+  expect_paces(slowed_machine(each(10, 20)).analyzed(), run => step(run, 120, 1.5))
 }
 
 test "tests that double, join or fail don't move the pace" {
-  expect_paces(eventful_suite(), run => if 30 <= run < 45 { none } else { step(run, 120, 1.5) })
+  found = eventful_suite().analyzed()
+  expect_paces(found, run => if 30 <= run < 45 { none } else { step(run, 120, 1.5) })
 }
 
 test "the median of an even number of paces is the mean of the middle two" {
-  expect_paces(Matrix(10, 20, (_, run) => step(run, 10, 3.0)), run => 0.5 * step(run, 10, 3.0))
+  found = Matrix(10, 20, (_, run) => step(run, 10, 3.0)).analyzed()
+  expect_paces(found, run => 0.5 * step(run, 10, 3.0))
 }
 
-test "nine tests give no run a pace" { expect_paces(slowed_machine(9), _ => none) }
+test "nine tests give no run a pace" { expect_paces(slowed_machine(9).analyzed(), _ => none) }
 
 test "only timed passes count toward a run's ten tests" {
   var matrix = Matrix(10, 20, (t, run) => if t == 0 and run == 3 { F64.nan() } else { 1.0 })
   matrix.mark(each(Outcome.failed, :skipped), (t, run) => t == 1 and run == 5)
-  expect_paces(matrix, run => if run == 3 or run == 5 { none } else { 1.0 })
+  expect_paces(matrix.analyzed(), run => if run == 3 or run == 5 { none } else { 1.0 })
 }
 
 test "a test counts if its median duration is at least 20 clock ticks" {

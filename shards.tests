@@ -2,11 +2,11 @@
 // and then.
 
 import random
-import ./flaky { Analysis }
-import ./matrices {
-  Draw, Matrix, cycle, drawn_machine, expect_machine, expect_paces, is_about, is_right, paced,
-  rightly_answered, shifted, step, suite_shifts,
+import ./answers {
+  expect_machine, expect_paces, is_right, place, rightly_answered, shifted, suite_shifts,
 }
+import ./flaky { Analysis }
+import ./matrices { Draw, Matrix, cycle, drawn_machine, paced, step }
 import ./timeline { Settings }
 
 // 100 tests are in `count` shards that take turns, but run 7 and each `interval`th after it is
@@ -31,8 +31,8 @@ fn seconds(t: Int, run: Int, changed: Int, ratio: F64) -> F64 {
 fn expect_event(found: Analysis, changed: Int, run: Int, earliest: Int, latest: Int) {
   for t, tables in found.tests {
     expect tables.is_adjusted
-    expect tables.timing.shifts.map(shift => (shift.run, shift.earliest, shift.latest))
-      == if t < changed { [(run, earliest, latest)] } else { [] }
+    expect tables.timing.shifts.map(place)
+      == if t < changed { [(earliest, run, latest)] } else { [] }
   }
 
   expect found.groups.map(group => (group.tests, group.event_earliest, group.event_latest))
@@ -47,7 +47,7 @@ fn expect_rates(shards: Shards, changed: Int, ratio: F64, has_load: Bool) {
     shards.analyzed(draw.noisy((t, run) => loads[run] * seconds(t, run, changed, ratio)))
   })
 
-  expect all.sum(found => rightly_answered(found, changed, 503)) >= 9 * changed
+  expect all.sum(found => rightly_answered(found, 0, changed, 503)) >= 9 * changed
   expect 10 * all.sum(found => shifted(found, changed, 100)) <= 3 * (100 - changed)
   expect has_load or all.count(found => suite_shifts(found) != []) <= 1
 }
@@ -64,12 +64,11 @@ test "a change in most of a shard is at its own run, whether or not the machine 
 }
 
 test "a small change in most of a shard is one shift, though the pace jumps at every run" {
-  cycle = [1.0, 1.1, 0.9]
   found = Shards { count: 5, interval: 25 }.analyzed(
-    Matrix(100, 1000, (t, run) => seconds(t, run, 12, 1.2) * cycle[run % 3])
+    Matrix(100, 1000, (t, run) => seconds(t, run, 12, 1.2) * cycle(run))
   )
 
-  expect rightly_answered(found, 12, 503) == 12 and shifted(found, 12, 100) == 0
+  expect rightly_answered(found, 0, 12, 503) == 12 and shifted(found, 12, 100) == 0
   expect found.groups.map(group => group.tests) == [List.filled_by(12, t => t)]
   expect suite_shifts(found) == []
 }
@@ -149,7 +148,8 @@ test "a change in up to 30% of the tests is theirs, however shards take turns be
 
   found = matrix.analyzed()
   for t, tables in found.tests {
-    expect if changed.has(t) { is_right(found, t, start) } else { tables.timing.shifts == [] }
+    shifts = tables.timing.shifts
+    expect if changed.has(t) { is_right(shifts, start) } else { shifts == [] }
   }
 
   expect_machine(found, machine)
@@ -170,7 +170,8 @@ test "two changes in 30% of the tests each are theirs, though few full runs are 
   }))
 
   for t in 0..100 {
-    expect t % 10 >= 6 or is_right(found, t, if t % 10 < 3 { 490 } else { second })
+    expect t % 10 >= 6
+      or is_right(found.tests[t].timing.shifts, if t % 10 < 3 { 490 } else { second })
   }
 
   expect shifted(found, 0, 100) == 60
@@ -181,7 +182,7 @@ test "most of each shard coming back slower after a long absence doesn't outvote
   var matrix = Matrix(100, 600, (t, run) => if t % 5 < 3 { step(run, 300, 2.0) } else { 1.0 })
   matrix.mark(:skipped, (t, run) => t % 5 < 3 and 200 <= run < 403)
   found = Shards { count: 2, interval: 25 }.analyzed(matrix)
-  expect rightly_answered(found, 100, 300) == 60 and shifted(found, 0, 100) == 60
+  expect rightly_answered(found, 0, 100, 300) == 60 and shifted(found, 0, 100) == 60
   expect_paces(found, _ => 1.0)
 }
 
@@ -193,7 +194,7 @@ test "a shard's runs aren't taken for cached ones while most of its tests are fa
     1.0
   }))
 
-  expect rightly_answered(found, 16, start) == 16 and shifted(found, 16, 100) == 0
+  expect rightly_answered(found, 0, 16, start) == 16 and shifted(found, 16, 100) == 0
   expect_paces(found, _ => 1.0)
 }
 
@@ -214,13 +215,13 @@ test "a change in nearly all of a noisy shard is nearly always in its range" {
 }
 
 test "a change in all of a shard is put where the pace would otherwise jump" {
-  (start, cycle) = (each(485, 495, 503), [1.0, 1.1, 0.9])
+  start = each(485, 495, 503)
   found = Shards { count: 5, interval: 25 }.analyzed(
-    Matrix(100, 1000, (t, run) => cycle[run % 3] * if t < 20 { step(run, start, 2.0) } else { 1.0 })
+    Matrix(100, 1000, (t, run) => cycle(run) * if t < 20 { step(run, start, 2.0) } else { 1.0 })
   )
 
-  expect rightly_answered(found, 20, start) == 20 and shifted(found, 20, 100) == 0
-  expect_paces(found, run => cycle[run % 3])
+  expect rightly_answered(found, 0, 20, start) == 20 and shifted(found, 20, 100) == 0
+  expect_paces(found, cycle)
 }
 
 test "a change in a shard's run that's left out is reported at the next full run" {
@@ -230,10 +231,8 @@ test "a change in a shard's run that's left out is reported at the next full run
   )
 
   expect_event(found, 12, 507, 501, 507)
-  expect found.paces.size == 1000 and suite_shifts(found) == []
-  for run, pace in found.paces {
-    expect is_about(pace, if run == 505 { none } else { 1.0 })
-  }
+  expect_paces(found, run => if run == 505 { none } else { 1.0 })
+  expect suite_shifts(found) == []
 }
 
 test "a change in most of a shard is theirs, though each shard has sleepers" {
@@ -244,8 +243,7 @@ test "a change in most of a shard is theirs, though each shard has sleepers" {
   changed: List<Size> = [0, 1, 2, 3, 4, 5, 6, 7, 8, 10, 11]
   for t, tables in found.tests {
     expect tables.is_adjusted == (t % 10 != 9)
-    expect tables.timing.shifts.map(shift => (shift.earliest, shift.run, shift.latest))
-      == if changed.has(t) { [(501, 505, 505)] } else { [] }
+    expect tables.timing.shifts.map(place) == if changed.has(t) { [(501, 505, 505)] } else { [] }
   }
 
   expect found.groups.map(group => group.tests) == [changed] and suite_shifts(found) == [300]
@@ -273,7 +271,6 @@ test "after the last full run, a shard goes by its own majority" {
   expect_paces(found, run => cycle(run) * if run % 5 == 0 { step(run, 505, 2.0) } else { 1.0 })
   expect suite_shifts(found) == []
   for t, tables in found.tests {
-    expect tables.timing.shifts.map(shift => (shift.earliest, shift.run, shift.latest))
-      == if 12 <= t < 20 { [(501, 505, 505)] } else { [] }
+    expect tables.timing.shifts.map(place) == if 12 <= t < 20 { [(501, 505, 505)] } else { [] }
   }
 }

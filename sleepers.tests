@@ -1,6 +1,7 @@
 import random
+import ./answers { expect_paces, is_right, rightly_answered, shifted }
 import ./flaky { Analysis }
-import ./matrices { Draw, Matrix, is_about, is_right, shifted, step }
+import ./matrices { Draw, Matrix, step }
 import ./timeline { Settings }
 
 fn adjusted(found: Analysis, first: Int, end: Int) -> Int {
@@ -40,7 +41,7 @@ test "one change of machine is enough to tell a sleeper" {
   }).analyzed()
 
   for t, tables in found.tests { expect tables.is_adjusted == (t >= sleeper_count) }
-  for run, pace in found.paces { expect is_about(pace, step(run, 120, 1.5)) }
+  expect_paces(found, run => step(run, 120, 1.5))
   expect shifted(found, 0, test_count) == 0
 }
 
@@ -49,7 +50,7 @@ test "a test that sped up before the machine slowed down isn't taken for a sleep
     step(run, 120, 1.5) * if t < 4 { step(run, 90, 1.0 / 1.5) } else { 1.0 }
   }).analyzed()
 
-  expect adjusted(found, 0, 20) == 20 and is_right(found, 0, 90)
+  expect adjusted(found, 0, 20) == 20 and is_right(found.tests[0].timing.shifts, 90)
 }
 
 test "with a steady pace, every test is adjusted" {
@@ -61,7 +62,7 @@ test "a change in 30% of the tests is theirs, though 20% more are sleepers" {
   draw = Draw { seed: each(0..10), has_load: true }
   found =
     with_sleepers(draw, 0.0, (t, run) => if t >= 70 { step(run, 520, 1.2) } else { 1.0 }).analyzed()
-  expect List.filled_by(30, i => is_right(found, 70 + i, 520)).count(it => it) >= 27
+  expect rightly_answered(found, 70, 100, 520) >= 27
   expect shifted(found, 0, 70) <= 2
 }
 
@@ -80,5 +81,5 @@ test "sleepers are told in a large suite, though they're its first rows and some
   matrix.mark(:skipped, (t, run) => t < 990 and run >= 55)
   found = matrix.analyzed()
   expect adjusted(found, 0, 300) == 0 and adjusted(found, 300, 1000) == 700
-  for run, pace in found.paces { expect is_about(pace, step(run, 40, 1.5)) }
+  expect_paces(found, run => step(run, 40, 1.5))
 }

@@ -1,7 +1,6 @@
-import ./flaky { Analysis, analyze }
-import ./matrices { Draw, Matrix, eventful_suite, is_about, paced, slowed_machine, step }
-
-fn suite_of(found: Analysis) -> Suite { found.suite else panic("the setting is on") }
+import ./answers { is_about, is_right_for_suite, suite_of }
+import ./flaky { analyze }
+import ./matrices { Draw, Matrix, eventful_suite, paced, slowed_machine, step }
 
 fn rows(found: Suite) -> List<(Int, Int, Int)> {
   found.segments.map(segment => (segment.start, segment.end, segment.paced_runs))
@@ -55,8 +54,7 @@ test "the suite's range holds the run where every noisy test slowed down" {
   var right = 0
   for seed in 0..20 {
     matrix = Draw { seed, has_load: false }.matrix((_, run) => step(run, 500, 1.2))
-    shifts = suite_of(matrix.analyzed()).shifts
-    right += Int(shifts is [shift] and shift.earliest <= 500 <= shift.latest)
+    right += Int(is_right_for_suite(matrix.analyzed(), 500))
   }
 
   expect right >= 18

@@ -2,12 +2,10 @@
 // the suite or out of its range.
 
 import random
+import ./answers { expect_machine, expect_paces, rightly_answered, shifted, suite_shifts }
 import ./flaky { Analysis }
 import ./history { Outcome }
-import ./matrices {
-  Draw, Matrix, drawn_machine, expect_machine, expect_paces, rightly_answered, shifted, step,
-  suite_shifts,
-}
+import ./matrices { Draw, Matrix, cycle, drawn_machine, step }
 
 // Analyzes ten matrices of tests that take 2 s, times `change`.
 fn drawn(
@@ -54,15 +52,15 @@ test "noisy tests seldom get a shift where most others leave" {
 fn is_out_of_smoke_run(t: Int, run: Int) -> Bool { t >= 20 and run % 10 != 0 }
 
 test "a change in most of the smoke tests is theirs alone" {
-  (start, cycle) = (each(500, 503), [1.0, 1.1, 0.9])
+  start = each(500, 503)
   var matrix = Matrix(
     100,
     1000,
-    (t, run) => 2.0 * cycle[run % 3] * if t < 12 { step(run, start, 2.0) } else { 1.0 },
+    (t, run) => 2.0 * cycle(run) * if t < 12 { step(run, start, 2.0) } else { 1.0 },
   )
   matrix.mark(:skipped, is_out_of_smoke_run)
   found = matrix.analyzed()
-  expect rightly_answered(found, 12, start) == 12 and shifted(found, 12, 100) == 0
+  expect rightly_answered(found, 0, 12, start) == 12 and shifted(found, 12, 100) == 0
   expect found.groups.map(group => group.tests) == [List.filled_by(12, t => t)]
   expect suite_shifts(found) == []
 }
@@ -75,7 +73,7 @@ test "a change in noisy smoke tests is nearly always theirs alone" {
     (t, run) => if t < changed { step(run, start, 1.2) } else { 1.0 },
     is_out_of_smoke_run,
   )
-  expect all.sum(found => rightly_answered(found, changed, start)) >= 9 * changed
+  expect all.sum(found => rightly_answered(found, 0, changed, start)) >= 9 * changed
   expect 10 * all.sum(found => shifted(found, changed, 100)) <= 3 * (100 - changed)
   expect has_load or all.count(found => suite_shifts(found) != []) <= 1
 }
@@ -87,7 +85,7 @@ test "a change while most other tests are failing is at its own run" {
   var matrix = Matrix(100, 1000, (t, run) => 2.0 * if t < 15 { step(run, start, 1.2) } else { 1.0 })
   matrix.mark(:failed, is_in_outage)
   found = matrix.analyzed()
-  expect rightly_answered(found, 15, start) == 15 and shifted(found, 15, 100) == 0
+  expect rightly_answered(found, 0, 15, start) == 15 and shifted(found, 15, 100) == 0
   expect found.tests.all(
     tables => tables.timing.shifts.all(shift => 480 <= shift.earliest and shift.latest <= 520)
   )
@@ -102,7 +100,7 @@ test "a change in noisy tests during an outage is nearly always in its range" {
     (t, run) => if t < 15 { step(run, start, 1.2) } else { 1.0 },
     is_in_outage,
   )
-  expect all.sum(found => rightly_answered(found, 15, start)) >= 135
+  expect all.sum(found => rightly_answered(found, 0, 15, start)) >= 135
   expect all.sum(found => shifted(found, 15, 100)) <= 25
 }
 
@@ -148,7 +146,7 @@ test "a change in up to 30% of the tests is theirs, whichever tests sit out the 
   )
 
   found = matrix.analyzed()
-  expect rightly_answered(found, changed, start) == changed and shifted(found, changed, 40) == 0
+  expect rightly_answered(found, 0, changed, start) == changed and shifted(found, changed, 40) == 0
   expect_machine(found, machine)
 }
 
@@ -156,7 +154,7 @@ test "tests that come back slower after a long absence don't outvote those that 
   var matrix = Matrix(40, 400, (t, run) => if t >= 15 { step(run, 200, 2.0) } else { 1.0 })
   matrix.mark(:skipped, (t, run) => t >= 15 and 100 <= run < 303)
   found = matrix.analyzed()
-  expect rightly_answered(found, 40, 200) == 25 and shifted(found, 0, 15) == 0
+  expect rightly_answered(found, 0, 40, 200) == 25 and shifted(found, 0, 15) == 0
   expect_paces(found, _ => 1.0)
 }
 
@@ -164,7 +162,7 @@ test "a change in most of a large suite's smoke tests is theirs alone" {
   var matrix = Matrix(1000, 100, (t, run) => if t < 280 { step(run, 53, 2.0) } else { 1.0 })
   matrix.mark(:skipped, (t, run) => t >= 300 and run % 10 != 0)
   found = matrix.analyzed()
-  expect rightly_answered(found, 280, 53) == 280 and shifted(found, 280, 1000) == 0
+  expect rightly_answered(found, 0, 280, 53) == 280 and shifted(found, 280, 1000) == 0
   expect_paces(found, _ => 1.0)
 }
 
@@ -176,7 +174,7 @@ test "a change in a minority of one shard's tests is theirs alone" {
     (t, run) => if t < 6 { step(run, 503, 1.2) } else { 1.0 },
     (t, run) => t / 20 != run % 5,
   )
-  expect all.sum(found => rightly_answered(found, 6, 503)) >= 54
+  expect all.sum(found => rightly_answered(found, 0, 6, 503)) >= 54
   expect all.sum(found => shifted(found, 6, 100)) <= 28
   expect has_load or all.count(found => suite_shifts(found) != []) <= 1
 }
@@ -185,14 +183,13 @@ test "a change in a minority of one shard's tests is theirs alone" {
 // pace's jump says where.
 test "a change during an outage is at its own run, though the pace jumps at every run" {
   (start, (changed, ratio)) = (each(500..506), each((15, 1.2), (20, 2.0)))
-  cycle = [1.0, 1.1, 0.9]
   var matrix = Matrix(
     100,
     600,
-    (t, run) => cycle[run % 3] * if t < changed { step(run, start, ratio) } else { 1.0 },
+    (t, run) => cycle(run) * if t < changed { step(run, start, ratio) } else { 1.0 },
   )
   matrix.mark(:failed, is_in_outage)
   found = matrix.analyzed()
-  expect rightly_answered(found, changed, start) == changed and shifted(found, changed, 100) == 0
-  expect_paces(found, run => cycle[run % 3])
+  expect rightly_answered(found, 0, changed, start) == changed and shifted(found, changed, 100) == 0
+  expect_paces(found, cycle)
 }

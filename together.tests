@@ -1,7 +1,8 @@
 // With `allow_for_pace`, a change in up to 30% of the tests is theirs, and so are changes that come
 // one by one.
 
-import ./matrices { Draw, Matrix, cycle, is_right, shifted, step, suite_shifts }
+import ./answers { is_right, rightly_answered, shifted, suite_shifts }
+import ./matrices { Draw, Matrix, cycle, step }
 
 // How many of 20 matrices, and what percentage of their tests, get each answer.
 type Answers { right: F64, others_shifted: F64, events_placed: Int, suites_shifted: Int }
@@ -14,7 +15,7 @@ fn answers(has_load: Bool, start: Int, ratio: F64) -> Answers {
       .analyzed()
   })
 
-  right = all.sum(found => List.filled_by(30, t => Int(is_right(found, t, start))).sum())
+  right = all.sum(found => rightly_answered(found, 0, 30, start))
   Answers {
     right: 100.0 * F64(right) / (20.0 * 30.0),
     others_shifted: 100.0 * F64(all.sum(found => shifted(found, 30, 100))) / (20.0 * 70.0),
@@ -22,7 +23,7 @@ fn answers(has_load: Bool, start: Int, ratio: F64) -> Answers {
       found.groups.max_by(group => group.tests.size) is some(largest)
         and largest.event_earliest <= start <= largest.event_latest
     }),
-    suites_shifted: all.count(found => found.suite?.shifts.size != 0),
+    suites_shifted: all.count(found => suite_shifts(found) != []),
   }
 }
 
@@ -59,8 +60,9 @@ test "beyond 30% of the tests, the pace goes with the majority" {
 test "tests that slow down one by one keep their shifts, and don't move the pace" {
   draw = Draw { seed: each(0..5), has_load: each(true, false) }
   found = draw.matrix((t, run) => step(run, 100 + 8 * t, 1.2)).analyzed()
-  expect List.filled_by(100, t => is_right(found, t, 100 + 8 * t)).count(it => it) >= 90
-  expect draw.has_load or found.suite?.shifts.size == 0
+  are_right = List.filled_by(100, t => is_right(found.tests[t].timing.shifts, 100 + 8 * t))
+  expect are_right.count(it => it) >= 90
+  expect draw.has_load or suite_shifts(found) == []
 
   loads = draw.loads()
   errors = List.filled_by(1000, run => (found.paces[run] else panic("no pace")) / loads[run])
@@ -69,14 +71,14 @@ test "tests that slow down one by one keep their shifts, and don't move the pace
 
 // Durations are taken to vary by 1%, so even with no noise, smaller errors are averaged and not
 // rejected. They mustn't make a shift in the suite.
-fn expect_paces(matrix: Matrix, expected: fn(Int) -> F64) {
+fn expect_paces_within_1_percent(matrix: Matrix, expected: fn(Int) -> F64) {
   found = matrix.analyzed()
   for run, pace in found.paces {
     expect pace is some(ratio) and (ratio / expected(run)).is_near(1.0, 0.01)
   }
 
   changes = List.filled_by(matrix.run_count - 1, run => Int(expected(run) != expected(run + 1)))
-  expect found.suite?.shifts.size == changes.sum()
+  expect suite_shifts(found).size == changes.sum()
 }
 
 test "the pace is kept while tests slow down one by one among outliers" {
@@ -86,11 +88,11 @@ test "the pace is kept while tests slow down one by one among outliers" {
     F64(t + 1) * step(run, 30 + 17 * t, ratio) * step(run, 250, 1.5)
   })
 
-  expect_paces(matrix, run => step(run, 250, 1.5))
+  expect_paces_within_1_percent(matrix, run => step(run, 250, 1.5))
 }
 
 test "the pace is kept while every test is replaced, twice over" {
   var matrix = Matrix(60, 400, (t, run) => F64(t + 1) * step(run, 130, 1.5) * step(run, 310, 2.0))
   matrix.mark(:skipped, (t, run) => not 10 * t - 200 <= run < 10 * t)
-  expect_paces(matrix, run => step(run, 130, 1.5) * step(run, 310, 2.0) / 1.5)
+  expect_paces_within_1_percent(matrix, run => step(run, 130, 1.5) * step(run, 310, 2.0) / 1.5)
 }
