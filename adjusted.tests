@@ -6,6 +6,7 @@ import ./flaky { Analysis }
 import ./history { Segment }
 import ./matrices { Draw, Matrix, eventful_suite, paced, slowed_machine, step }
 import ./timeline { Settings }
+import ./trials { drawn_trials, expect_few_shifted }
 
 fn shift_runs(found: Analysis, test_index: Int) -> List<Int> {
   found.tests[test_index].timing.shifts.map(shift => shift.run)
@@ -79,47 +80,50 @@ test "a duration that overflows at pace 1 is still a period's" {
   expect found.tests[0].timing.segments[1].median_at_pace_1 == F64.max_value()
 }
 
-// Returns the percentage of steady tests that get a shift in timing, over ten drawn matrices.
-fn percent_shifted(drawn: fn(Int) -> Matrix) -> F64 {
-  F64(List.filled_by(10, seed => shifted(drawn(seed).analyzed(), 0, 100)).sum()) / 10.0
-}
-
-fn under_load(seed: Int) -> Matrix { Draw { seed, has_load: true }.matrix((_, _) => 1.0) }
+fn steady(draw: Draw) -> Matrix { draw.matrix((_, _) => 1.0) }
 
 test "load seldom makes a shift, though it does in every test without the setting" {
-  expect shifted(under_load(0).analyzed(Settings {}), 0, 100) == 100
-  expect percent_shifted(under_load) <= 3.0
+  expect shifted(steady(Draw { seed: 0, has_load: true }).analyzed(Settings {}), 0, 100) == 100
+  expect_few_shifted(drawn_trials(10, has_load: true, matrix: steady), 0, 100)
 }
 
 test "load seldom makes a shift where one pass in five is cached" {
-  expect percent_shifted(seed => {
-    var matrix = under_load(seed), rng = random.new(1000 + seed)
+  all = drawn_trials(10, has_load: true, matrix: draw => {
+    var matrix = steady(draw), rng = random.new(1000 + draw.seed)
     for edit duration in matrix.durations {
       if rng.chance(0.2) { duration = 0.01 }
     }
 
     matrix
-  }) <= 3.0
+  })
+
+  expect_few_shifted(all, 0, 100)
 }
 
 test "load seldom makes a shift where tests join and leave" {
-  expect percent_shifted(seed => {
-    var matrix = under_load(seed)
+  all = drawn_trials(10, has_load: true, matrix: draw => {
+    var matrix = steady(draw)
     matrix.mark(:skipped, (t, run) => (t >= 50 and run < 300) or (t < 25 and run >= 700))
     matrix
-  }) <= 3.0
+  })
+
+  expect_few_shifted(all, 0, 100)
 }
 
 test "a slower machine that takes some runs for a while seldom makes a shift" {
-  expect percent_shifted(seed => {
-    var rng = random.new(1000 + seed)
+  all = drawn_trials(10, has_load: false, matrix: draw => {
+    var rng = random.new(1000 + draw.seed)
     is_slow = List.filled_by(1000, run => 300 <= run < 600 and rng.chance(0.4))
-    Draw { seed, has_load: false }.matrix((_, run) => if is_slow[run] { 2.0 } else { 1.0 })
-  }) <= 3.0
+    draw.matrix((_, run) => if is_slow[run] { 2.0 } else { 1.0 })
+  })
+
+  expect_few_shifted(all, 0, 100)
 }
 
 test "a slowdown of every test is seldom any test's shift" {
-  expect percent_shifted(seed => {
-    Draw { seed, has_load: false }.matrix((_, run) => step(run, 500, 1.2))
-  }) <= 3.0
+  all = drawn_trials(10, has_load: false, matrix: draw => {
+    draw.matrix((_, run) => step(run, 500, 1.2))
+  })
+
+  expect_few_shifted(all, 0, 100)
 }

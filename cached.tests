@@ -2,9 +2,9 @@
 
 import random
 import ./answers { expect_paces, is_about, is_right_for_suite, shifted }
-import ./flaky { Analysis }
-import ./matrices { Draw, Matrix, drawn_machine, paced, step }
+import ./matrices { Matrix, drawn_machine, paced, step }
 import ./timeline { Settings }
+import ./trials { drawn_trials, expect_few_shifted }
 
 test "quick tests aren't taken for sleepers where every tenth run is cached" {
   found = Matrix(100, 1000, (t, run) => {
@@ -16,27 +16,19 @@ test "quick tests aren't taken for sleepers where every tenth run is cached" {
   expect is_right_for_suite(found, 505)
 }
 
-// Analyzes ten matrices under load, with one run in `interval` cached. In the others, tests take 2
-// s times the load, except that `special` gives the first 20 tests' durations from the load.
-fn drawn(interval: Int, special: fn(F64) -> F64) -> List<Analysis> {
-  List.filled_by(10, seed => {
-    draw = Draw { seed, has_load: true }
-    loads = draw.loads()
-    matrix = draw.noisy((t, run) => {
-      if run % interval == 0 { return 0.05 }
-      if t < 20 { special(loads[run]) } else { 2.0 * loads[run] }
-    })
-
-    matrix.analyzed()
-  })
-}
-
 test "under load, cached runs seldom give a shift to quick tests, to sleepers or to the rest" {
   set_time_limit(120s)
   (interval, sleeps) = (each(10, 5), each(false, true))
-  all = drawn(interval, load => if sleeps { 2.0 } else { 0.1 * load })
-  expect all.sum(found => shifted(found, 0, 20)) <= 6
-  expect all.sum(found => shifted(found, 20, 100)) <= 24
+  all = drawn_trials(10, has_load: true, matrix: draw => {
+    loads = draw.loads()
+    draw.noisy((t, run) => {
+      if run % interval == 0 { return 0.05 }
+      if t >= 20 { 2.0 * loads[run] } else if sleeps { 2.0 } else { 0.1 * loads[run] }
+    })
+  })
+
+  expect_few_shifted(all, 0, 20)
+  expect_few_shifted(all, 20, 100)
 }
 
 test "cached runs have no say in which tests are adjusted or in the other paces, and make no shift" {
@@ -89,16 +81,15 @@ test "a test that only ever passed in cached runs is adjusted" {
 test "a slower machine is seldom a test's shift among cached runs, though the slowest tests leave" {
   set_time_limit(120s)
   has_load = each(false, true)
-  counts = List.filled_by(5, seed => {
-    draw = Draw { seed, has_load }
+  all = drawn_trials(5, has_load, draw => {
     loads = draw.loads()
     var matrix = draw.noisy((t, run) => {
       if run % 5 == 0 { 0.05 } else { (1.0 + F64(t) / 10.0) * loads[run] * step(run, 400, 2.0) }
     })
 
     matrix.mark(:skipped, (t, run) => t >= 40 and run >= 500)
-    shifted(matrix.analyzed(), 0, 100)
+    matrix
   })
 
-  expect counts.sum() <= 15
+  expect_few_shifted(all, 0, 100)
 }

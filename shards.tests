@@ -6,8 +6,9 @@ import ./answers {
   expect_machine, expect_paces, is_right, place, rightly_answered, shifted, suite_shifts,
 }
 import ./flaky { Analysis }
-import ./matrices { Draw, Matrix, cycle, drawn_machine, paced, step }
+import ./matrices { Matrix, cycle, drawn_machine, paced, step }
 import ./timeline { Settings }
+import ./trials { drawn_trials, expect_rule_12 }
 
 // 100 tests are in `count` shards that take turns, but run 7 and each `interval`th after it is
 // full, up to `last_full`.
@@ -15,9 +16,14 @@ type Shards { count: Int, interval: Int, last_full: Int = Int.max_value() }
 
 fn Shards.is_full(self, run: Int) -> Bool { run % @interval == 7 and run <= @last_full }
 
-fn Shards.analyzed(self, take matrix: Matrix, settings: Settings = paced) -> Analysis {
+// Skips each test in the runs that don't have its shard.
+fn Shards.in_turns(self, take matrix: Matrix) -> Matrix {
   matrix.mark(:skipped, (t, run) => not @is_full(run) and t * @count / 100 != run % @count)
-  matrix.analyzed(settings)
+  matrix
+}
+
+fn Shards.analyzed(self, take matrix: Matrix, settings: Settings = paced) -> Analysis {
+  @in_turns(matrix).analyzed(settings)
 }
 
 // The first `changed` tests take `ratio` times as long from run 503, and the others always take 2
@@ -39,17 +45,14 @@ fn expect_event(found: Analysis, changed: Int, run: Int, earliest: Int, latest: 
     == [(List.filled_by(changed, t => t), earliest, latest)]
 }
 
-// Checks the rates of NOTES.md's rule 12 over ten drawn matrices.
+// Checks rule 12 over ten matrices in which the tests take those `seconds`, with noise.
 fn expect_rates(shards: Shards, changed: Int, ratio: F64, has_load: Bool) {
-  all = List.filled_by(10, seed => {
-    draw = Draw { seed, has_load }
+  all = drawn_trials(10, has_load, draw => {
     loads = draw.loads()
-    shards.analyzed(draw.noisy((t, run) => loads[run] * seconds(t, run, changed, ratio)))
+    shards.in_turns(draw.noisy((t, run) => loads[run] * seconds(t, run, changed, ratio)))
   })
 
-  expect all.sum(found => rightly_answered(found, 0, changed, 503)) >= 9 * changed
-  expect 10 * all.sum(found => shifted(found, changed, 100)) <= 3 * (100 - changed)
-  expect has_load or all.count(found => suite_shifts(found) != []) <= 1
+  expect_rule_12(all, has_load, changed, 503)
 }
 
 test "a change in most of a shard is at its own run, whether or not the machine has slowed down" {

@@ -1,8 +1,9 @@
 import random
-import ./answers { expect_paces, is_right, rightly_answered, shifted }
+import ./answers { expect_paces, is_right, shifted }
 import ./flaky { Analysis }
 import ./matrices { Draw, Matrix, step }
 import ./timeline { Settings }
+import ./trials { expect_few_shifted, expect_mostly_right }
 
 fn adjusted(found: Analysis, first: Int, end: Int) -> Int {
   found.tests[first..end].count(tables => tables.is_adjusted)
@@ -24,7 +25,7 @@ test "tests that sleep or are too brief aren't adjusted, and keep their tables" 
 
   (on, off) = (matrix.analyzed(), matrix.analyzed(Settings {}))
   expect adjusted(on, 100, 300) == 0 and adjusted(on, 0, 20) <= 2 and adjusted(on, 20, 100) == 80
-  expect shifted(on, 20, 100) <= 2
+  expect_few_shifted([on], 20, 100)
   for t, tables in on.tests { expect tables.is_adjusted or tables == off.tests[t] }
 }
 
@@ -62,8 +63,8 @@ test "a change in 30% of the tests is theirs, though 20% more are sleepers" {
   draw = Draw { seed: each(0..10), has_load: true }
   found =
     with_sleepers(draw, 0.0, (t, run) => if t >= 70 { step(run, 520, 1.2) } else { 1.0 }).analyzed()
-  expect rightly_answered(found, 70, 100, 520) >= 27
-  expect shifted(found, 0, 70) <= 2
+  expect_mostly_right([found], 70, 100, 520)
+  expect_few_shifted([found], 0, 70)
 }
 
 test "a run of ten sleepers still has a pace" {

@@ -1,6 +1,7 @@
 import ./answers { is_about, is_right_for_suite, suite_of }
 import ./flaky { analyze }
-import ./matrices { Draw, Matrix, eventful_suite, paced, slowed_machine, step }
+import ./matrices { Matrix, eventful_suite, paced, slowed_machine, step }
+import ./trials { drawn_trials, expect_often_enough }
 
 fn rows(found: Suite) -> List<(Int, Int, Int)> {
   found.segments.map(segment => (segment.start, segment.end, segment.paced_runs))
@@ -51,11 +52,9 @@ test "a pace isn't rounded to the clock's tick" {
 }
 
 test "the suite's range holds the run where every noisy test slowed down" {
-  var right = 0
-  for seed in 0..20 {
-    matrix = Draw { seed, has_load: false }.matrix((_, run) => step(run, 500, 1.2))
-    right += Int(is_right_for_suite(matrix.analyzed(), 500))
-  }
+  all = drawn_trials(20, has_load: false, matrix: draw => {
+    draw.matrix((_, run) => step(run, 500, 1.2))
+  })
 
-  expect right >= 18
+  expect_often_enough(all.count(found => is_right_for_suite(found, 500)), all.size)
 }

@@ -3,23 +3,16 @@
 
 import random
 import ./answers { expect_machine, expect_paces, rightly_answered, shifted, suite_shifts }
-import ./flaky { Analysis }
 import ./history { Outcome }
 import ./matrices { Draw, Matrix, cycle, drawn_machine, step }
+import ./trials { drawn_trials, expect_few_shifted, expect_mostly_right, expect_rule_12 }
 
-// Analyzes ten matrices of tests that take 2 s, times `change`.
-fn drawn(
-  has_load: Bool,
-  change: fn(Int, Int) -> F64,
-  is_out: fn(Int, Int) -> Bool,
-) -> List<Analysis> {
-  List.filled_by(10, seed => {
-    draw = Draw { seed, has_load }
-    loads = draw.loads()
-    var matrix = draw.noisy((t, run) => 2.0 * loads[run] * change(t, run))
-    matrix.mark(:skipped, is_out)
-    matrix.analyzed()
-  })
+// Tests take 2 s, times the load and `change`. They're skipped where they're out.
+fn with_absences(draw: Draw, is_out: fn(Int, Int) -> Bool, change: fn(Int, Int) -> F64) -> Matrix {
+  loads = draw.loads()
+  var matrix = draw.noisy((t, run) => 2.0 * loads[run] * change(t, run))
+  matrix.mark(:skipped, is_out)
+  matrix
 }
 
 test "a slower machine is the suite's shift alone, though most tests then leave or fail" {
@@ -44,8 +37,13 @@ test "a slower machine is the suite's shift alone, though most tests are then re
 test "noisy tests seldom get a shift where most others leave" {
   set_time_limit(120s)
   (has_load, (ratio, staying)) = (each(false, true), each((2.0, 40), (1.2, 10)))
-  all = drawn(has_load, (_, run) => step(run, 400, ratio), (t, run) => t >= staying and run >= 500)
-  expect all.sum(found => shifted(found, 0, 100)) <= 30
+  all = drawn_trials(10, has_load, draw => {
+    with_absences(draw, (t, run) => t >= staying and run >= 500, (_, run) => step(run, 400, ratio))
+  })
+
+  expect_few_shifted(all, 0, 100)
+
+  // This is rule 12's rate for ten tests that stay, and stricter than that for 40.
   expect all.sum(found => shifted(found, 0, staying)) <= 3
 }
 
@@ -68,14 +66,15 @@ test "a change in most of the smoke tests is theirs alone" {
 test "a change in noisy smoke tests is nearly always theirs alone" {
   set_time_limit(120s)
   (has_load, (changed, start)) = (each(false, true), each((6, 500), (12, 500), (12, 503)))
-  all = drawn(
-    has_load,
-    (t, run) => if t < changed { step(run, start, 1.2) } else { 1.0 },
-    is_out_of_smoke_run,
-  )
-  expect all.sum(found => rightly_answered(found, 0, changed, start)) >= 9 * changed
-  expect 10 * all.sum(found => shifted(found, changed, 100)) <= 3 * (100 - changed)
-  expect has_load or all.count(found => suite_shifts(found) != []) <= 1
+  all = drawn_trials(10, has_load, draw => {
+    with_absences(draw, is_out_of_smoke_run, (t, run) => if t < changed {
+      step(run, start, 1.2)
+    } else {
+      1.0
+    })
+  })
+
+  expect_rule_12(all, has_load, changed, start)
 }
 
 fn is_in_outage(t: Int, run: Int) -> Bool { t >= 20 and 480 <= run < 520 }
@@ -95,13 +94,12 @@ test "a change while most other tests are failing is at its own run" {
 test "a change in noisy tests during an outage is nearly always in its range" {
   set_time_limit(120s)
   start = each(500, 503)
-  all = drawn(
-    each(false, true),
-    (t, run) => if t < 15 { step(run, start, 1.2) } else { 1.0 },
-    is_in_outage,
-  )
-  expect all.sum(found => rightly_answered(found, 0, 15, start)) >= 135
-  expect all.sum(found => shifted(found, 15, 100)) <= 25
+  all = drawn_trials(10, has_load: each(false, true), matrix: draw => {
+    with_absences(draw, is_in_outage, (t, run) => if t < 15 { step(run, start, 1.2) } else { 1.0 })
+  })
+
+  expect_mostly_right(all, 0, 15, start)
+  expect_few_shifted(all, 15, 100)
 }
 
 test "the paces are the machine's, whichever tests join, leave or sit out some runs" {
@@ -169,14 +167,15 @@ test "a change in most of a large suite's smoke tests is theirs alone" {
 test "a change in a minority of one shard's tests is theirs alone" {
   set_time_limit(120s)
   has_load = each(false, true)
-  all = drawn(
-    has_load,
-    (t, run) => if t < 6 { step(run, 503, 1.2) } else { 1.0 },
-    (t, run) => t / 20 != run % 5,
-  )
-  expect all.sum(found => rightly_answered(found, 0, 6, 503)) >= 54
-  expect all.sum(found => shifted(found, 6, 100)) <= 28
-  expect has_load or all.count(found => suite_shifts(found) != []) <= 1
+  all = drawn_trials(10, has_load, draw => {
+    with_absences(
+      draw,
+      (t, run) => t / 20 != run % 5,
+      (t, run) => if t < 6 { step(run, 503, 1.2) } else { 1.0 },
+    )
+  })
+
+  expect_rule_12(all, has_load, 6, 503)
 }
 
 // At one run in three, the cycle all but cancels a 20% slowdown. If all 20 tests change, only the

@@ -1,30 +1,15 @@
 // With `allow_for_pace`, a change in up to 30% of the tests is theirs, and so are changes that come
 // one by one.
 
-import ./answers { is_right, rightly_answered, shifted, suite_shifts }
+import ./answers { is_right, suite_shifts }
+import ./flaky { Analysis }
 import ./matrices { Draw, Matrix, cycle, step }
+import ./trials { drawn_trials, expect_often_enough, expect_rule_12 }
 
-// How many of 20 matrices, and what percentage of their tests, get each answer.
-type Answers { right: F64, others_shifted: F64, events_placed: Int, suites_shifted: Int }
-
-// Has tests 0 to 29 take `ratio` times as long from the run `start` on.
-fn answers(has_load: Bool, start: Int, ratio: F64) -> Answers {
-  all = List.filled_by(20, seed => {
-    Draw { seed, has_load }
-      .matrix((t, run) => if t < 30 { step(run, start, ratio) } else { 1.0 })
-      .analyzed()
-  })
-
-  right = all.sum(found => rightly_answered(found, 0, 30, start))
-  Answers {
-    right: 100.0 * F64(right) / (20.0 * 30.0),
-    others_shifted: 100.0 * F64(all.sum(found => shifted(found, 30, 100))) / (20.0 * 70.0),
-    events_placed: all.count(found => {
-      found.groups.max_by(group => group.tests.size) is some(largest)
-        and largest.event_earliest <= start <= largest.event_latest
-    }),
-    suites_shifted: all.count(found => suite_shifts(found) != []),
-  }
+// Returns whether the largest group's event range holds the run.
+fn places_event(found: Analysis, run: Int) -> Bool {
+  found.groups.max_by(group => group.tests.size) is some(largest)
+    and largest.event_earliest <= run <= largest.event_latest
 }
 
 test "a change in 30% of the tests is theirs alone" {
@@ -39,9 +24,12 @@ test "a change in 30% of the tests is theirs alone" {
     (false, 520, 1.2),
     (false, 850, 1.05),
   )
-  found = answers(has_load, start, ratio)
-  expect found.right >= 90.0 and found.others_shifted <= 3.0 and found.events_placed >= 18
-  expect has_load or found.suites_shifted <= 2
+  all = drawn_trials(20, has_load, draw => {
+    draw.matrix((t, run) => if t < 30 { step(run, start, ratio) } else { 1.0 })
+  })
+
+  expect_rule_12(all, has_load, 30, start)
+  expect_often_enough(all.count(found => places_event(found, start)), all.size)
 }
 
 test "beyond 30% of the tests, the pace goes with the majority" {
@@ -61,7 +49,7 @@ test "tests that slow down one by one keep their shifts, and don't move the pace
   draw = Draw { seed: each(0..5), has_load: each(true, false) }
   found = draw.matrix((t, run) => step(run, 100 + 8 * t, 1.2)).analyzed()
   are_right = List.filled_by(100, t => is_right(found.tests[t].timing.shifts, 100 + 8 * t))
-  expect are_right.count(it => it) >= 90
+  expect_often_enough(are_right.count(it => it), 100)
   expect draw.has_load or suite_shifts(found) == []
 
   loads = draw.loads()
