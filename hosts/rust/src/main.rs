@@ -60,6 +60,22 @@ fn describe(segment: &Segment, signal: &Signal) -> String {
     match (signal, segment.median_at_pace_1, segment.median_duration) {
         (Signal::Timing, Some(seconds), _) => format!("{seconds:.2} s at pace 1"),
         (Signal::Timing, None, Some(seconds)) => format!("{seconds:.2} s"),
-        _ => format!("{} of {} failed", segment.failures, segment.passes + segment.failures),
+        _ => {
+            // `failures` includes those in left-out runs, which have no say in the rate.
+            let failures = segment.failures - segment.left_out_failures;
+            format!("{failures} of {} failed", segment.passes + failures)
+        }
     }
+}
+
+#[test]
+fn a_failure_in_a_left_out_run_is_not_described_as_part_of_the_rate() {
+    use stet_flaky::Outcome;
+
+    let mut outcomes = [Outcome::Passed; 10];
+    outcomes[..3].fill(Outcome::Failed);
+    let settings = Settings { left_out_runs: vec![0, 1], ..Settings::with_defaults() };
+    let analysis = stet_flaky::analyze(&outcomes, &[2.0; 10], 10, &settings).unwrap();
+    let segment = &analysis.tests[0].failure_rate.segments[0];
+    assert_eq!(describe(segment, &Signal::FailureRate), "1 of 8 failed");
 }

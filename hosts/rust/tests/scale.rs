@@ -62,23 +62,14 @@ fn a_history_of_two_million_runs_that_doubles_among_retries() {
     assert!(shifts[0].latest - shifts[0].earliest < 20);
 }
 
-#[test]
-fn a_hundred_thousand_equal_groups() {
-    let shifts: Vec<_> = (0..200_000)
-        .map(|i| Shift {
-            test_index: i % 2,
-            signal: Signal::Timing,
-            run: i / 2,
-            earliest: i / 2,
-            latest: i / 2,
-            improvement: 1.0,
-        })
-        .collect();
-    assert_eq!(stet_flaky::group_shifts(&shifts, 0.95).unwrap().len(), 100_000);
-}
-
 fn shift(test_index: usize, earliest: usize, latest: usize) -> Shift {
     Shift { test_index, signal: Signal::Timing, run: earliest, earliest, latest, improvement: 1.0 }
+}
+
+#[test]
+fn a_hundred_thousand_equal_groups() {
+    let shifts: Vec<_> = (0..200_000).map(|i| shift(i % 2, i / 2, i / 2)).collect();
+    assert_eq!(stet_flaky::group_shifts(&shifts, 0.95).unwrap().len(), 100_000);
 }
 
 /// These calls need about a second at most, so the limit leaves room for a slow machine.
