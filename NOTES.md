@@ -15,7 +15,7 @@ None.
 9. A group's event range contains its overlap, and each of its runs is in the ranges of at least n − k of its n member shifts.
 10. Two speeds that are scattered through a history, and each have at least 30% of its passes, neither make a shift nor hide one. Over 1,000 passes with 2% to 5% noise, and one speed 1.3 to 2 times the other, a 20% or 50% slowdown is found once and in its range at least 90% of the time, and at most 3% of steady histories get a shift.
 11. With scattered outliers in up to one pass in five, a plain shift's range holds its true run, even when the shift is to or from their level. Over 1,000 passes with 5% noise, and retries that take twice the usual time, a doubling or a halving is found once and in its range at least 90% of the time, and the median range is at most 20 runs wide.
-12. With `allow_for_pace`, a change in speed that a whole run shares is reported for the suite, and not as any test's shift, even among cached runs or when most tests later leave. A change in up to 30% of the tests stays theirs, and in its range, whichever tests take part in each run. That's 30% of the tests that count, follow the pace, and have a timed pass within 50 runs on each side of the change. Where runs take turns at shards, a change in most of a shard needs a full run at least every 25 runs, one on each side of it, and four of the shard's tests that don't change. Beyond that share, or without those, it may be misplaced or go to the suite, and two large changes close together may count as one. This holds but for the limits under "A shared machine" in README.md, such as tests that drop to 0 s, and the clock's rounding on a faster machine. Over 100 tests by 1,000 runs with 5% noise, a 20% slowdown is found once and in its range at least 90% of the time, at most 3% of steady tests get a shift, and a steady suite gets one at most 10% of the time.
+12. With `allow_for_pace`, a change in speed that a whole run shares is reported for the suite, and not as any test's shift, even among cached runs or when most tests later leave. A change in up to 30% of the tests stays theirs, and in its range, whichever tests take part in each run. That's 30% of the tests that count, follow the pace, and have a timed pass within 50 runs on each side of the change. Where runs take turns at shards, a change in most of a shard needs a full run at least every 25 runs, one on each side of it, and four of the shard's tests that don't change. Beyond that share, or without those, it may be misplaced or go to the suite, and two large changes close together may count as one. This holds but for the limits under "A shared machine" in LIMITS.md, such as tests that drop to 0 s, and the clock's rounding on a faster machine. Over 100 tests by 1,000 runs with 5% noise, a 20% slowdown is found once and in its range at least 90% of the time, at most 3% of steady tests get a shift, and a steady suite gets one at most 10% of the time.
 13. Rules 1 to 3 hold for the suite's table and for adjusted tables too.
 14. Every pace is finite and above zero.
 15. Shifts, ranges, failure rates, medians, paces and groups are what they'd be if every test had been skipped in the runs that `left_out_runs` lists.
