@@ -1,5 +1,5 @@
-// Checks the tables that `analyze` returns against a slow, plain model of NOTES.md. The model calls
-// none of the library's code, so that one slip can't change both.
+// Checks the tables that `analyze` returns against a slow, plain model of the rules in README.md
+// and NOTES.md. The model calls none of the library's code, so that one slip can't change both.
 
 import random
 import ./flaky { analyze }
